@@ -1,0 +1,53 @@
+import json { Json }
+import ./length { Length, Unit, micron }
+
+// `angle` is the angle between the two flanks of a ridge, in degrees.
+pub table Family | label: Str            | unit: Unit   | angle: F64 | is_british: Bool {
+  metric_coarse  | "Metric coarse"       | :millimeters | 60.0       | false
+  metric_fine    | "Metric fine"         | :millimeters | 60.0       | false
+  unc            | "Inch coarse"         | :inches      | 60.0       | false
+  unf            | "Inch fine"           | :inches      | 60.0       | false
+  bsw            | "Whitworth"           | :inches      | 55.0       | true
+  bsf            | "British fine"        | :inches      | 55.0       | true
+  ba             | "British Association" | :millimeters | 47.5       | true
+}
+
+pub Family is Json
+
+pub type Ridges = Int where 1 <= it <= 200
+
+// A number of ridges, and the length that they take up. It's kept as a ratio, since a pitch such
+// as 1/13 in isn't a whole number of any metric unit.
+pub data Pitch { ridges: Ridges, span: Length }
+pub Pitch is Json
+
+// The distance from one ridge to the next, rounded down. It sizes the allowances, and is never
+// used to compare two pitches.
+pub fn Pitch.step(self) -> Int { @span / @ridges }
+
+pub data Thread { key name: Text, family: Family, diameter: Length, pitch: Pitch }
+pub Thread is Json
+
+// Two threads of the same size can still differ in the shape of their ridges.
+pub fn Thread.is_same_size(self, other: Thread) -> Bool {
+  @diameter == other.diameter
+    and @pitch.span * other.pitch.ridges == other.pitch.span * @pitch.ridges
+}
+
+// `percent` is how much of its pitch a bolt may have lost from its diameter. Wear doesn't move the
+// ridges, so it never changes the pitch.
+pub table Wear | label: Str      | percent: Int {
+  crisp        | "Crisp"         | 0
+  used         | "Used"          | 10
+  rough        | "Rusty or worn" | 25
+}
+
+pub Wear is Json
+
+pub fn Wear.loss(self, step: Int) -> Int { step * @percent / 100 }
+
+// How much thinner than its name a bolt of this pitch may be. Even a new one is made small: the
+// first two terms approximate the limits of the ordinary classes of fit, ISO 6g and Unified 2A.
+pub fn undersize(step: Int, wear: Wear) -> Int { 80 * micron + step * 13 / 100 + wear.loss(step) }
+
+pub fn Thread.thinnest(self, wear: Wear) -> Int { @diameter - undersize(@pitch.step(), wear) }
