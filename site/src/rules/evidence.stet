@@ -1,0 +1,95 @@
+// All that's known about one bolt, and what follows from it.
+import json { Json }
+import ./reading { Reading }
+import ./thread { Ridges, Thread, Wear }
+
+pub data Evidence { readings: List<Reading> = [], wear: Wear = :used }
+pub Evidence is Json
+
+pub type Verdict =
+  | nothing_fits
+  | several
+  // It's the only one left, but so little was measured that the bolt could be an unlisted size.
+  | likely(Thread)
+  | found(Thread)
+
+pub fn Verdict.thread(self) -> Thread? {
+  match self {
+    :likely(thread) | :found(thread) => thread
+    :nothing_fits | :several => none
+  }
+}
+
+pub fn Evidence.admits(self, thread: Thread) -> Bool {
+  claim result == every reading in @readings { reading.fits(thread, @wear) }
+  claim if result { not @has_bound(thread) }
+
+  @readings.all(reading => reading.fits(thread, @wear))
+}
+
+// Whether a nut of this thread's size has bound on the bolt, after any number of turns.
+spec fn Evidence.has_bound(self, thread: Thread) -> Bool {
+  any reading in @readings {
+    reading is :trial(nut, :binds(_)) and nut.is_same_size(thread)
+  }
+}
+
+pub fn Evidence.running(self, threads: [Thread]) -> List<Thread> {
+  // A thread stays in the running just as long as it fits every reading.
+  claim every thread in threads {
+    if @admits(thread) { result.has(thread) }
+  }
+
+  claim every thread in result { threads.has(thread) and @admits(thread) }
+
+  threads.filter(thread => @admits(thread))
+}
+
+pub fn Evidence.verdict(self, threads: [Thread]) -> Verdict {
+  // A size is only named if it fits every reading, and no other does.
+  claim if result.thread() is some(named) {
+    threads.has(named) and every thread in threads { @admits(thread) == (thread == named) }
+  }
+
+  claim (result.thread() is not none) == (threads.count(thread => @admits(thread)) == 1)
+  claim (result == :nothing_fits) == every thread in threads { not @admits(thread) }
+
+  // Nobody is sent to buy the size of a nut that bound, whatever else they measured.
+  claim if result.thread() is some(named) { not @has_bound(named) }
+
+  match @running(threads) {
+    [] => :nothing_fits
+    [only] => if @is_thorough() { :found(only) } else { :likely(only) }
+    else => :several
+  }
+}
+
+pub fn Evidence.has_diameter(self) -> Bool { @readings.any(reading => reading is :diameter(_, _)) }
+
+pub fn Evidence.has_pitch(self) -> Bool {
+  @readings.any(reading => reading is :ridges(_, _, _) | :leaf(_))
+}
+
+fn Evidence.is_thorough(self) -> Bool {
+  (@has_diameter() and @has_pitch()) or @readings.any(reading => reading is :trial(_, :snug))
+}
+
+// The threads that would be in the running if one reading hadn't been taken.
+pub fn Evidence.running_without(self, position: Int, threads: [Thread]) -> List<Thread> {
+  readings = @readings[..position] + @readings[position + 1..]
+  Evidence { readings, wear: @wear }.running(threads)
+}
+
+// The threads that are out, but would be in if a count of ridges were one more or one fewer. It's
+// the easiest mistake to make, and no tool's error covers it.
+pub fn Evidence.one_ridge_away(self, threads: [Thread]) -> List<Thread> {
+  threads.filter(thread => {
+    not @admits(thread) and @readings.all(reading => nearly_fits(reading, thread, @wear))
+  })
+}
+
+fn nearly_fits(reading: Reading, thread: Thread, wear: Wear) -> Bool {
+  :ridges(tool, count, span) = reading else return reading.fits(thread, wear)
+  counts = [count - 1, count, count + 1].filter_map(other => Ridges.of(other))
+  counts.any(other => Reading.ridges(tool, other, span).fits(thread, wear))
+}

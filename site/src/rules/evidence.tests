@@ -1,0 +1,50 @@
+import ./catalog
+import ./samples { across, names, ridges, size }
+
+const usual: List<Thread> = catalog.threads(false)
+
+test "with no readings, everything is in the running" {
+  expect Evidence {}.running(usual) == usual and Evidence {}.verdict(usual) == :several
+}
+
+test "a ruler is enough to tell M8 from 5/16" {
+  diameter = across(:ruler, "8")
+  expect names(Evidence { readings: [diameter] }.running(usual))
+    == ["5/16-18 UNC", "5/16-24 UNF", "M8 × 1.25", "M8 × 1", "M8 × 0.75"]
+  (count, name) = each((16, "M8 × 1.25"), (14, "5/16-18 UNC"))
+  expect Evidence { readings: [diameter, ridges(count, "20")] }.verdict(usual) == :found(size(name))
+}
+
+test "a diameter alone only makes a size likely, and a snug nut confirms it" {
+  (diameter, m7) = (across(:calipers, "6.9"), size("M7 × 1"))
+  expect Evidence { readings: [diameter] }.verdict(usual) == :likely(m7)
+  expect Evidence { readings: [diameter, :trial(m7, :loose)] }.verdict(usual) == :likely(m7)
+  expect Evidence { readings: [diameter, :trial(m7, :snug)] }.verdict(usual) == :found(m7)
+}
+
+test "a nut that binds overrules measurements that match it, and even a trial that went well" {
+  m8 = size("M8 × 1.25")
+  bound = Reading.trial(m8, :binds(each(1..=20)))
+  evidence = Evidence {
+    readings: [across(:calipers, "7.9"), ridges(16, "20"), bound, :trial(m8, :snug)],
+  }
+
+  expect evidence.verdict(usual) == :nothing_fits
+  expect evidence.running_without(2, usual) == [m8] and evidence.running_without(3, usual) == []
+}
+
+test "a snug nut doesn't hide a thinner bolt that it would also run onto" {
+  evidence = Evidence { readings: [:trial(size("M5 × 0.8"), :snug)] }
+  expect names(evidence.running(usual)) == ["#10-32 UNF", "M5 × 0.8"]
+}
+
+test "counting the first ridge as 1 turns 1/2-13 into M12, which is noticed" {
+  evidence = Evidence { readings: [across(:ruler, "12.5"), ridges(11, "19.5")] }
+  expect evidence.verdict(usual) == :found(size("M12 × 1.75"))
+  expect names(evidence.one_ridge_away(usual)) == ["1/2-13 UNC"]
+}
+
+test "the order of the readings doesn't matter, and none overflows" (evidence: Evidence) {
+  backward = Evidence { ..evidence, readings: evidence.readings.reversed() }
+  expect evidence.running(catalog.all) == backward.running(catalog.all)
+}
