@@ -4,6 +4,7 @@ import ./length { Measure, Unit, inch, micron }
 import ./nut { Outcome, Pairing }
 import ./thread { Pitch, Ridges, Thread, Wear }
 
+// They go from the coarsest to the finest.
 pub type Tool = ruler | calipers | micrometer
 pub Tool is Json
 
