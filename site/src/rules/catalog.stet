@@ -50,6 +50,18 @@ pub fn threads(with_british: Bool) -> List<Thread> {
 
 pub fn named(name: Str) -> Thread? { all.first_where(thread => thread.name == name) }
 
+pub fn search(typed: Str) -> List<Thread> {
+  wanted = search_key(typed)
+  found = all.filter(thread => search_key(thread.name).contains(wanted))
+  found.sorted_by(thread => not search_key(thread.name).starts_with(wanted))
+}
+
+fn search_key(text: Str) -> Text {
+  var bare = text.lower_ascii()
+  for mark in [" ", "×", "x", "-", "#", "\""] { bare = bare.replace(mark, "") }
+  bare
+}
+
 fn metric() -> List<Thread> {
   var found = List<Thread>()
   for row in metric_sizes {

@@ -1,4 +1,4 @@
-import ./samples { size }
+import ./samples { names, size }
 
 test "sizes are as the standards give them" {
   expect size("M8 × 1.25").diameter == 8000 * micron
@@ -34,4 +34,13 @@ test "wear allows a thinner bolt" {
   expect size("M6 × 1").thinnest(:crisp) == 5790 * micron
   expect size("M6 × 1").thinnest(:used) == 5690 * micron
   expect size("M6 × 1").thinnest(:rough) == 5540 * micron
+}
+
+test "a search finds a size however it's typed, and puts names that begin that way first" {
+  expect names(search("m8x1")) == ["M8 × 1.25", "M8 × 1"]
+  expect names(search("10-32")) == ["#10-32 UNF"]
+  expect names(search("1/4\" 20")) == ["1/4-20 UNC", "1/4-20 BSW"]
+  expect names(search("8-32")) == ["#8-32 UNC"]
+  expect names(search("4"))[..2] == ["#4-40 UNC", "#4-48 UNF"]
+  expect search("") == all and search("wing") == []
 }

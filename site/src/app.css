@@ -1,0 +1,16 @@
+header { background: #17303f; color: #f6f1e4; border-bottom: 4px solid #d9ad45 }
+
+.banner, main { max-width: 78rem; margin-inline: auto; padding: 1.25rem clamp(0.75rem, 3vw, 2rem) }
+
+.banner { display: flex; align-items: center; justify-content: space-between; gap: 2rem }
+.banner h1 { font-size: clamp(1.4rem, 4vw, 2.3rem); color: inherit }
+.banner p { color: #c5d3dc }
+.banner svg { flex: none; width: 15rem; rotate: -5deg; --steel: #b9c3cc; --steel-edge: #33414d }
+
+main { display: grid; grid-template-columns: 5fr 6fr; gap: 1.25rem; align-items: start }
+main > .stack { --gap: 1.25rem; min-width: 0 }
+
+@media (max-width: 56rem) {
+  main { grid-template-columns: minmax(0, 1fr) }
+  .banner svg { display: none }
+}

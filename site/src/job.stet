@@ -1,0 +1,35 @@
+// The page's state: the bench, and the bolt that's on it. It outlasts a reload.
+import json { Json }
+import storage
+import ./rules/bench { Bench }
+import ./rules/catalog
+import ./rules/evidence { Evidence }
+import ./rules/reading { Tool }
+import ./rules/thread { Thread }
+
+data Job {
+  bench: Bench = Bench {},
+  is_bench_ready: Bool = false,
+  evidence: Evidence = Evidence {},
+  with_british: Bool = false,
+}
+
+Job is Json
+
+live saved = storage.slot("job", Job {})
+
+pub live bench = @saved.value.bench
+pub live is_bench_ready = @saved.value.is_bench_ready and not @bench.is_empty()
+
+pub fn set_tool(tool: Tool, is_at_hand: Bool) {
+  @saved.change(job => {
+    job.bench.tools.retain(other => other != tool)
+    if is_at_hand { job.bench.tools.push(tool) }
+  })
+}
+
+pub fn set_gauge(is_at_hand: Bool) { @saved.change(job => job.bench.has_gauge = is_at_hand) }
+
+pub fn set_nuts(nuts: [Thread]) { @saved.change(job => job.bench.nuts = nuts) }
+
+pub fn set_bench_ready(is_ready: Bool) { @saved.change(job => job.is_bench_ready = is_ready) }

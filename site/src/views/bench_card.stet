@@ -1,0 +1,97 @@
+// The first step, which asks what there is to measure with.
+import icons { Icon }
+import widgets/combobox
+import ../job
+import ../rules/catalog
+import ../rules/reading { Tool }
+import ../rules/thread { Thread }
+import ./pictures { GaugeIcon, ToolIcon }
+
+table tool_title(tool: Tool) -> Str {
+  :ruler      => "Ruler"
+  :calipers   => "Calipers"
+  :micrometer => "Micrometer"
+}
+
+pub view BenchCard() {
+  <section class="card stack" aria-label="Your bench">
+    if job.is_bench_ready { <Summary/> } else { <Choices/> }
+  </section>
+}
+
+view Summary() {
+  live at_hand = {
+    var items = Tool.all.filter(tool => job.bench.tools.has(tool)).map(tool => Text(tool.name))
+    if job.bench.has_gauge { items.push("pitch gauge") }
+    if not job.bench.nuts.is_empty() { items.push(job.bench.nuts.size.with_noun("nut", "nuts")) }
+    items.join(", ")
+  }
+
+  <div class="summary">
+    <p id="at-hand"><strong>"On your bench: "</strong>{@at_hand}</p>
+    <button
+      class="small"
+      on.click={
+        job.set_bench_ready(false)
+        Window.focus("bench-heading")
+      }
+    >
+      "Change tools"
+    </button>
+  </div>
+}
+
+view Choices() {
+  <hgroup>
+    <h2 id="bench-heading" tabindex="-1">"What’s on your bench?"</h2>
+    <p>"Pick all that you have. A plain ruler is often enough."</p>
+  </hgroup>
+  <div class="tiles">
+    for tool in Tool.all {
+      <Tile
+        title={tool_title(tool)}
+        is_chosen={job.bench.tools.has(tool)}
+        on.choose={job.set_tool(tool, value)}
+      >
+        <ToolIcon tool={tool}/>
+      </Tile>
+    }
+    <Tile title="Pitch gauge" is_chosen={job.bench.has_gauge} on.choose={job.set_gauge(value)}>
+      <GaugeIcon/>
+    </Tile>
+  </div>
+  <NutDrawer/>
+  <button class="primary" disabled={job.bench.is_empty()} on.click={job.set_bench_ready(true)}>
+    "Start measuring" <Icon name={icons.arrow_right}/>
+  </button>
+}
+
+view Tile(title: Str, is_chosen: Bool, on.choose: Bool, children: view()) {
+  <label class="tile">
+    children()
+    <input type="checkbox" checked={is_chosen} on.change={on.choose(checked)}/>
+    {title}
+  </label>
+}
+
+view NutDrawer() {
+  var typed = ""
+
+  <div class="drawer">
+    <label for="nuts">"Nuts whose size you know"</label>
+    <combobox.MultiSelect
+      id="nuts"
+      placeholder="Type a size, such as M8 or 5/16"
+      no_options="No such size is listed."
+      chosen={job.bench.nuts.map(option_for)}
+      options={catalog.search(@typed).map(option_for)}
+      on.search={@typed = value}
+      on.change={job.set_nuts(value.filter_map(option => catalog.named(option.value)))}
+    />
+    <small class="muted">"Use plain, full-height nuts. A locknut binds on any bolt."</small>
+  </div>
+}
+
+fn option_for(nut: Thread) -> combobox.Option {
+  combobox.Option { value: nut.name, label: nut.name }
+}

@@ -1,0 +1,61 @@
+// Drawings of a bolt and of the tools. None of them is to scale.
+import ../rules/reading { Tool }
+
+const first_ridge = 90
+const ridge_spacing = 16
+const ridge_count = 15
+
+// A bolt that lies along y = 0, with its head at the left.
+pub view Bolt() {
+  <g class="steel" stroke-width="1.5">
+    <rect x="40" y="-26" width="42" height="52"/>
+    <path d="M82 -19H326l6 6V13l-6 6H82z"/>
+    for ridge in 0..ridge_count {
+      x = first_ridge + ridge * ridge_spacing
+      <g transform="translate({x} 0)">
+        <path d="M0 -28l8 10l5 36l-6 10l-10 -10l-5 -36z"/>
+        <path d="M0 -28L7 28l-10 -10l-5 -36z" fill="white" fill-opacity="0.4" stroke="none"/>
+      </g>
+    }
+    <rect x="4" y="-46" width="38" height="92" rx="6"/>
+    <path d="M4 -22H42M4 22H42"/>
+  </g>
+}
+
+pub view ToolIcon(tool: Tool) {
+  <svg viewBox="0 0 80 44" aria-hidden="true">
+    match tool {
+      :ruler => {
+        <rect class="brass" x="2" y="12" width="76" height="20" rx="2"/>
+        <path
+          class="brass"
+          d="M10 12v11m6 -11v6m6 -6v6m6 -6v6m6 -6v6m6 -6v11m6 -11v6m6 -6v6m6 -6v6m6 -6v6m6 -6v11"
+        />
+      }
+      :calipers => {
+        <path class="steel" d="M4 10h3l4 -8v8H78v9H11V42L4 32z"/>
+        <path class="brass" d="M26 2l4 5H54V22H33V32L26 42z"/>
+        <rect class="hole" x="34" y="11" width="16" height="7"/>
+      }
+      :micrometer => {
+        <path class="steel" d="M10 9h7v5h-7zM26 9H56v5H26z"/>
+        <path class="brass" d="M3 6h9V20a12 12 0 0 0 24 0V6h9V21a21 21 0 0 1 -42 0z"/>
+        <path class="steel" d="M52 7l5 -3H72V8h6v7h-6v4H57l-5 -3z"/>
+      }
+    }
+  </svg>
+}
+
+pub view GaugeIcon() {
+  <svg viewBox="0 0 80 44" aria-hidden="true">
+    for angle in [-24, 0] {
+      <path
+        class="steel"
+        transform="rotate({angle} 28 30)"
+        d="M28 24H76v9l-3 5l-3 -5l-3 5l-3 -5l-3 5l-3 -5l-3 5l-3 -5l-3 5l-3 -5H28z"
+      />
+    }
+    <rect class="brass" x="3" y="22" width="34" height="15" rx="7"/>
+    <circle class="hole" cx="29" cy="29.5" r="2.5"/>
+  </svg>
+}
