@@ -4,6 +4,7 @@
 
 :root {
   --radius: 8px;
+  --font-size: 0.9375rem;
   --font-heading: Rockwell, "Roboto Slab", Georgia, "DejaVu Serif", serif;
   --paper: light-dark(#f3efe6, #141413);
   --steel: light-dark(#c3cad1, #6c7782);
@@ -12,7 +13,7 @@
   --brass-edge: light-dark(#745512, #f3d998);
 }
 
-body { background: var(--paper) }
+html, body { background: var(--paper) }
 
 /* The parts of every drawing. */
 .steel { fill: var(--steel); stroke: var(--steel-edge); stroke-linejoin: round }
@@ -21,3 +22,8 @@ body { background: var(--paper) }
 
 .card { background: var(--card); min-width: 0 }
 .card h2 { font-size: 1.2rem }
+.card p { margin: 0 }
+.card form footer { border: 0; padding: 0 }
+
+.drawing { display: block; width: 100%; background: var(--muted); border-radius: var(--radius) }
+.drawing text { fill: var(--foreground); text-anchor: middle }

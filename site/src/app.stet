@@ -1,5 +1,8 @@
+import ./job
 import ./views/bench_card { BenchCard }
 import ./views/pictures { Bolt }
+import ./views/question_card { QuestionCard }
+import ./views/running_card { RunningCard }
 
 view Page() {
   <div>
@@ -16,7 +19,13 @@ view Page() {
       </div>
     </header>
     <main>
-      <div class="stack"><BenchCard/></div>
+      <div class="stack">
+        <BenchCard/>
+        if job.is_bench_ready { <QuestionCard/> }
+      </div>
+      <div class="stack">
+        <RunningCard/>
+      </div>
     </main>
   </div>
 }

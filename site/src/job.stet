@@ -4,7 +4,8 @@ import storage
 import ./rules/bench { Bench }
 import ./rules/catalog
 import ./rules/evidence { Evidence }
-import ./rules/reading { Tool }
+import ./rules/length { Unit }
+import ./rules/reading { Reading, Tool }
 import ./rules/thread { Thread }
 
 data Job {
@@ -12,6 +13,7 @@ data Job {
   is_bench_ready: Bool = false,
   evidence: Evidence = Evidence {},
   with_british: Bool = false,
+  unit: Unit = :millimeters,
 }
 
 Job is Json
@@ -20,6 +22,12 @@ live saved = storage.slot("job", Job {})
 
 pub live bench = @saved.value.bench
 pub live is_bench_ready = @saved.value.is_bench_ready and not @bench.is_empty()
+pub live evidence = @saved.value.evidence
+pub live unit = @saved.value.unit
+
+pub live threads = catalog.threads(@saved.value.with_british)
+pub live running = @evidence.running(@threads)
+pub live question = @bench.next_question(@evidence, @threads)
 
 pub fn set_tool(tool: Tool, is_at_hand: Bool) {
   @saved.change(job => {
@@ -33,3 +41,11 @@ pub fn set_gauge(is_at_hand: Bool) { @saved.change(job => job.bench.has_gauge = 
 pub fn set_nuts(nuts: [Thread]) { @saved.change(job => job.bench.nuts = nuts) }
 
 pub fn set_bench_ready(is_ready: Bool) { @saved.change(job => job.is_bench_ready = is_ready) }
+
+pub fn set_unit(chosen: Unit) { @saved.change(job => job.unit = chosen) }
+
+pub fn record(reading: Reading) {
+  @saved.change(job => if not job.evidence.readings.has(reading) {
+    job.evidence.readings.push(reading)
+  })
+}

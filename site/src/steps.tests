@@ -1,5 +1,5 @@
 // What a person does on the page, for the page tests to share.
-import test_tabs { BrowserTab, open_tab, role }
+import test_tabs { BrowserTab, css, open_tab, role }
 
 pub fn add_nut(tab: BrowserTab, name: Str) {
   tab.type("Nuts whose size you know", name)
@@ -14,3 +14,16 @@ pub fn open_with(tools: [Str], nuts: [Str] = []) -> BrowserTab {
   tab.click("Start measuring")
   tab
 }
+
+pub fn record_diameter(tab: BrowserTab, typed: Str) {
+  tab.type("Diameter across the ridges", typed)
+  tab.click("Record")
+}
+
+pub fn record_ridges(tab: BrowserTab, count: Str, span: Str) {
+  tab.type("Ridges counted", count)
+  tab.type("Distance to the last one", span)
+  tab.click("Record")
+}
+
+pub fn running(tab: BrowserTab) -> List<Text> { tab.texts(css("#running tbody strong")) }

@@ -61,9 +61,14 @@ view Choices() {
     </Tile>
   </div>
   <NutDrawer/>
-  <button class="primary" disabled={job.bench.is_empty()} on.click={job.set_bench_ready(true)}>
+  <button class="primary" disabled={job.bench.is_empty()} on.click={start_measuring()}>
     "Start measuring" <Icon name={icons.arrow_right}/>
   </button>
+}
+
+fn start_measuring() {
+  job.set_bench_ready(true)
+  Window.focus("question")
 }
 
 view Tile(title: Str, is_chosen: Bool, on.choose: Bool, children: view()) {

@@ -22,6 +22,47 @@ pub view Bolt() {
   </g>
 }
 
+// Every tool is shown as a pair of jaws, since what matters is where they touch.
+pub view DiameterPicture() {
+  <svg
+    class="drawing"
+    viewBox="-50 -70 440 140"
+    role="img"
+    aria-label="Measure across the tops of the ridges"
+  >
+    <Bolt/>
+    <path class="brass" d="M196 -29v-14l14 -27h44l14 27v14zM196 29v14l14 27h44l14 -27v-14z"/>
+    <path class="pointer" d="M272 -29H366M272 29H366M356 -28V28m-4 -8l4 8l4 -8M352 -20l4 -8l4 8"/>
+  </svg>
+}
+
+pub view RidgesPicture() {
+  <svg
+    class="drawing"
+    viewBox="-50 -92 440 148"
+    role="img"
+    aria-label="The ridge at the ruler’s zero counts as 0"
+  >
+    <Bolt/>
+    <rect class="brass" x="76" y="-84" width="290" height="30" rx="2"/>
+    for mark in 0..=27 {
+      <path
+        class="brass"
+        d="M{first_ridge + mark * 10} -54v{if mark % 5 == 0 { -12 } else { -7 }}"
+      />
+    }
+    for mark in [0, 10, 20] {
+      <text x={first_ridge + mark * 10} y="-70" font-size="11">"{mark}"</text>
+    }
+    for ridge in 0..=10 {
+      <text class="count" x={first_ridge + ridge * ridge_spacing} y="-33" font-size="11">
+        "{ridge}"
+      </text>
+    }
+    <path class="pointer" d="M{first_ridge} -66v22M{first_ridge + 10 * ridge_spacing} -66v22"/>
+  </svg>
+}
+
 pub view ToolIcon(tool: Tool) {
   <svg viewBox="0 0 80 44" aria-hidden="true">
     match tool {

@@ -1,0 +1,72 @@
+// Asks for the most useful reading, and offers the others that the bench allows.
+import widgets/tabs
+import ../job
+import ../rules/bench { Bench, Question }
+import ../rules/reading { Reading }
+import ./length_forms { DiameterForm, RidgesForm }
+
+table Method | label: Str | heading: Str {
+  diameter   | "Diameter" | "How thick is the bolt?"
+  ridges     | "Ridges"   | "Count the ridges"
+}
+
+table method_for(question: Question) -> Method {
+  :diameter(_) => :diameter
+  else         => :ridges
+}
+
+fn is_possible(method: Method, bench: Bench) -> Bool {
+  match method {
+    :diameter => not bench.diameter_tools().is_empty()
+    :ridges => not bench.ridge_tools().is_empty()
+  }
+}
+
+pub view QuestionCard() {
+  <section id="question" class="card stack" tabindex="-1" aria-label="Next reading">
+    // The key empties the form and drops the chosen tab whenever a reading comes or goes.
+    <Asking key={job.evidence.readings.size}/>
+  </section>
+}
+
+view Asking() {
+  var chosen: Method? = none
+  live methods = Method.all.filter(method => is_possible(method, job.bench))
+  live shown = if @chosen is some(method) and @methods.has(method) {
+    method
+  } else {
+    job.question.map(method_for)
+  }
+
+  if @shown is some(method) {
+    <h2>{method.heading}</h2>
+    <tabs.Tabs
+      id="methods"
+      aria-label="Ways to measure"
+      items={@methods}
+      selected={method}
+      on.select={@chosen = value}
+    >
+      view label(tab) { {tab.label} }
+    </tabs.Tabs>
+    // Once someone has begun an answer, a new suggestion mustn't take their form away.
+    <tabs.Panel id="methods" on.input={@chosen = method}>
+      match method {
+        :diameter => <DiameterForm on.record={record(value)}/>
+        :ridges => <RidgesForm on.record={record(value)}/>
+      }
+    </tabs.Panel>
+  } else {
+    <div class="row">
+      <p>"There’s nothing more to ask."</p>
+      <button class="small end" on.click={@chosen = @methods.first()}>
+        "Take another reading"
+      </button>
+    </div>
+  }
+}
+
+fn record(reading: Reading) {
+  job.record(reading)
+  Window.focus("question")
+}
