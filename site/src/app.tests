@@ -1,5 +1,5 @@
-import test_tabs { css, open_tab }
-import ./steps { open_with, record_diameter, record_ridges, running }
+import test_tabs { css, open_tab, role }
+import ./steps { open_with, record_diameter, record_ridges, record_trial, running }
 
 with test_tabs
 
@@ -55,4 +55,34 @@ test "a count that's half filled in can't be recorded" {
   expect tab.is_disabled("Record")
   tab.type("Ridges counted", "14.5")
   expect tab.is_disabled("Record") and tab.is_visible("Enter a whole number, from 1 to 200.")
+}
+
+test "a gauge's leaf keeps every thread of about that pitch" {
+  tab = open_with(["Pitch gauge"])
+  expect tab.is_disabled("Record")
+  tab.type("The leaf that seats", "13 per inch")
+  tab.click("Record")
+  expect running(tab)[..3] == ["1/2-13 UNC", "M14 × 2", "M16 × 2"] and running(tab).size == 9
+}
+
+test "a nut that binds is out of the running, and the next nut is asked for" {
+  tab = open_with(["Micrometer"], nuts: ["M4 × 0.7", "M8 × 1.25", "5/16-18 UNC"])
+  record_diameter(tab, "7.8")
+  tab.type("Nut to try", "M8 × 1.25")
+  record_trial(tab, "Starts, then binds", turns: "2")
+  expect running(tab) == ["5/16-18 UNC", "5/16-24 UNF", "M8 × 1", "M8 × 0.75"]
+  expect tab.value("Nut to try") == "5/16-18 UNC"
+  record_trial(tab, "Spins on, snug")
+  expect running(tab) == ["5/16-18 UNC"]
+}
+
+test "a trial needs its turns, and one nut's answer isn't carried over to another" {
+  tab = open_with([], nuts: ["M6 × 1", "M8 × 1.25"])
+  tab.type("Nut to try", "M6 × 1")
+  tab.click(role(:radio, "Starts, then binds"))
+  expect tab.is_disabled("Record")
+  tab.click(role(:radio, "Spins on, snug"))
+  expect not tab.is_disabled("Record")
+  tab.type("Nut to try", "M8 × 1.25")
+  expect tab.is_disabled("Record")
 }

@@ -27,3 +27,9 @@ pub fn record_ridges(tab: BrowserTab, count: Str, span: Str) {
 }
 
 pub fn running(tab: BrowserTab) -> List<Text> { tab.texts(css("#running tbody strong")) }
+
+pub fn record_trial(tab: BrowserTab, feel: Str, turns: Str = "") {
+  tab.click(role(:radio, feel))
+  if turns != "" { tab.type("Whole turns before it binds (1 to 20)", turns) }
+  tab.click("Record")
+}

@@ -7,3 +7,7 @@ pub fn rounded(length: Int, unit: Unit) -> Text {
 }
 
 pub fn per_inch(pitch: Pitch) -> F64 { F64(pitch.ridges * inch) / F64(pitch.span) }
+
+pub fn pitch_text(pitch: Pitch) -> Text {
+  if pitch.span == inch { "{pitch.ridges} per inch" } else { rounded(pitch.step(), :millimeters) }
+}

@@ -50,6 +50,18 @@ pub fn threads(with_british: Bool) -> List<Thread> {
 
 pub fn named(name: Str) -> Thread? { all.first_where(thread => thread.name == name) }
 
+// The leaves of a pitch gauge: the metric ones, and then the inch ones.
+pub const leaves: List<Pitch> = gauge_leaves()
+
+fn gauge_leaves() -> List<Pitch> {
+  var pitches = List<Pitch>()
+  for thread in all {
+    if not pitches.has(thread.pitch) { pitches.push(thread.pitch) }
+  }
+
+  pitches.sorted_by(pitch => (pitch.span, pitch.ridges))
+}
+
 pub fn search(typed: Str) -> List<Thread> {
   wanted = search_key(typed)
   found = all.filter(thread => search_key(thread.name).contains(wanted))

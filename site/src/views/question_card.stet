@@ -4,21 +4,28 @@ import ../job
 import ../rules/bench { Bench, Question }
 import ../rules/reading { Reading }
 import ./length_forms { DiameterForm, RidgesForm }
+import ./trial_forms { GaugeForm, NutForm }
 
 table Method | label: Str | heading: Str {
   diameter   | "Diameter" | "How thick is the bolt?"
   ridges     | "Ridges"   | "Count the ridges"
+  gauge      | "Gauge"    | "Which leaf of the gauge seats?"
+  nut        | "Nut"      | "Try a nut on it"
 }
 
 table method_for(question: Question) -> Method {
   :diameter(_) => :diameter
-  else         => :ridges
+  :ridges(_)   => :ridges
+  :leaf        => :gauge
+  :trial(_)    => :nut
 }
 
 fn is_possible(method: Method, bench: Bench) -> Bool {
   match method {
     :diameter => not bench.diameter_tools().is_empty()
     :ridges => not bench.ridge_tools().is_empty()
+    :gauge => bench.has_gauge
+    :nut => not bench.nuts.is_empty()
   }
 }
 
@@ -54,6 +61,8 @@ view Asking() {
       match method {
         :diameter => <DiameterForm on.record={record(value)}/>
         :ridges => <RidgesForm on.record={record(value)}/>
+        :gauge => <GaugeForm on.record={record(value)}/>
+        :nut => <NutForm on.record={record(value)}/>
       }
     </tabs.Panel>
   } else {
