@@ -1,5 +1,8 @@
+import widgets/dialog
+import widgets/toasts
 import ./job
 import ./views/bench_card { BenchCard }
+import ./views/bolt_card { BoltCard }
 import ./views/pictures { Bolt }
 import ./views/question_card { QuestionCard }
 import ./views/running_card { RunningCard }
@@ -22,10 +25,13 @@ view Page() {
       <div class="stack">
         <BenchCard/>
         if job.is_bench_ready { <QuestionCard/> }
+        if job.is_bench_ready or not job.evidence.readings.is_empty() { <BoltCard/> }
       </div>
       <div class="stack">
         <RunningCard/>
       </div>
     </main>
+    <toasts.ToastList/>
+    <dialog.ConfirmDialog/>
   </div>
 }

@@ -6,11 +6,12 @@ import ./rules/catalog
 import ./rules/evidence { Evidence }
 import ./rules/length { Unit }
 import ./rules/reading { Reading, Tool }
-import ./rules/thread { Thread }
+import ./rules/thread { Thread, Wear }
 
 data Job {
   bench: Bench = Bench {},
   is_bench_ready: Bool = false,
+  bolt_number: Int = 1,
   evidence: Evidence = Evidence {},
   with_british: Bool = false,
   unit: Unit = :millimeters,
@@ -23,9 +24,11 @@ live saved = storage.slot("job", Job {})
 pub live bench = @saved.value.bench
 pub live is_bench_ready = @saved.value.is_bench_ready and not @bench.is_empty()
 pub live evidence = @saved.value.evidence
+pub live bolt_number = @saved.value.bolt_number
+pub live with_british = @saved.value.with_british
 pub live unit = @saved.value.unit
 
-pub live threads = catalog.threads(@saved.value.with_british)
+pub live threads = catalog.threads(@with_british)
 pub live running = @evidence.running(@threads)
 pub live question = @bench.next_question(@evidence, @threads)
 
@@ -47,5 +50,20 @@ pub fn set_unit(chosen: Unit) { @saved.change(job => job.unit = chosen) }
 pub fn record(reading: Reading) {
   @saved.change(job => if not job.evidence.readings.has(reading) {
     job.evidence.readings.push(reading)
+  })
+}
+
+pub fn remove(reading: Reading) {
+  @saved.change(job => job.evidence.readings.retain(other => other != reading))
+}
+
+pub fn set_wear(wear: Wear) { @saved.change(job => job.evidence.wear = wear) }
+
+pub fn set_with_british(is_wanted: Bool) { @saved.change(job => job.with_british = is_wanted) }
+
+pub fn start_new_bolt() {
+  @saved.change(job => {
+    job.evidence = Evidence {}
+    job.bolt_number += 1
   })
 }

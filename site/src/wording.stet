@@ -1,6 +1,7 @@
 // How the rules' values are put into words.
 import ./rules/length { Unit, decimal, in_unit, inch }
-import ./rules/thread { Pitch }
+import ./rules/reading { Reading, leaf_error, span_error, tool_error }
+import ./rules/thread { Pitch, Thread }
 
 pub fn rounded(length: Int, unit: Unit) -> Text {
   "{decimal(in_unit(length, unit), if unit == :inches { 4 } else { 3 })} {unit.symbol}"
@@ -10,4 +11,37 @@ pub fn per_inch(pitch: Pitch) -> F64 { F64(pitch.ridges * inch) / F64(pitch.span
 
 pub fn pitch_text(pitch: Pitch) -> Text {
   if pitch.span == inch { "{pitch.ridges} per inch" } else { rounded(pitch.step(), :millimeters) }
+}
+
+// Names up to three threads, and counts more than that.
+pub fn either(threads: [Thread]) -> Text {
+  match threads {
+    [a] => a.name
+    [a, b] => "{a.name} or {b.name}"
+    [a, b, c] => "{a.name}, {b.name} or {c.name}"
+    else => "{threads.size} threads"
+  }
+}
+
+pub fn reading_text(reading: Reading) -> Text {
+  match reading {
+    :diameter(_, across) => "{across.text()} across"
+    :ridges(_, count, span) => "{count.with_noun("ridge", "ridges")} in {span.text()}"
+    :leaf(pitch) => "The {pitch_text(pitch)} leaf seats"
+    :trial(nut, :wont_start) => "{nut.name} nut won’t start"
+    :trial(nut, :binds(turns)) => "{nut.name} nut binds after {turns.with_noun("turn", "turns")}"
+    :trial(nut, :snug) => "{nut.name} nut spins on, snug"
+    :trial(nut, :loose) => "{nut.name} nut goes on, but loose"
+  }
+}
+
+pub fn allowance_text(reading: Reading) -> Text {
+  match reading {
+    :diameter(tool, across) =>
+      "By {tool.name}, ± {rounded(tool_error(tool, across.unit), across.unit)}"
+    :ridges(tool, _, span) => "By {tool.name}, ± {rounded(span_error(tool, span.unit), span.unit)}"
+    :leaf(_) => "By gauge, ± {decimal(F64(leaf_error) / 10.0, 1)}%"
+    :trial(nut, :binds(_) | :wont_start) => "So it isn’t {nut.name}"
+    :trial(_, _) => "A nut can also go onto a thinner bolt"
+  }
 }

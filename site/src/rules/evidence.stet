@@ -75,8 +75,8 @@ fn Evidence.is_thorough(self) -> Bool {
 }
 
 // The threads that would be in the running if one reading hadn't been taken.
-pub fn Evidence.running_without(self, position: Int, threads: [Thread]) -> List<Thread> {
-  readings = @readings[..position] + @readings[position + 1..]
+pub fn Evidence.running_without(self, doubted: Reading, threads: [Thread]) -> List<Thread> {
+  readings = @readings.filter(reading => reading != doubted)
   Evidence { readings, wear: @wear }.running(threads)
 }
 

@@ -30,7 +30,8 @@ test "a nut that binds overrules measurements that match it, and even a trial th
   }
 
   expect evidence.verdict(usual) == :nothing_fits
-  expect evidence.running_without(2, usual) == [m8] and evidence.running_without(3, usual) == []
+  expect evidence.running_without(bound, usual) == [m8]
+  expect evidence.running_without(:trial(m8, :snug), usual) == []
 }
 
 test "a snug nut doesn't hide a thinner bolt that it would also run onto" {

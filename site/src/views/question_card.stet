@@ -1,5 +1,6 @@
 // Asks for the most useful reading, and offers the others that the bench allows.
 import widgets/tabs
+import widgets/toasts
 import ../job
 import ../rules/bench { Bench, Question }
 import ../rules/reading { Reading }
@@ -76,6 +77,7 @@ view Asking() {
 }
 
 fn record(reading: Reading) {
+  if job.evidence.readings.has(reading) { return toasts.show("That’s already recorded.") }
   job.record(reading)
   Window.focus("question")
 }

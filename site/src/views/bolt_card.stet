@@ -1,0 +1,94 @@
+// The readings so far, and what the person can tell by looking at the bolt.
+import icons { Icon }
+import widgets/dialog
+import widgets/toasts
+import ../job
+import ../rules/reading { Reading }
+import ../rules/thread { Wear }
+import ../wording { allowance_text, either, reading_text }
+
+pub view BoltCard() {
+  <section class="card stack" tabindex="-1" aria-label="Your bolt">
+    <div class="row">
+      <h2>"Your bolt"</h2>
+      if not job.evidence.readings.is_empty() {
+        <button class="small end" on.click={start_new_bolt()}>"New bolt"</button>
+      }
+    </div>
+    if job.evidence.readings.is_empty() {
+      <p class="muted">"Your readings will be listed here."</p>
+    } else {
+      <ul id="readings" class="list">
+        for position, reading in job.evidence.readings key position {
+          <Entry reading={reading}/>
+        }
+      </ul>
+    }
+    <div class="row">
+      <span id="wear-label">"Its ridges look"</span>
+      <div class="segmented" role="group" aria-labelledby="wear-label">
+        for wear in Wear.all {
+          <button aria-pressed={wear == job.evidence.wear} on.click={job.set_wear(wear)}>
+            {wear.label}
+          </button>
+        }
+      </div>
+    </div>
+    <label>
+      <input type="checkbox" checked={job.with_british} on.change={job.set_with_british(checked)}/>
+      "It could be British (BSW, BSF or BA)"
+    </label>
+  </section>
+}
+
+view Entry(reading: Reading) {
+  // When the readings conflict, this shows which of them could be the wrong one.
+  live blocked = if job.running.is_empty() {
+    job.evidence.running_without(reading, job.threads)
+  } else {
+    []
+  }
+
+  <li>
+    <div>
+      <strong>{reading_text(reading)}</strong>
+      <small>{allowance_text(reading)}</small>
+      if not @blocked.is_empty() {
+        <small class="danger">"Without this, {either(@blocked)} would fit."</small>
+      }
+    </div>
+    <button
+      class="icon ghost"
+      aria-label="Remove {reading_text(reading)}"
+      on.click={remove(reading)}
+    >
+      <Icon name={icons.x}/>
+    </button>
+  </li>
+}
+
+action remove(reading: Reading) {
+  overlap if running
+
+  bolt_number = job.bolt_number
+  job.remove(reading)
+  if not await toasts.show_with_button("Removed: {reading_text(reading)}", "Undo") { return }
+  if job.bolt_number == bolt_number {
+    job.record(reading)
+  } else {
+    toasts.show("That reading was of the last bolt, so it wasn’t put back.")
+  }
+}
+
+action start_new_bolt() {
+  skip if running
+
+  if await dialog.confirm(
+    "Start on a new bolt?",
+    detail: "Your tools and nuts stay on the bench.",
+    accept: "Clear the readings",
+  ) {
+    job.start_new_bolt()
+    Window.focus("question")
+  }
+}

@@ -1,0 +1,62 @@
+import test_tabs { css, open_tab }
+import ../steps { open_with, record_diameter, record_ridges, running }
+
+with test_tabs
+
+test "a reading can be removed, and put back" {
+  tab = open_with(["Ruler"])
+  record_diameter(tab, "8")
+  record_ridges(tab, "18", "1 in")
+  expect tab.texts(css("#readings strong")) == ["8 mm across", "18 ridges in 1 in"]
+  expect tab.texts(css("#readings small")) == ["By ruler, ± 0.5 mm", "By ruler, ± 0.0313 in"]
+  tab.click("Remove 8 mm across")
+  expect running(tab) == ["5/16-18 UNC", "9/16-18 UNF", "5/8-18 UNF"]
+  tab.click("Undo")
+  expect running(tab) == ["5/16-18 UNC"]
+}
+
+test "a new bolt asks first, and never inherits the last one's readings" {
+  tab = open_with(["Ruler"])
+  record_diameter(tab, "8")
+  record_ridges(tab, "16", "20")
+  tab.click("Remove 8 mm across")
+  tab.click("New bolt")
+  tab.click("Cancel")
+  expect tab.count(css("#readings li")) == 1
+  tab.click("New bolt")
+  tab.click("Clear the readings")
+  tab.click("Undo")
+  expect tab.count(css("#readings li")) == 0 and tab.is_visible("How thick is the bolt?")
+}
+
+test "wear and British threads widen the field, without emptying a half-filled form" {
+  tab = open_with(["Calipers"])
+  record_diameter(tab, "5.9")
+  tab.type("Ridges counted", "20")
+  expect running(tab) == ["M6 × 1", "M6 × 0.75"]
+  tab.click("Rusty or worn")
+  expect running(tab) == ["M6 × 1", "M6 × 0.75", "1/4-20 UNC", "1/4-28 UNF"]
+  tab.click("Crisp")
+  tab.click("It could be British (BSW, BSF or BA)")
+  expect running(tab) == ["M6 × 1", "0 BA", "M6 × 0.75"]
+  expect tab.value("Ridges counted") == "20"
+}
+
+test "readings that conflict each say what they rule out" {
+  tab = open_with(["Calipers"])
+  record_diameter(tab, "6.9")
+  record_ridges(tab, "13", "25.4")
+  expect tab.texts(css("#readings .danger"))
+    == ["Without this, 1/2-13 UNC would fit.", "Without this, M7 × 1 would fit."]
+}
+
+test "two tabs add to the same readings, and none is listed twice" {
+  tab = open_with(["Ruler"])
+  other = open_tab("/")
+  record_diameter(tab, "8")
+  record_ridges(other, "16", "20")
+  tab.click("Take another reading")
+  record_diameter(tab, "8.0")
+  expect tab.is_visible("That’s already recorded.")
+  expect tab.texts(css("#readings strong")) == ["8 mm across", "16 ridges in 20 mm"]
+}
