@@ -6,6 +6,7 @@ import ./views/bolt_card { BoltCard }
 import ./views/pictures { Bolt }
 import ./views/question_card { QuestionCard }
 import ./views/running_card { RunningCard }
+import ./views/verdict_card { VerdictCard }
 
 view Page() {
   <div>
@@ -28,6 +29,7 @@ view Page() {
         if job.is_bench_ready or not job.evidence.readings.is_empty() { <BoltCard/> }
       </div>
       <div class="stack">
+        <VerdictCard/>
         <RunningCard/>
       </div>
     </main>

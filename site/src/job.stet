@@ -30,6 +30,7 @@ pub live unit = @saved.value.unit
 
 pub live threads = catalog.threads(@with_british)
 pub live running = @evidence.running(@threads)
+pub live verdict = @evidence.verdict(@threads)
 pub live question = @bench.next_question(@evidence, @threads)
 
 pub fn set_tool(tool: Tool, is_at_hand: Bool) {

@@ -79,5 +79,5 @@ view Asking() {
 fn record(reading: Reading) {
   if job.evidence.readings.has(reading) { return toasts.show("That’s already recorded.") }
   job.record(reading)
-  Window.focus("question")
+  Window.focus(if job.question is none { "verdict" } else { "question" })
 }

@@ -1,0 +1,114 @@
+// The answer: a size to buy, or why there isn't one yet.
+import ../job
+import ../rules/bench { question_worth_a_trip }
+import ../rules/catalog
+import ../rules/evidence { Evidence }
+import ../rules/length { decimal }
+import ../rules/thread { Thread }
+import ../wording { either, per_inch, rounded }
+
+pub view VerdictCard() {
+  if job.verdict == :several and (job.question is not none or not job.is_bench_ready) { return }
+
+  <section
+    id="verdict"
+    class="card stack"
+    class.found={job.verdict is :found(_)}
+    tabindex="-1"
+    aria-label="Result"
+  >
+    match job.verdict {
+      :found(thread) => <Found thread={thread}/>
+      :likely(thread) => <Likely thread={thread}/>
+      :several => <Tie/>
+      :nothing_fits => <NothingFits/>
+    }
+    <Cautions/>
+  </section>
+}
+
+view Found(thread: Thread) {
+  <hgroup><p>"The size to buy"</p><h2 class="size">{thread.name}</h2></hgroup>
+  <dl>
+    <div>
+      <dt>"Diameter"</dt>
+      <dd>{rounded(thread.diameter, :millimeters)}</dd>
+      <dd>{rounded(thread.diameter, :inches)}</dd>
+    </div>
+    <div>
+      <dt>"Pitch"</dt>
+      <dd>{rounded(thread.pitch.step(), :millimeters)}</dd>
+      <dd>"{decimal(per_inch(thread.pitch), 1)} per inch"</dd>
+    </div>
+    <div>
+      <dt>"Series"</dt>
+      <dd>{thread.family.label}</dd>
+      <dd>"{decimal(thread.family.angle, 1)}° ridges"</dd>
+    </div>
+  </dl>
+  <p class="muted">
+    "Take the old bolt along to match its length, head and strength. "
+    "The new one should turn all the way in by hand."
+  </p>
+}
+
+view Likely(thread: Thread) {
+  <hgroup><p>"Likely, but not confirmed"</p><h2 class="size">{thread.name}</h2></hgroup>
+  <p>
+    "It’s the only listed thread that fits. "
+    "To be sure, it takes both a diameter and a pitch, or a nut that spins on snugly."
+  </p>
+  if job.question is none { <Errand/> }
+}
+
+view Tie() {
+  <hgroup>
+    <p>"Too close to call with what’s on your bench"</p><h2>{either(job.running)}</h2>
+  </hgroup>
+  <Errand/>
+}
+
+view Errand() {
+  <p id="errand">
+    match question_worth_a_trip(job.evidence, job.threads) {
+      some(:diameter(_)) => "Borrow some calipers, and measure the diameter."
+      some(:ridges(:ruler) | :leaf) => "Find a ruler, and count the ridges."
+      some(:ridges(_)) => "Borrow some calipers, and count the ridges between their jaws."
+      some(:trial(nut)) => "Get a single {nut.name} nut, add it to your bench, and try it."
+      none => if job.running is [a, b] and a.is_same_size(b) {
+        "They differ only in the angle of their ridges, which these tools can’t see. "
+        "Go by where the machine was made."
+      } else {
+        "Count over more ridges if you can. Or buy one bolt of each, and try them by hand: "
+        "use the thickest that turns all the way in."
+      }
+    }
+  </p>
+}
+
+view NothingFits() {
+  live if_worn = Evidence { ..job.evidence, wear: :rough }.running(job.threads)
+
+  <hgroup><p>"No match"</p><h2>"No listed thread fits every reading"</h2></hgroup>
+  <p>
+    "Check your readings, and remove any that are wrong. If they’re right, it may be a pipe, "
+    "bicycle, left-hand or special thread, or outside 1.5 to 30 mm."
+  </p>
+  if not @if_worn.is_empty() {
+    <p class="alert warning">"If the ridges are rusty or worn, {either(@if_worn)} would fit."</p>
+  }
+}
+
+view Cautions() {
+  live british = job.evidence.running(catalog.all).filter(thread => not job.running.has(thread))
+  live miscounted = job.evidence.one_ridge_away(job.threads)
+
+  if not @british.is_empty() {
+    <p class="alert warning">"If the machine is old and British, {either(@british)} would fit."</p>
+  }
+  if not @miscounted.is_empty() {
+    <p class="alert warning">
+      "Count twice. If you’re out by one ridge, {either(@miscounted)} would fit."
+    </p>
+  }
+}

@@ -1,0 +1,69 @@
+import test_tabs { BrowserTab, css }
+import ../steps { add_nut, open_with, record_diameter, record_ridges, record_trial }
+
+with test_tabs
+
+fn verdict(tab: BrowserTab) -> List<Text> { tab.texts(css("#verdict hgroup > *")) }
+
+fn cautions(tab: BrowserTab) -> List<Text> { tab.texts(css("#verdict .alert")) }
+
+test "the size to buy is given in both systems" {
+  tab = open_with(["Ruler"])
+  record_diameter(tab, "8")
+  expect verdict(tab) == []
+  record_ridges(tab, "18", "25.5")
+  expect verdict(tab) == ["The size to buy", "5/16-18 UNC"] and tab.is_focused(css("#verdict"))
+  expect tab.texts(css("#verdict dd"))
+    == ["7.938 mm", "0.3125 in", "1.411 mm", "18 per inch", "Inch coarse", "60° ridges"]
+  expect cautions(tab) == ["If the machine is old and British, 5/16-18 BSW would fit."]
+
+  tab.click("It could be British (BSW, BSF or BA)")
+  expect verdict(tab)[1] == "5/16-18 UNC or 5/16-18 BSW" and cautions(tab) == []
+  expect tab.has_text(css("#errand"), "Go by where the machine was made.")
+}
+
+test "a size is withdrawn when its nut binds" {
+  tab = open_with(["Ruler"], nuts: ["M8 × 1.25"])
+  record_diameter(tab, "8")
+  record_ridges(tab, "16", "20")
+  expect verdict(tab) == ["The size to buy", "M8 × 1.25"]
+  tab.click("Take another reading")
+  tab.click("Nut")
+  record_trial(tab, "Starts, then binds", turns: "3")
+  expect verdict(tab)[0] == "No match"
+}
+
+test "a tie is settled by the nut that the page sends for" {
+  tab = open_with(["Ruler"])
+  record_diameter(tab, "5")
+  record_ridges(tab, "20", "16")
+  expect verdict(tab)[1] == "#10-32 UNF or M5 × 0.8"
+  expect tab.is_visible("Get a single #10-32 UNF nut, add it to your bench, and try it.")
+  tab.click("Change tools")
+  add_nut(tab, "#10-32 UNF")
+  tab.press("escape")
+  tab.click("Start measuring")
+  record_trial(tab, "Won’t start")
+  expect verdict(tab) == ["The size to buy", "M5 × 0.8"]
+}
+
+test "a diameter alone isn't enough to buy on" {
+  tab = open_with(["Micrometer"])
+  record_diameter(tab, "6.9")
+  expect verdict(tab) == ["Likely, but not confirmed", "M7 × 1"]
+  expect tab.is_visible("Find a ruler, and count the ridges.")
+}
+
+test "a count that one ridge would change comes with a warning" {
+  tab = open_with(["Ruler"])
+  record_diameter(tab, "12.5")
+  record_ridges(tab, "11", "19.5")
+  expect cautions(tab) == ["Count twice. If you’re out by one ridge, 1/2-13 UNC would fit."]
+}
+
+test "a bolt that's too thin for any size may just be worn" {
+  tab = open_with(["Calipers"])
+  record_diameter(tab, "6.55")
+  expect verdict(tab)[0] == "No match"
+  expect cautions(tab) == ["If the ridges are rusty or worn, M7 × 1 would fit."]
+}
