@@ -1,4 +1,4 @@
-import test_tabs { css, open_tab, role }
+import test_tabs { css, open_tab, role, wait }
 import ./steps { open_with, record_diameter, record_ridges, record_trial, running }
 
 with test_tabs
@@ -85,4 +85,16 @@ test "a trial needs its turns, and one nut's answer isn't carried over to anothe
   expect not tab.is_disabled("Record")
   tab.type("Nut to try", "M8 × 1.25")
   expect tab.is_disabled("Record")
+}
+
+test "the chart lights up the threads that are left, and closes in on them" {
+  tab = open_with(["Ruler"])
+  expect tab.count(css(".dot:not(.out)")) == 85
+  record_diameter(tab, "8")
+  record_ridges(tab, "16", "20")
+  wait(1s)
+  expect tab.texts(css(".names text:not(.out)")) == ["M8 × 1.25"]
+  expect tab.attribute(css(".dot.metric:not(.out)"), "style")
+    == "transform: translate(230px, 135px);"
+  expect tab.count(css("polygon.band")) == 2
 }

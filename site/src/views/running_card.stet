@@ -5,6 +5,7 @@ import ../job
 import ../rules/length { in_unit }
 import ../rules/thread { Thread }
 import ../wording { per_inch }
+import ./thread_chart { ThreadChart }
 
 data Row { name: Text, millimeters: F64, inches: F64, pitch: F64, per_inch: F64 }
 pub Row is fields.Fields
@@ -22,6 +23,7 @@ fn row_for(thread: Thread) -> Row {
 pub view RunningCard() {
   <section id="running" class="card stack">
     <h2 aria-live="polite">"{job.running.size} of {job.threads.size} threads in the running"</h2>
+    <ThreadChart/>
     if not job.evidence.readings.is_empty() and not job.running.is_empty() { <RunningTable/> }
   </section>
 }

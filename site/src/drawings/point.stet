@@ -1,0 +1,6 @@
+pub data Point { x: F64, y: F64 }
+
+// Writes the `points` of an SVG polygon.
+pub fn points_text(points: [Point]) -> Text {
+  points.map(point => "{point.x.to_fixed(1)},{point.y.to_fixed(1)}").join(" ")
+}
