@@ -12,5 +12,6 @@ main > .stack { --gap: 1.25rem; min-width: 0 }
 
 @media (max-width: 56rem) {
   main { grid-template-columns: minmax(0, 1fr) }
+  main.answered > :last-child { order: -1 }
   .banner svg { display: none }
 }

@@ -3,6 +3,7 @@ import widgets/toasts
 import ./job
 import ./views/bench_card { BenchCard }
 import ./views/bolt_card { BoltCard }
+import ./views/lookalikes_card { LookalikesCard }
 import ./views/pictures { Bolt }
 import ./views/question_card { QuestionCard }
 import ./views/running_card { RunningCard }
@@ -22,15 +23,20 @@ view Page() {
         <svg viewBox="0 -52 340 104" aria-hidden="true"><Bolt/></svg>
       </div>
     </header>
-    <main>
+    <main class.answered={job.sized is not none}>
       <div class="stack">
         <BenchCard/>
         if job.is_bench_ready { <QuestionCard/> }
         if job.is_bench_ready or not job.evidence.readings.is_empty() { <BoltCard/> }
+        if job.sized is not none { <RunningCard/> }
       </div>
       <div class="stack">
         <VerdictCard/>
-        <RunningCard/>
+        if job.sized is some(own) {
+          <LookalikesCard key={own.name} own={own}/>
+        } else {
+          <RunningCard/>
+        }
       </div>
     </main>
     <toasts.ToastList/>

@@ -33,6 +33,9 @@ pub live running = @evidence.running(@threads)
 pub live verdict = @evidence.verdict(@threads)
 pub live question = @bench.next_question(@evidence, @threads)
 
+// The bolt's size, once that's known. UNC and Whitworth may still both be in the running.
+pub live sized = @running.first_where(first => @running.all(other => other.is_same_size(first)))
+
 pub fn set_tool(tool: Tool, is_at_hand: Bool) {
   @saved.change(job => {
     job.bench.tools.retain(other => other != tool)

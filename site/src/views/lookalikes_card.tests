@@ -1,0 +1,33 @@
+import test_tabs { BrowserTab, css }
+import ../steps { open_with, record_diameter, record_ridges }
+
+with test_tabs
+
+fn identify(diameter: Str, count: Str, span: Str) -> BrowserTab {
+  tab = open_with(["Calipers"])
+  record_diameter(tab, diameter)
+  record_ridges(tab, count, span)
+  tab
+}
+
+fn cells(tab: BrowserTab) -> List<Text> {
+  tab.texts(css("#lookalikes tbody :is(th, td)")).filter(cell => cell != "")
+}
+
+test "an M5 bolt's owner is warned that a #10-32 would spin into the nut" {
+  expect cells(identify("4.95", "20", "16"))[..3]
+    == ["#10-32 UNF", "Jams, or just goes on", "Spins on, 79% grip"]
+}
+
+// With 0.141 mm of wear, the usual clearance is 0.406 mm, which makes 2.4 turns.
+test "a 5/16-18 bolt's owner is told how soon an M8 nut binds, which wear delays" {
+  tab = identify("7.8", "18", "25.4")
+  expect cells(tab)[..3] == ["M8 × 1.25", "Binds in 2 turns", "Jams at once"]
+  expect cells(tab).size == 4 * 3
+  tab.click("Rusty or worn")
+  expect cells(tab)[1] == "Binds in 3 turns"
+}
+
+test "a thread may have no lookalikes" {
+  expect identify("6.9", "20", "20").is_visible("No other listed thread looks like this one.")
+}
