@@ -10,6 +10,8 @@ const convincing_grip = 20
 
 pub data Lookalike { thread: Thread, its_nut: Pairing, its_bolt: Pairing }
 
+pub fn Lookalike.is_bolt_worse(self) -> Bool { honesty(@its_bolt) < honesty(@its_nut) }
+
 // The most deceptive comes first, which is the one that goes furthest before anything feels wrong.
 pub fn lookalikes(own: Thread, wear: Wear, threads: [Thread]) -> List<Lookalike> {
   others = threads.filter(thread => thread != own).map(thread => Lookalike {

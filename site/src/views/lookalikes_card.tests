@@ -1,4 +1,4 @@
-import test_tabs { BrowserTab, css }
+import test_tabs { BrowserTab, css, wait }
 import ../steps { open_with, record_diameter, record_ridges }
 
 with test_tabs
@@ -30,4 +30,36 @@ test "a 5/16-18 bolt's owner is told how soon an M8 nut binds, which wear delays
 
 test "a thread may have no lookalikes" {
   expect identify("6.9", "20", "20").is_visible("No other listed thread looks like this one.")
+}
+
+test "the cutaway shows the worst pairing, and marks the clash only once the nut has bound" {
+  tab = identify("7.8", "18", "25.4")
+  expect tab.texts(css("#cutaway text")) == ["5/16-18 UNC bolt", "M8 × 1.25 nut"]
+  expect tab.has_text(
+    css("#cutaway"),
+    "slip 0.161 mm out of step with each turn, and wedge after about 2.4 turns",
+  )
+  expect tab.has_text(css("#cutaway"), "A slack pair may reach 3.3 turns.")
+  expect tab.count(css(".clash")) == 2
+
+  tab.click("Turn the nut")
+  expect tab.count(css(".clash")) == 0
+  wait(2s)
+  expect tab.texts(css("#turns")) == ["2.4 turns"] and tab.count(css(".clash")) == 2
+}
+
+test "the slider, or another pairing, interrupts a nut that's turning" {
+  tab = identify("4.95", "20", "16")
+  expect tab.texts(css("#cutaway text")) == ["#10-32 UNF bolt", "M5 × 0.8 nut"]
+  expect tab.has_text(css("#cutaway"), "only 79%") and tab.count(css(".clash")) == 0
+  tab.click("Turn the nut")
+  tab.type("Turns of the nut", "30")
+  wait(1s)
+  expect tab.texts(css("#turns")) == ["3.0 turns"]
+
+  tab.click("Turn the nut")
+  tab.click("Jams, or just goes on")
+  wait(1s)
+  expect tab.texts(css("#cutaway text")) == ["M5 × 0.8 bolt", "#10-32 UNF nut"]
+  expect tab.texts(css("#turns")) == ["0.5 turns"]
 }
