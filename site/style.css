@@ -27,3 +27,12 @@ html, body { background: var(--paper) }
 
 .drawing { display: block; width: 100%; background: var(--muted); border-radius: var(--radius) }
 .drawing text { fill: var(--foreground); text-anchor: middle }
+
+/* On a phone, the tables wrap instead of scrolling sideways. */
+@media (max-width: 34rem) {
+  .card { padding: 0.9rem }
+  .card :is(th, td) { padding-inline: 0.3rem; min-width: 0; font-size: 0.85rem }
+  .card th, .card th * { white-space: normal }
+  .card th button { padding-inline: 0; margin-inline: 0 }
+  .card th svg { display: none }
+}

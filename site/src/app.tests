@@ -31,7 +31,7 @@ test "a diameter and then a count of ridges narrow the field" {
   record_ridges(tab, "14", "20")
   expect tab.is_visible("1 of 85 threads in the running")
   expect tab.texts(css("#running tbody :is(th, td)")).filter(cell => cell != "")
-    == ["5/16-18 UNC", "7.94", "0.3125", "1.411", "18.0"]
+    == ["5/16-18 UNC", "7.94", "0.3125", "1.41", "18.0"]
 }
 
 test "a length is echoed with its tool's error, and a bad one can't be recorded" {
@@ -95,6 +95,19 @@ test "the chart lights up the threads that are left, and closes in on them" {
   wait(1s)
   expect tab.texts(css(".names text:not(.out)")) == ["M8 × 1.25"]
   expect tab.attribute(css(".dot.metric:not(.out)"), "style")
-    == "transform: translate(230px, 135px);"
+    == "transform: translate(190px, 120px);"
   expect tab.count(css("polygon.band")) == 2
+}
+
+test "the page and its tables fit a phone" {
+  tab = open_with(["Ruler", "Calipers", "Micrometer", "Pitch gauge"], nuts: ["M8 × 1.25"])
+  tab.resize(360, 740)
+  expect not tab.overflows_horizontally(css("html"))
+  record_diameter(tab, "11")
+  tab.click("Ridges")
+  record_ridges(tab, "14", "25.5")
+  expect not tab.overflows_horizontally(css("html"))
+  for table in [css("#running table"), css("#lookalikes table")] {
+    expect tab.bounding_box(table).width < 320.0
+  }
 }

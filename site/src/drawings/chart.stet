@@ -5,8 +5,8 @@ import ../rules/reading { Reading, leaf_error, span_error, tool_error }
 import ../rules/thread { Thread, Wear, undersize }
 import ./point { Point }
 
-pub const width = 460.0
-pub const height = 270.0
+pub const width = 380.0
+pub const height = 240.0
 
 const letter_width = 6.2
 const line_height = 13.0

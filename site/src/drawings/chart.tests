@@ -32,7 +32,7 @@ test "a thread that's alone is in the middle, and is named" {
   for thread in catalog.all {
     chart = Chart.around([thread])
     dot = chart.place(thread)
-    expect (dot.x.round(), dot.y.round()) == (230.0, 135.0)
+    expect (dot.x.round(), dot.y.round()) == (190.0, 120.0)
     expect chart.labels(catalog.all, [thread]).first()?.name == thread.name
   }
 }

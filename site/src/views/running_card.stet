@@ -31,28 +31,23 @@ pub view RunningCard() {
 view RunningTable() {
   live columns = [
     data_table.column("name", "Thread"),
-    data_table.column("millimeters", "Ø mm"),
-    data_table.column("inches", "Ø in"),
+    data_table.column("millimeters", "Dia. mm"),
+    data_table.column("inches", "Dia. inch"),
     data_table.column("pitch", "Pitch mm"),
     data_table.column("per_inch", "Per inch"),
   ]
-  live table =
-    data_table.table(job.running.map(row_for), row => row.name, @columns, is_paged: false)
+  live table = data_table.table(job.running.map(row_for), row => row.name, @columns)
 
-  <data_table.Table
-    table={@table}
-    label="Threads in the running"
-    cards={false}
-    style.max-height="20rem"
-  >
+  <data_table.Table table={@table} label="Threads in the running" cards={false}>
     view cell(row, field) {
       match field {
         "millimeters" => "{row.millimeters.to_fixed(2)}"
         "inches" => "{row.inches.to_fixed(4)}"
-        "pitch" => "{row.pitch.to_fixed(3)}"
+        "pitch" => "{row.pitch.to_fixed(2)}"
         "per_inch" => "{row.per_inch.to_fixed(1)}"
         else => <strong>{row.name}</strong>
       }
     }
   </data_table.Table>
+  if @table.page_count > 1 { <data_table.Footer table={@table}/> }
 }
