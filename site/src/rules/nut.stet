@@ -59,7 +59,7 @@ fn Pairing.travel(self, clearance: Int, height: Int) -> Travel {
   // the difference between an inch pitch and a metric one exact. 0.5774 is tan 30°.
   (nut, bolt) = (@nut.pitch, @bolt.pitch)
   drift = (nut.span * bolt.ridges - bolt.span * nut.ridges).abs()
-  if drift == 0 { return :runs_on }
+  if drift == 0 or @grip() == 0 { return :runs_on }
   play = clearance * 5774 / 10_000 * nut.ridges * bolt.ridges
   engaged = play * turn / drift
 
@@ -108,7 +108,7 @@ pub fn Pairing.allows(self, outcome: Outcome) -> Bool {
   proof if @nut.is_same_size(@bolt) { equal_pitches_have_equal_steps(@nut.pitch, @bolt.pitch) }
   match outcome {
     :wont_start => @may_stop_after(0)
-    :binds(turns) => @can_catch() and @grip() > 0 and @may_stop_after(turns)
+    :binds(turns) => @can_catch() and @may_stop_after(turns)
     :snug => @most_travel() == :runs_on and @tightest() <= makers_slack(@nut)
     :loose => @may_slip_over() or (@most_travel() == :runs_on and @loosest() >= makers_slack(@nut))
   }
@@ -119,8 +119,6 @@ fn Pairing.may_slip_over(self) -> Bool {
 }
 
 pub fn Pairing.usual_outcome(self) -> Outcome {
-  if @grip() == 0 { return :loose }
-
   match @usual_travel() {
     :wont_start => :wont_start
     :binds(tenths) => :binds(((tenths + turn / 2) / turn).clamp(1, 20))

@@ -39,6 +39,12 @@ test "a nut that's far too small only fails to start, and one that's far too lar
   expect pair("M8 × 1.25", "M4 × 0.7").allows(outcome) == (outcome == :loose)
 }
 
+test "ridges that don't reach each other can't bind, however their pitches differ" {
+  pairing = pair("M24 × 1.5", "7/8-9 UNC")
+  expect pairing.grip() == 0 and pairing.usual_travel() == :runs_on
+  expect pairing.allows(:loose) and not pairing.allows(:binds(2))
+}
+
 test "what usually happens is allowed, for every nut on every bolt" {
   wear = each(Wear.crisp, :used, :rough)
   for nut in catalog.all {

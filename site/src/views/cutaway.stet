@@ -70,6 +70,7 @@ fn story(pairing: Pairing) -> Text {
       drift = rounded((pairing.nut.pitch.step() - pairing.bolt.pitch.step()).abs(), :millimeters)
       "The ridges slip {drift} out of step with each turn, and wedge after about {turns_text(tenths)} turns. {spread(pairing)}"
     }
+    :runs_on if pairing.grip() == 0 => "The ridges don’t reach each other, so it holds nothing."
     :runs_on => "It spins right on, but {flaw(pairing)}"
   }
 }

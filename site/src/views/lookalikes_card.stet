@@ -24,6 +24,7 @@ fn fate(pairing: Pairing) -> Text {
   match pairing.usual_outcome() {
     :wont_start => if pairing.allows(:snug) { "Jams, or just goes on" } else { "Jams at once" }
     :binds(turns) => "Binds in {turns.with_noun("turn", "turns")}"
+    :loose if pairing.grip() == 0 => "Slips over"
     :snug | :loose => if pairing.grip() < 100 {
       "Spins on, {pairing.grip()}% grip"
     } else {
