@@ -3,9 +3,15 @@ import ./rules/length { Unit, decimal, in_unit, inch }
 import ./rules/reading { Reading, leaf_error, span_error, tool_error }
 import ./rules/thread { Pitch, Thread }
 
+// It rounds in whole numbers, since a float would take a half such as 1.5875 mm either way.
 pub fn rounded(length: Int, unit: Unit) -> Text {
-  "{decimal(in_unit(length, unit), if unit == :inches { 4 } else { 3 })} {unit.symbol}"
+  places = if unit == :inches { 4 } else { 3 }
+  last_place = unit.size / 10.pow(places)
+  nearest = (length + last_place / 2) / last_place * last_place
+  "{decimal(in_unit(nearest, unit), places)} {unit.symbol}"
 }
+
+expect rounded(inch / 16, :millimeters) == "1.588 mm"
 
 pub fn per_inch(pitch: Pitch) -> F64 { F64(pitch.ridges * inch) / F64(pitch.span) }
 
