@@ -11,19 +11,9 @@ import ./views/verdict_card { VerdictCard }
 
 view Page() {
   <div>
-    <header>
-      <div class="banner">
-        <hgroup>
-          <h1>"Name That Screw Thread"</h1>
-          <p>
-            "Identify an unmarked bolt with whatever is on your bench, "
-            "and steer clear of the near matches that strip."
-          </p>
-        </hgroup>
-        <svg viewBox="0 -52 340 104" aria-hidden="true"><Bolt/></svg>
-      </div>
-    </header>
+    <Banner/>
     <main class.answered={job.sized is not none}>
+      if job.is_example { <ExampleNotice/> }
       <div class="stack">
         <BenchCard/>
         if job.is_bench_ready { <QuestionCard/> }
@@ -39,7 +29,38 @@ view Page() {
         }
       </div>
     </main>
+    <footer>
+      "An inch is exactly 25.4 mm. Turns and grip are estimates, from ordinary makers’ tolerances. "
+      "For brakes, steering or lifting, get the part that the machine’s maker specifies."
+    </footer>
     <toasts.ToastList/>
     <dialog.ConfirmDialog/>
+  </div>
+}
+
+view Banner() {
+  <header>
+    <div class="banner">
+      <hgroup>
+        <h1>"Name That Screw Thread"</h1>
+        <p>
+          "Identify an unmarked bolt with whatever is on your bench, "
+          "and steer clear of the near matches that strip."
+        </p>
+      </hgroup>
+      <svg viewBox="0 -52 340 104" aria-hidden="true"><Bolt/></svg>
+    </div>
+  </header>
+}
+
+view ExampleNotice() {
+  fn leave() {
+    job.start_new_bolt()
+    Window.focus("bench-heading")
+  }
+
+  <div class="example row">
+    <span>"This is an example: a bolt that measures like an M8, and isn’t one."</span>
+    <button class="primary end" on.click={leave()}>"Identify your own bolt"</button>
   </div>
 }

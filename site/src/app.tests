@@ -111,3 +111,27 @@ test "the page and its tables fit a phone" {
     expect tab.bounding_box(table).width < 320.0
   }
 }
+
+test "the example can be seen from an empty bench, and leaves nothing behind" {
+  tab = open_tab("/")
+  tab.click("See an example")
+  expect tab.texts(css("#verdict h2")) == ["5/16-18 UNC"]
+  tab.click("Identify your own bolt")
+  expect tab.is_visible("85 of 85 threads in the running") and tab.is_disabled("Start measuring")
+  tab.click("Ruler")
+  expect not tab.is_visible("See an example")
+}
+
+test "saved text that can't be read gives an empty bench" {
+  tab = open_tab("/")
+  tab.store(:local, "job", `{"evidence":{"readings":[{"leaf":{"ridges":0,"span":5}}]}}`)
+  tab.reload()
+  expect tab.is_visible("85 of 85 threads in the running")
+}
+
+test "random use doesn't break the page" {
+  set_time_limit(120s)
+  tab = open_tab("/")
+  tab.click(each("See an example", "Ruler"))
+  tab.run_random_steps(150)
+}

@@ -4,7 +4,7 @@ import storage
 import ./rules/bench { Bench }
 import ./rules/catalog
 import ./rules/evidence { Evidence }
-import ./rules/length { Unit }
+import ./rules/length { Measure, Unit, micron, millimeter }
 import ./rules/reading { Reading, Tool }
 import ./rules/thread { Thread, Wear }
 
@@ -15,6 +15,7 @@ data Job {
   evidence: Evidence = Evidence {},
   with_british: Bool = false,
   unit: Unit = :millimeters,
+  is_example: Bool = false,
 }
 
 Job is Json
@@ -26,6 +27,7 @@ pub live is_bench_ready = @saved.value.is_bench_ready and not @bench.is_empty()
 pub live evidence = @saved.value.evidence
 pub live bolt_number = @saved.value.bolt_number
 pub live with_british = @saved.value.with_british
+pub live is_example = @saved.value.is_example
 pub live unit = @saved.value.unit
 
 pub live threads = catalog.threads(@with_british)
@@ -67,7 +69,26 @@ pub fn set_with_british(is_wanted: Bool) { @saved.change(job => job.with_british
 
 pub fn start_new_bolt() {
   @saved.change(job => {
+    // The example's tools aren't the person's own, so they go with its bolt.
+    if job.is_example { job = Job { bolt_number: job.bolt_number } }
     job.evidence = Evidence {}
     job.bolt_number += 1
+  })
+}
+
+// The classic mix-up: a 5/16 in bolt that measures like an M8.
+pub fn show_example() {
+  m8 = catalog.named("M8 × 1.25") else panic("M8 is in the catalog")
+  readings: List<Reading> = [
+    :diameter(:calipers, Measure { length: 7820 * micron, unit: :millimeters }),
+    :trial(m8, :binds(2)),
+    :ridges(:ruler, 17, Measure { length: 24 * millimeter, unit: :millimeters }),
+  ]
+  @saved.set(Job {
+    bench: Bench { tools: [:ruler, :calipers], nuts: [m8] },
+    is_bench_ready: true,
+    bolt_number: @bolt_number + 1,
+    evidence: Evidence { readings },
+    is_example: true,
   })
 }

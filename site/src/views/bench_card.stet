@@ -61,14 +61,24 @@ view Choices() {
     </Tile>
   </div>
   <NutDrawer/>
-  <button class="primary" disabled={job.bench.is_empty()} on.click={start_measuring()}>
-    "Start measuring" <Icon name={icons.arrow_right}/>
-  </button>
+  <div class="row">
+    <button class="primary" disabled={job.bench.is_empty()} on.click={start_measuring()}>
+      "Start measuring" <Icon name={icons.arrow_right}/>
+    </button>
+    if job.bench.is_empty() and job.evidence.readings.is_empty() {
+      <button class="end" on.click={show_example()}>"See an example"</button>
+    }
+  </div>
 }
 
 fn start_measuring() {
   job.set_bench_ready(true)
   Window.focus("question")
+}
+
+fn show_example() {
+  job.show_example()
+  Window.focus("verdict")
 }
 
 view Tile(title: Str, is_chosen: Bool, on.choose: Bool, children: view()) {
