@@ -82,14 +82,18 @@ pub fn Section.nut(self) -> List<Point> { outline(@front, @back, -2.0, x => @nut
 pub fn Section.clashes(self) -> List<Point> {
   if not @is_stuck { return [] }
 
+  // A nut that jams on the chamfer touches only at its mouth.
+  if @front > @chamfer_start() { return [@bolt_point(@front)] }
+
   flanks =
     samples(@front, @tip - @nut_pitch / 2.0).filter(x => @bolt_at(x).abs() < 0.1 * @bolt_pitch)
   [true, false].filter_map(is_rising => {
     side = flanks.filter(x => (@bolt_at(x + 1.0) > @bolt_at(x)) == is_rising)
-    tightest = try side.min_by(x => @gap(x))
-    Point { x: tightest, y: pitch_line - @bolt_at(tightest) }
+    @bolt_point(try side.min_by(x => @gap(x)))
   })
 }
+
+fn Section.bolt_point(self, x: F64) -> Point { Point { x, y: pitch_line - @bolt_at(x) } }
 
 fn samples(from: F64, to: F64) -> List<F64> {
   List.filled_by(401, i => from + (to - from) * F64(i) / 400.0)

@@ -1,4 +1,5 @@
 import ../rules/catalog
+import ../rules/lookalike { lookalikes }
 import ../rules/samples { size }
 
 fn least_gap(section: Section) -> F64 {
@@ -26,5 +27,16 @@ test "a bolt's own nut is drawn clear of it, all the way on" {
     section = Section(pairing, last_tenth(pairing))
     expect least_gap(section) > 0.0 and section.clashes() == []
     expect 0.0 < section.front < section.back < section.tip < width
+  }
+}
+
+test "every lookalike that stops has a mark where it does" {
+  for own in catalog.all {
+    for lookalike in lookalikes(own, :used, catalog.all) {
+      for pairing in [lookalike.its_nut, lookalike.its_bolt] {
+        clashes = Section(pairing, last_tenth(pairing)).clashes()
+        expect clashes.is_empty() == (pairing.usual_travel() == :runs_on)
+      }
+    }
   }
 }
