@@ -115,6 +115,6 @@ fn label_choices(name: Str, dot: Point, is_running: Bool) -> List<Label> {
 
 fn has_room(label: Label, dots: [Point], others: [Label]) -> Bool {
   half_width(label.name) <= label.center.x <= width - half_width(label.name)
-    and not dots.any(dot => label.touches(dot, 4.0))
+    and not dots.any(dot => label.touches(dot, 6.0))
     and not others.any(other => label.touches(other.center, half_width(other.name)))
 }
