@@ -30,6 +30,10 @@ pub fn from_fraction(top: u32, bottom: u32, unit: Unit) -> Length? {
     }
   }
 
+  claim every length: Length {
+    if bottom > 0 and length * bottom == top * unit.size { result == length }
+  }
+
   scaled = Int(top) * unit.size
   if bottom == 0 or scaled % bottom != 0 { return none }
   Length.of(scaled / bottom)

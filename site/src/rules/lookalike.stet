@@ -12,20 +12,36 @@ pub data Lookalike { thread: Thread, its_nut: Pairing, its_bolt: Pairing }
 
 pub fn Lookalike.is_bolt_worse(self) -> Bool { honesty(@its_bolt) < honesty(@its_nut) }
 
-// The most deceptive comes first, which is the one that goes furthest before anything feels wrong.
-pub fn lookalikes(own: Thread, wear: Wear, threads: [Thread]) -> List<Lookalike> {
-  others = threads.filter(thread => thread != own).map(thread => Lookalike {
+fn Lookalike.new(thread: Thread, own: Thread, wear: Wear) -> Lookalike {
+  Lookalike {
     thread,
     its_nut: Pairing { nut: thread, bolt: own, wear },
     // A bolt that's bought by mistake is a new one.
     its_bolt: Pairing { nut: own, bolt: thread, wear: :crisp },
-  })
+  }
+}
 
-  others
-    .filter(
-      it => looks_as_thick(it.thread, own) or seems_to_fit(it.its_nut) or seems_to_fit(it.its_bolt)
-    )
-    .sorted_by(it => min(honesty(it.its_nut), honesty(it.its_bolt)))
+// The most deceptive comes first, which is the one that goes furthest before anything feels wrong.
+pub fn lookalikes(own: Thread, wear: Wear, threads: [Thread]) -> List<Lookalike> {
+  found = mistakable(own, wear, threads).map(thread => Lookalike(thread, own, wear))
+  found.sorted_by(it => min(honesty(it.its_nut), honesty(it.its_bolt)))
+}
+
+fn mistakable(own: Thread, wear: Wear, threads: [Thread]) -> List<Thread> {
+  // Nobody is warned off their own size, and no wrong nut or bolt that could feel snug is left out.
+  claim not result.has(own)
+  claim every other in threads {
+    if other != own and not result.has(other) {
+      not Pairing { nut: other, bolt: own, wear }.allows(:snug)
+        and not Pairing { nut: own, bolt: other, wear: :crisp }.allows(:snug)
+    }
+  }
+
+  threads.filter(thread => {
+    pair = Lookalike(thread, own, wear)
+    thread != own
+      and (looks_as_thick(thread, own) or seems_to_fit(pair.its_nut) or seems_to_fit(pair.its_bolt))
+  })
 }
 
 fn looks_as_thick(a: Thread, b: Thread) -> Bool {
