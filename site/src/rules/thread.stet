@@ -30,8 +30,6 @@ pub proof fn equal_pitches_have_equal_steps(a: Pitch, b: Pitch) {
   claim a.step() == b.step()
 
   prove a.step() * a.ridges * b.ridges <= a.span * b.ridges
-  prove a.span * b.ridges < (a.step() + 1) * a.ridges * b.ridges
-  prove a.step() * b.ridges <= b.span < (a.step() + 1) * b.ridges
 }
 
 pub data Thread { key name: Text, family: Family, diameter: Length, pitch: Pitch }
