@@ -1,4 +1,4 @@
-import test_tabs { css, open_tab, role, wait }
+import test_tabs { BrowserTab, css, open_tab, role, wait }
 import ./steps { open_with, record_diameter, record_ridges, record_trial, running }
 
 with test_tabs
@@ -145,4 +145,32 @@ test "a count that's too short is asked for again by calipers, with the reason" 
   )
   record_ridges(tab, "6", "6")
   expect running(tab) == ["M8 × 1"]
+}
+
+fn pixel(tab: BrowserTab, target: Str, name: Str) -> F64? {
+  (try (try tab.attribute(target, name)).to_float()).round()
+}
+
+// The chart is centered on 8 mm by 1.25 mm. There the ruler allows diameters from 7.5 to 8.8675 mm
+// on a used bolt, and pitches from 1.219 to 1.281 mm.
+test "the chart's ticks and bands are where the readings put them" {
+  tab = open_with(["Ruler"])
+  record_diameter(tab, "8")
+  record_ridges(tab, "16", "20")
+  expect pixel(tab, css(".axes text", text: "8"), "x") == 190.0
+  expect pixel(tab, css(".axes text", text: "1.25"), "y") == 120.0
+  expect tab.count(css(`.band[points^="143.3,0.0"][points*="264.6,120.0"]`)) == 1
+  expect tab.count(css(`.band[points="0.0,110.1 380.0,110.1 380.0,130.1 0.0,130.1"]`)) == 1
+}
+
+test "each answer about a nut is recorded as it was given" {
+  (feel, turns, recorded) = each(
+    ("Won’t start", "", "M6 × 1 nut won’t start"),
+    ("Starts, then binds", "3", "M6 × 1 nut binds after 3 turns"),
+    ("Spins on, snug", "", "M6 × 1 nut spins on, snug"),
+    ("Goes on, but loose", "", "M6 × 1 nut goes on, but loose"),
+  )
+  tab = open_with([], nuts: ["M6 × 1"])
+  record_trial(tab, feel, turns: turns)
+  expect tab.texts(css("#readings strong")) == [recorded]
 }
