@@ -36,7 +36,7 @@ whose pages are experimental.
 
 The brief left these open:
 - A size is "the size to buy" only with a diameter and a pitch, or a snug nut. Before that it's "likely".
-- A nut that spins on doesn't settle it alone, since an M5 nut also spins onto a #10-32 bolt.
+- A nut that spins on keeps every thread that it could spin onto, so an M5 nut keeps #10-32 too.
 - A count of ridges is taken as exact, but the result warns if one more or fewer would let in another size.
 - British threads are off at first, since these tools can't tell most Whitworth sizes from UNC. The
   result still says when one would fit.
