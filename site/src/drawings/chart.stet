@@ -2,7 +2,7 @@
 // that small screws get as much room as large bolts.
 import ../rules/length { micron, millimeter }
 import ../rules/reading { Reading, leaf_error, span_error, tool_error }
-import ../rules/thread { Thread, Wear, undersize }
+import ../rules/thread { Pitch, Thread, Wear, undersize }
 import ./point { Point }
 
 pub const width = 380.0
@@ -75,7 +75,8 @@ fn Chart.diameter_band(self, across: Int, error: Int, wear: Wear) -> List<Point>
   for piece in 0..=24 {
     exact = @steps.low * (@steps.high / @steps.low).pow(F64(piece) / 24.0)
     step = exact.to_int() else panic("a pitch is finite")
-    outline.push(Point { x: @x(across + error + undersize(step, wear)), y: @y(step) })
+    thickest = across + error + undersize(Pitch { ridges: 1, span: step }, wear)
+    outline.push(Point { x: @x(thickest), y: @y(step) })
   }
 
   outline

@@ -53,6 +53,30 @@ pub fn Reading.fits(self, thread: Thread, wear: Wear) -> Bool {
   }
 }
 
+// The proofs below use README.md's figures, written out again so that a slip in the code's own
+// can't pass. A millimeter is 10,000,000 units, and an inch is 254,000,000.
+spec fn stated_error(tool: Tool, unit: Unit) -> Int {
+  match tool {
+    :ruler => if unit == :inches { 254_000_000 / 32 } else { 5_000_000 }
+    :calipers => if unit == :inches { 2 * 254_000 } else { 500_000 }
+    :micrometer => if unit == :inches { 5 * 25_400 } else { 100_000 }
+  }
+}
+
+// Whether a bolt of this thread may be `actual` across: never over its size, and under it by at
+// most 0.08 mm and a share of its pitch, with nothing rounded.
+spec fn may_measure(thread: Thread, wear: Wear, actual: Int) -> Bool {
+  percent = match wear {
+    :crisp => 13
+    :used => 23
+    :rough => 38
+  }
+
+  shortfall = thread.diameter - actual
+  0 <= shortfall
+    and (shortfall - 800_000) * 100 * thread.pitch.ridges <= percent * thread.pitch.span
+}
+
 // However far within its allowance a bolt has worn, a diameter that's read within the tool's error
 // never rules out its thread.
 pub proof fn honest_diameter_fits(
@@ -62,8 +86,8 @@ pub proof fn honest_diameter_fits(
   tool: Tool,
   across: Measure,
 ) {
-  require thread.thinnest(wear) <= actual <= thread.diameter
-  require (across.length - actual).abs() <= tool_error(tool, across.unit)
+  require may_measure(thread, wear, actual)
+  require (across.length - actual).abs() <= stated_error(tool, across.unit)
   claim Reading.diameter(tool, across).fits(thread, wear)
 }
 
@@ -72,8 +96,8 @@ pub proof fn fitting_diameter_is_honest(thread: Thread, wear: Wear, tool: Tool, 
   require Reading.diameter(tool, across).fits(thread, wear)
 
   spec actual = min(max(across.length, thread.thinnest(wear)), thread.diameter)
-  claim thread.thinnest(wear) <= actual <= thread.diameter
-  claim (across.length - actual).abs() <= tool_error(tool, across.unit)
+  claim may_measure(thread, wear, actual)
+  claim (across.length - actual).abs() <= stated_error(tool, across.unit)
 }
 
 // Where the counted ridges take up exactly `actual`, the reading fits just when it's within the

@@ -27,6 +27,12 @@ test "wear explains a thin bolt, and never a thick one" {
   expect not is_across("M6 × 1", :calipers, "6.06", wear: :rough)
 }
 
+// 13% of 1/13 in is 0.254 mm exactly, so the thinnest crisp bolt is 12.366 mm across.
+test "an inch bolt at the very end of its allowance isn't lost to rounding" {
+  expect is_across("1/2-13 UNC", :micrometer, "12.356")
+  expect not is_across("1/2-13 UNC", :micrometer, "12.3559999")
+}
+
 test "13 ridges to the inch make exactly 25.4 mm" {
   expect has_ridges("1/2-13 UNC", 13, "25.9") and not has_ridges("1/2-13 UNC", 13, "25.9000001")
   expect has_ridges("1/2-13 UNC", 13, "24.9") and not has_ridges("1/2-13 UNC", 13, "24.8999999")

@@ -21,7 +21,7 @@ pub type Ridges = Int where 1 <= it <= 200
 pub data Pitch { ridges: Ridges, span: Length }
 pub Pitch is Json
 
-// The distance from one ridge to the next, rounded down. It sizes the allowances, and is never
+// The distance from one ridge to the next, rounded down. It sizes a nut's clearance, and is never
 // used to compare two pitches.
 pub fn Pitch.step(self) -> Int { @span / @ridges }
 
@@ -55,6 +55,9 @@ pub fn Wear.loss(self, step: Int) -> Int { step * @percent / 100 }
 
 // How much thinner than its name a bolt of this pitch may be. Even a new one is made small: the
 // first two terms approximate the limits of the ordinary classes of fit, ISO 6g and Unified 2A.
-pub fn undersize(step: Int, wear: Wear) -> Int { 80 * micron + step * 13 / 100 + wear.loss(step) }
+// It rounds only once, so no whole length falls between it and the exact allowance.
+pub fn undersize(pitch: Pitch, wear: Wear) -> Int {
+  80 * micron + pitch.span * (13 + wear.percent) / (100 * pitch.ridges)
+}
 
-pub fn Thread.thinnest(self, wear: Wear) -> Int { @diameter - undersize(@pitch.step(), wear) }
+pub fn Thread.thinnest(self, wear: Wear) -> Int { @diameter - undersize(@pitch, wear) }
