@@ -100,18 +100,44 @@ pub proof fn fitting_diameter_is_honest(thread: Thread, wear: Wear, tool: Tool, 
   claim (across.length - actual).abs() <= stated_error(tool, across.unit)
 }
 
-// Where the counted ridges take up exactly `actual`, the reading fits just when it's within the
-// tool's error of that, whatever the wear.
+// Where the counted ridges take up exactly `top / bottom`, which needn't be whole, the reading fits
+// just when it's within the tool's error of that, whatever the wear.
 pub proof fn count_fits_within_error(
   thread: Thread,
   wear: Wear,
   count: Ridges,
-  actual: Int,
+  top: Int,
+  bottom: Int,
   tool: Tool,
   span: Measure,
 ) {
-  require actual * thread.pitch.ridges == count * thread.pitch.span
+  require bottom > 0 and top * thread.pitch.ridges == count * thread.pitch.span * bottom
 
-  spec is_honest = (span.length - actual).abs() <= span_error(tool, span.unit)
+  spec error = if tool == :ruler { stated_error(tool, span.unit) } else { 2_000_000 }
+  spec is_honest = (span.length - error) * bottom <= top <= (span.length + error) * bottom
   claim Reading.ridges(tool, count, span).fits(thread, wear) == is_honest
+
+  prove span_error(tool, span.unit) == error
+  compare_ratios(span.length - error, top, bottom, count * thread.pitch.span, thread.pitch.ridges)
+  compare_ratios(span.length + error, top, bottom, count * thread.pitch.span, thread.pitch.ridges)
+}
+
+// A length compares the same way with two ratios that are equal.
+proof fn compare_ratios(length: Int, top: Int, bottom: Int, other_top: Int, other_bottom: Int) {
+  require bottom > 0 and other_bottom > 0 and top * other_bottom == other_top * bottom
+  claim (length * bottom <= top) == (length * other_bottom <= other_top)
+  claim (length * bottom >= top) == (length * other_bottom >= other_top)
+}
+
+// A leaf fits just when the thread's pitch is from 97.5% to 102.5% of its own, whatever the wear.
+pub proof fn leaf_fits_within_error(thread: Thread, wear: Wear, leaf: Pitch) {
+  // These are the two pitches, over one denominator.
+  spec actual = thread.pitch.span * leaf.ridges
+  spec marked = leaf.span * thread.pitch.ridges
+  claim Reading.leaf(leaf).fits(thread, wear) == (975 * marked <= 1000 * actual <= 1025 * marked)
+}
+
+// Whoever has the right leaf in hand never loses their thread by it.
+pub proof fn own_leaf_fits(thread: Thread, wear: Wear) {
+  claim Reading.leaf(thread.pitch).fits(thread, wear)
 }

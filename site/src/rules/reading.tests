@@ -38,6 +38,12 @@ test "13 ridges to the inch make exactly 25.4 mm" {
   expect has_ridges("1/2-13 UNC", 13, "24.9") and not has_ridges("1/2-13 UNC", 13, "24.8999999")
 }
 
+// Five ridges take up 5/13 in, which is 9.76923076… mm.
+test "a distance that isn't a whole number of units is compared without rounding" {
+  expect has_ridges("1/2-13 UNC", 5, "10.2692307") and not has_ridges("1/2-13 UNC", 5, "10.2692308")
+  expect has_ridges("1/2-13 UNC", 5, "9.2692308") and not has_ridges("1/2-13 UNC", 5, "9.2692307")
+}
+
 test "a metric bolt can be counted on an inch ruler" {
   expect has_ridges("M8 × 1.25", 20, "1 in") and not has_ridges("M8 × 1.25", 18, "1 in")
 }
