@@ -57,11 +57,23 @@ pub fn Evidence.verdict(self, threads: [Thread]) -> Verdict {
   // Nobody is sent to buy the size of a nut that bound, whatever else they measured.
   claim if result.thread() is some(named) { not @has_bound(named) }
 
+  // A size that's named is the size to buy just when it's confirmed, and otherwise only likely.
+  claim if result.thread() is not none { (result is :found(_)) == @is_confirmed() }
+
   match @running(threads) {
     [] => :nothing_fits
     [only] => if @is_thorough() { :found(only) } else { :likely(only) }
     else => :several
   }
+}
+
+// It takes a diameter and a pitch, which a count or a leaf gives, or else a snug nut.
+spec fn Evidence.is_confirmed(self) -> Bool {
+  diameter = any reading in @readings { reading is :diameter(_, _) }
+  count = any reading in @readings { reading is :ridges(_, _, _) }
+  leaf = any reading in @readings { reading is :leaf(_) }
+  snug_nut = any reading in @readings { reading is :trial(_, :snug) }
+  (diameter and (count or leaf)) or snug_nut
 }
 
 pub fn Evidence.has_diameter(self) -> Bool { @readings.any(reading => reading is :diameter(_, _)) }

@@ -22,6 +22,13 @@ test "a diameter alone only makes a size likely, and a snug nut confirms it" {
   expect Evidence { readings: [diameter, :trial(m7, :snug)] }.verdict(usual) == :found(m7)
 }
 
+test "a leaf confirms a diameter, but a pitch alone only makes a size likely" {
+  (m7, m30) = (size("M7 × 1"), size("M30 × 3.5"))
+  expect Evidence { readings: [across(:calipers, "6.9"), :leaf(m7.pitch)] }.verdict(usual)
+    == :found(m7)
+  expect Evidence { readings: [:leaf(m30.pitch), ridges(10, "35")] }.verdict(usual) == :likely(m30)
+}
+
 test "a nut that binds overrules measurements that match it, and even a trial that went well" {
   m8 = size("M8 × 1.25")
   bound = Reading.trial(m8, :binds(each(1..=20)))

@@ -54,6 +54,16 @@ test "a diameter alone isn't enough to buy on" {
   expect tab.is_visible("Find a ruler, and count the ridges.")
 }
 
+test "a diameter and a gauge's leaf are enough to buy on" {
+  tab = open_with(["Micrometer", "Pitch gauge"])
+  record_diameter(tab, "6.9")
+  expect verdict(tab) == ["Likely, but not confirmed", "M7 × 1"]
+  tab.type("The leaf that seats", "1 mm")
+  tab.click("Record")
+  expect verdict(tab) == ["The size to buy", "M7 × 1"]
+  expect tab.texts(css("#readings small")) == ["By micrometer, ± 0.01 mm", "By gauge, ± 2.5%"]
+}
+
 test "a count that one ridge would change comes with a warning" {
   tab = open_with(["Ruler"])
   record_diameter(tab, "12.5")
