@@ -27,11 +27,16 @@ pub fn Evidence.admits(self, thread: Thread) -> Bool {
   @readings.all(reading => reading.fits(thread, @wear))
 }
 
-// Whether a nut of this thread's size has bound on the bolt, after any number of turns.
-spec fn Evidence.has_bound(self, thread: Thread) -> Bool {
-  any reading in @readings {
-    reading is :trial(nut, :binds(_)) and nut.is_same_size(thread)
-  }
+// Whether a nut of this thread's size has bound on the bolt, after any number of turns or none.
+pub spec fn Evidence.has_bound(self, thread: Thread) -> Bool {
+  any reading in @readings { is_bound_nut(reading, thread) }
+}
+
+// It compares the sizes itself, so that a slip in `is_same_size` can't empty the claims.
+spec fn is_bound_nut(reading: Reading, thread: Thread) -> Bool {
+  reading is :trial(nut, :binds(_) | :wont_start)
+    and nut.diameter == thread.diameter
+    and nut.pitch.span * thread.pitch.ridges == thread.pitch.span * nut.pitch.ridges
 }
 
 pub fn Evidence.running(self, threads: [Thread]) -> List<Thread> {
@@ -86,18 +91,71 @@ fn Evidence.is_thorough(self) -> Bool {
   (@has_diameter() and @has_pitch()) or @readings.any(reading => reading is :trial(_, :snug))
 }
 
+// The page's warnings name sizes too, and each takes them from one of the four functions below.
+
 // The threads that would be in the running if one reading hadn't been taken.
 pub fn Evidence.running_without(self, doubted: Reading, threads: [Thread]) -> List<Thread> {
+  claim every thread: Thread {
+    result.has(thread)
+      == (threads.has(thread)
+        and every reading in @readings { reading == doubted or reading.fits(thread, @wear) })
+  }
+
+  // The size of a nut that bound comes back only when that very trial is the one in doubt.
+  claim every thread in result {
+    every reading in @readings {
+      if is_bound_nut(reading, thread) { reading == doubted }
+    }
+  }
+
   readings = @readings.filter(reading => reading != doubted)
   Evidence { readings, wear: @wear }.running(threads)
+}
+
+// The threads that would be in the running if the ridges were rusty or worn.
+pub fn Evidence.running_if_worn(self, threads: [Thread]) -> List<Thread> {
+  claim every thread: Thread {
+    result.has(thread)
+      == (threads.has(thread) and every reading in @readings { reading.fits(thread, :rough) })
+  }
+
+  claim every thread in result { not @has_bound(thread) }
+
+  Evidence { readings: @readings, wear: :rough }.running(threads)
+}
+
+// The threads that would be in the running if all the known ones were considered.
+pub fn Evidence.overlooked(self, considered: [Thread], known: [Thread]) -> List<Thread> {
+  claim every thread: Thread {
+    result.has(thread) == (known.has(thread) and not considered.has(thread) and @admits(thread))
+  }
+
+  claim every thread in result { not @has_bound(thread) }
+
+  @running(known).filter(thread => not considered.has(thread))
 }
 
 // The threads that are out, but would be in if a count of ridges were one more or one fewer. It's
 // the easiest mistake to make, and no tool's error covers it.
 pub fn Evidence.one_ridge_away(self, threads: [Thread]) -> List<Thread> {
+  claim every thread: Thread {
+    result.has(thread)
+      == (threads.has(thread) and not @admits(thread) and every reading in @readings {
+        reading.fits(thread, @wear) or fits_if_miscounted(reading, thread, @wear)
+      })
+  }
+
+  claim every thread in result { not @has_bound(thread) }
+
   threads.filter(thread => {
     not @admits(thread) and @readings.all(reading => nearly_fits(reading, thread, @wear))
   })
+}
+
+spec fn fits_if_miscounted(reading: Reading, thread: Thread, wear: Wear) -> Bool {
+  :ridges(tool, count, span) = reading else return false
+  (count > 1 and Reading.ridges(tool, count - 1, span).fits(thread, wear))
+    or (count < 200 and Reading.ridges(tool, count + 1, span).fits(thread, wear))
 }
 
 fn nearly_fits(reading: Reading, thread: Thread, wear: Wear) -> Bool {

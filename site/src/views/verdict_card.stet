@@ -2,7 +2,6 @@
 import ../job
 import ../rules/bench { question_worth_a_trip }
 import ../rules/catalog
-import ../rules/evidence { Evidence }
 import ../rules/length { decimal }
 import ../rules/thread { Thread }
 import ../wording { either, per_inch, rounded }
@@ -90,7 +89,7 @@ view Errand() {
 }
 
 view NothingFits() {
-  live if_worn = Evidence { ..job.evidence, wear: :rough }.running(job.threads)
+  live if_worn = job.evidence.running_if_worn(job.threads)
 
   <hgroup><p>"No match"</p><h2>"No listed thread fits every reading"</h2></hgroup>
   <p>
@@ -103,7 +102,7 @@ view NothingFits() {
 }
 
 view Cautions() {
-  live british = job.evidence.running(catalog.all).filter(thread => not job.running.has(thread))
+  live british = job.evidence.overlooked(job.threads, catalog.all)
   live miscounted = job.evidence.one_ridge_away(job.threads)
 
   if not @british.is_empty() {

@@ -77,3 +77,59 @@ test "a bolt that's too thin for any size may just be worn" {
   expect verdict(tab)[0] == "No match"
   expect cautions(tab) == ["If the ridges are rusty or worn, M7 × 1 would fit."]
 }
+
+fn try_nut_that_binds(tab: BrowserTab) {
+  if tab.is_visible("Take another reading") { tab.click("Take another reading") }
+  tab.click("Nut")
+  record_trial(tab, "Starts, then binds", turns: "3")
+}
+
+test "the warning about a miscount drops the size of a nut that bound" {
+  tab = open_with(["Ruler"], nuts: ["1/2-13 UNC"])
+  record_diameter(tab, "12.5")
+  record_ridges(tab, "11", "19.5")
+  expect cautions(tab) == ["Count twice. If you’re out by one ridge, 1/2-13 UNC would fit."]
+  try_nut_that_binds(tab)
+  expect verdict(tab) == ["The size to buy", "M12 × 1.75"] and cautions(tab) == []
+}
+
+test "the warning about wear drops the size of a nut that bound" {
+  tab = open_with(["Calipers"], nuts: ["M7 × 1"])
+  record_diameter(tab, "6.55")
+  expect cautions(tab) == ["If the ridges are rusty or worn, M7 × 1 would fit."]
+  try_nut_that_binds(tab)
+  expect verdict(tab)[0] == "No match" and cautions(tab) == []
+}
+
+test "the warning about British threads drops the size of a nut that bound, under either name" {
+  tab = open_with(["Ruler"], nuts: [each("5/16-18 BSW", "5/16-18 UNC")])
+  record_diameter(tab, "8")
+  record_ridges(tab, "18", "25.5")
+  expect cautions(tab) == ["If the machine is old and British, 5/16-18 BSW would fit."]
+  try_nut_that_binds(tab)
+  expect verdict(tab)[0] == "No match" and cautions(tab) == []
+}
+
+test "a size whose nut bound stays out until that very reading is removed" {
+  tab = open_with(["Ruler"], nuts: ["M7 × 1"])
+  record_diameter(tab, "7")
+  record_ridges(tab, "20", "20")
+  try_nut_that_binds(tab)
+  expect tab.texts(css("#readings .danger")).filter(hint => hint.contains("M7"))
+    == ["Without this, M7 × 1 would fit."]
+  expect tab.has_text(css("#readings li:last-child"), "Without this, M7 × 1 would fit.")
+
+  for button in ["Rusty or worn", "It could be British (BSW, BSF or BA)", "Change tools"] {
+    tab.click(button)
+    expect verdict(tab)[0] == "No match" and not tab.has_text(css("#verdict"), "M7")
+  }
+
+  // Putting the nut away doesn't undo its trial, and nor does a reload.
+  tab.press_in("Nuts whose size you know", "backspace")
+  tab.press("escape")
+  tab.click("Start measuring")
+  tab.reload()
+  expect tab.texts(css("#at-hand")) == ["On your bench: ruler"] and verdict(tab)[0] == "No match"
+  tab.click("Remove M7 × 1 nut binds after 3 turns")
+  expect verdict(tab) == ["The size to buy", "M7 × 1"]
+}
