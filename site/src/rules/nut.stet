@@ -61,11 +61,12 @@ fn Pairing.travel(self, clearance: Int, height: Int) -> Travel {
   drift = (nut.span * bolt.ridges - bolt.span * nut.ridges).abs()
   if drift == 0 or @grip() == 0 { return :runs_on }
   play = clearance * 5774 / 10_000 * nut.ridges * bolt.ridges
-  engaged = play * turn / drift
 
-  // Once the bolt is right through the nut, the drift adds up no further.
-  turns_in_nut = @nut.diameter * height / 100 * nut.ridges * turn / nut.span
-  if engaged >= turns_in_nut { :runs_on } else { :binds(lead_in + engaged) }
+  // Once the bolt is right through the nut, the drift adds up no further. The turns that the play
+  // lasts are compared with the turns in the nut by cross-multiplying, so neither is rounded.
+  thickness = @nut.diameter * height / 100
+  if i128(play) * nut.span >= i128(drift) * thickness * nut.ridges { return :runs_on }
+  :binds(lead_in + play * turn / drift)
 }
 
 // A tight, tall nut is the likeliest to bind, and a loose, thin one is the least likely.
