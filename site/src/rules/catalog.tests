@@ -130,6 +130,10 @@ test "the gauge has one leaf for each pitch, and no other" {
   expect leaves.all(leaf => all.any(thread => thread.pitch == leaf))
 }
 
+test "every pitch is coarse enough for the proof about trials to cover it" {
+  expect all.all(thread => thread.pitch.step() >= 100 * micron)
+}
+
 test "every thread has a name of its own" {
   expect Set.of(all.map(thread => thread.name)).size == all.size
 }

@@ -3,7 +3,7 @@
 // The gap between their flanks lets a nut shift a little along the bolt. If the pitches differ,
 // each turn uses up that difference, and the nut binds when there's no play left.
 import json { Json }
-import ./length { micron }
+import ./length { micron, millimeter }
 import ./thread { Thread, Wear, equal_pitches_have_equal_steps }
 
 // Turns are calculated in tenths.
@@ -52,7 +52,13 @@ fn Pairing.loosest(self) -> Int {
 
 pub fn Pairing.usual_clearance(self) -> Int { (@tightest() + @loosest()) / 2 }
 
+// No two threads of up to a meter across leave a wider gap than this.
+const widest_gap = 3000 * millimeter
+
 fn Pairing.travel(self, clearance: Int, height: Int) -> Travel {
+  proved require clearance <= widest_gap and 0 <= height <= 100
+  claim never panics
+
   if clearance < 0 { return :wont_start }
 
   // Both the drift in a turn and the play are multiplied by the two counts of ridges, which keeps
@@ -125,4 +131,99 @@ pub fn Pairing.usual_outcome(self) -> Outcome {
     :binds(tenths) => :binds(((tenths + turn / 2) / turn).clamp(1, 20))
     :runs_on => if @usual_clearance() <= makers_slack(@nut) { :snug } else { :loose }
   }
+}
+
+// The proofs below are about every ordinary nut. Its limits are written out again here, so that
+// narrowing or widening the code's own can't pass. A micron is 10,000 units.
+spec fn stated_slack(thread: Thread) -> Int { 1_400_000 + thread.pitch.step() * 14 / 100 }
+
+spec fn Pairing.least_clearance(self) -> Int {
+  (@nut.diameter - @nut.pitch.step() * 6495 / 10_000)
+    - (@bolt.diameter - @bolt.pitch.step() * 6495 / 10_000)
+}
+
+spec fn Pairing.most_clearance(self) -> Int {
+  worn_percent = match @wear {
+    :crisp => 0
+    :used => 10
+    :rough => 25
+  }
+
+  @least_clearance() + stated_slack(@bolt) + @bolt.pitch.step() * worn_percent / 100
+}
+
+// The thinnest bolt can pass through the nut's hole, without meeting its ridges.
+spec fn Pairing.can_pass_through(self) -> Bool {
+  @bolt.thinnest(@wear) <= @nut.diameter - @nut.pitch.step() * 10_825 / 10_000
+}
+
+// The nut is wider than the roots of the thinnest bolt's ridges, so it can bite on the chamfer.
+spec fn Pairing.can_bite(self) -> Bool {
+  @nut.diameter > @bolt.thinnest(@wear) - @bolt.pitch.step() * 10_825 / 10_000
+}
+
+// Whether a person might say this of one nut, counting its turns to within one and a half.
+spec fn Pairing.is_honest(self, clearance: Int, height: Int, outcome: Outcome) -> Bool {
+  require clearance <= widest_gap and 0 <= height <= 100
+
+  match (@travel(clearance, height), outcome) {
+    (:wont_start, :wont_start) => true
+    (:wont_start, :binds(turns)) => turns <= 2 and @can_bite()
+    (:binds(tenths), :wont_start) => tenths <= 15
+    (:binds(tenths), :binds(turns)) => (10 * turns - tenths).abs() <= 15
+    (:runs_on, :snug) => clearance <= stated_slack(@nut)
+    (:runs_on, :loose) if clearance >= stated_slack(@nut) => true
+    (_, :loose) => @can_pass_through()
+    else => false
+  }
+}
+
+// Whichever nut is tried, right or wrong, tight or slack, thin or tall, an honest answer never
+// rules out the bolt's true thread.
+pub proof fn honest_trial_fits(pairing: Pairing, clearance: Int, height: Int, outcome: Outcome) {
+  // The finest listed pitch is three times this.
+  require pairing.bolt.pitch.step() >= 100 * micron and pairing.nut.pitch.step() >= 100 * micron
+  require pairing.least_clearance() <= clearance <= pairing.most_clearance()
+  require 65 <= height <= 100
+  require pairing.is_honest(clearance, height, outcome)
+  claim pairing.allows(outcome)
+
+  slacker_goes_further(pairing, pairing.tightest(), 100, clearance, height)
+  slacker_goes_further(pairing, clearance, height, pairing.loosest(), 65)
+}
+
+// And a trial does rule threads out. A nut is only taken to have gone on if the slackest and
+// thinnest could have, and to have stopped only between where the two extremes stop.
+pub proof fn fitting_trial_is_possible(pairing: Pairing, outcome: Outcome) {
+  require pairing.allows(outcome)
+
+  spec soonest = pairing.travel(pairing.least_clearance(), 100)
+  spec latest = pairing.travel(pairing.most_clearance(), 65)
+  claim if outcome == :snug {
+    latest == :runs_on and pairing.least_clearance() <= stated_slack(pairing.nut)
+  }
+
+  claim if outcome == :loose and not pairing.can_pass_through() {
+    latest == :runs_on and pairing.most_clearance() >= stated_slack(pairing.nut)
+  }
+
+  claim if outcome == :wont_start { goes_as_far(:binds(15), soonest) }
+  claim if outcome is :binds(turns) {
+    pairing.can_bite()
+      and goes_as_far(:binds(10 * turns + 15), soonest)
+      and (goes_as_far(latest, :binds(10 * turns - 15)) or turns <= 2)
+  }
+}
+
+spec fn goes_as_far(one: Travel, other: Travel) -> Bool {
+  match (one, other) {
+    (:runs_on, _) | (_, :wont_start) => true
+    (:binds(tenths), :binds(other_tenths)) => tenths >= other_tenths
+    else => false
+  }
+}
+
+proof fn slacker_goes_further(pairing: Pairing, tight: Int, tall: Int, slack: Int, thin: Int) {
+  require tight <= slack <= widest_gap and 0 <= thin <= tall <= 100
+  claim goes_as_far(pairing.travel(slack, thin), pairing.travel(tight, tall))
 }
