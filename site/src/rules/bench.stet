@@ -28,6 +28,11 @@ pub fn Bench.ridge_tools(self) -> List<Tool> {
 
 // Returns none if the bolt is identified, or if nothing on this bench is likely to narrow it down.
 pub fn Bench.next_question(self, evidence: Evidence, threads: [Thread]) -> Question? {
+  claim if result is some(question) { @can_answer(question) }
+  claim if result is some(:trial(nut)) {
+    every reading in evidence.readings { not (reading is :trial(tried, _) and tried == nut) }
+  }
+
   if evidence.verdict(threads) is :found(_) | :nothing_fits { return none }
   open = @questions().filter(question => not evidence.readings.any(it => answers(it, question)))
   if open.first_where(question => is_basic(question, evidence)) is some(basic) { return basic }
@@ -41,8 +46,20 @@ pub fn Bench.next_question(self, evidence: Evidence, threads: [Thread]) -> Quest
   if confusions(best, running, evidence.wear) < running.size * running.size { best } else { none }
 }
 
+spec fn Bench.can_answer(self, question: Question) -> Bool {
+  match question {
+    :diameter(tool) => @tools.has(tool)
+    :ridges(tool) => @tools.has(tool) and tool != :micrometer
+    :leaf => @has_gauge
+    :trial(nut) => @nuts.has(nut)
+  }
+}
+
 // What would help if the person borrowed a ruler or calipers, or bought one nut.
 pub fn question_worth_a_trip(evidence: Evidence, threads: [Thread]) -> Question? {
+  // Nobody is sent out for a nut that can't be theirs, or for the size of one that bound.
+  claim if result is some(:trial(nut)) { evidence.admits(nut) and not evidence.has_bound(nut) }
+
   shop = Bench { tools: [:ruler, :calipers], nuts: evidence.running(threads) }
   shop.next_question(evidence, threads)
 }

@@ -23,6 +23,17 @@ fn Lookalike.new(thread: Thread, own: Thread, wear: Wear) -> Lookalike {
 
 // The most deceptive comes first, which is the one that goes furthest before anything feels wrong.
 pub fn lookalikes(own: Thread, wear: Wear, threads: [Thread]) -> List<Lookalike> {
+  // Sorting loses none of those that were picked, and each is tried the right way round.
+  claim every other in mistakable(own, wear, threads) {
+    any it in result { it.thread == other }
+  }
+
+  claim every it in result {
+    mistakable(own, wear, threads).has(it.thread)
+      and it.its_nut == Pairing { nut: it.thread, bolt: own, wear }
+      and it.its_bolt == Pairing { nut: own, bolt: it.thread, wear: :crisp }
+  }
+
   found = mistakable(own, wear, threads).map(thread => Lookalike(thread, own, wear))
   found.sorted_by(it => min(honesty(it.its_nut), honesty(it.its_bolt)))
 }
@@ -35,6 +46,12 @@ fn mistakable(own: Thread, wear: Wear, threads: [Thread]) -> List<Thread> {
       not Pairing { nut: other, bolt: own, wear }.allows(:snug)
         and not Pairing { nut: own, bolt: other, wear: :crisp }.allows(:snug)
     }
+  }
+
+  // Nor is one that's within 8% of the diameter, which the eye can't tell apart.
+  claim every other in threads {
+    (thinner, thicker) = (min(other.diameter, own.diameter), max(other.diameter, own.diameter))
+    if other != own and 100 * thinner >= 92 * thicker { result.has(other) }
   }
 
   threads.filter(thread => {

@@ -1,5 +1,5 @@
 import test_tabs { BrowserTab, css, wait }
-import ../steps { open_with, record_diameter, record_ridges }
+import ../steps { open_with, record_diameter, record_ridges, running }
 
 with test_tabs
 
@@ -62,4 +62,25 @@ test "the slider, or another pairing, interrupts a nut that's turning" {
   wait(1s)
   expect tab.texts(css("#cutaway text")) == ["M5 × 0.8 bolt", "#10-32 UNF nut"]
   expect tab.texts(css("#turns")) == ["0.5 turns"]
+}
+
+test "a thread that's still in the running is never one to avoid" {
+  tab = identify("7.8", "18", "25.4")
+  tab.click("It could be British (BSW, BSF or BA)")
+  expect running(tab) == ["5/16-18 UNC", "5/16-18 BSW"]
+  expect tab.texts(css("#lookalikes tbody strong"))
+    == ["M8 × 1.25", "5/16-22 BSF", "5/16-24 UNF", "M8 × 1", "M8 × 0.75"]
+}
+
+test "there are no lookalikes to avoid while two sizes are left" {
+  tab = identify("4.85", "20", "16")
+  expect running(tab) == ["#10-32 UNF", "M5 × 0.8"] and tab.count(css("#lookalikes")) == 0
+}
+
+// The table has no buttons for a second page, so the longest list has to fit on the first.
+test "the longest list of lookalikes is shown whole" {
+  tab = identify("12.6", "26", "50.8")
+  tab.click("Rusty or worn")
+  tab.click("It could be British (BSW, BSF or BA)")
+  expect running(tab) == ["1/2-13 UNC"] and cells(tab).size == 12 * 3
 }
