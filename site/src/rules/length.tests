@@ -33,6 +33,28 @@ test "what isn't an exact, positive length is refused" {
   expect echo("0.00000000000000000000001", :inches) == "refused"
 }
 
+test "every way of writing inches is understood" {
+  suffix = each("in", " in", " inch", " Inches", "\"", "”", "\u{2033}")
+  expect length_of("2{suffix}", :millimeters) == 508_000_000
+}
+
+type Whole = Int where 0 <= it <= 30
+type SixtyFourths = Int where 1 <= it <= 63
+type TenThousandths = Int where 1 <= it <= 9999
+
+// A ten-thousandth is 1000 units in millimeters, and 25,400 in inches.
+test "a decimal is read exactly" (whole: Whole, part: TenThousandths, has_comma: Bool) {
+  text = "{whole}{if has_comma { "," } else { "." }}{part.zero_pad(4)}"
+  expect length_of(text, :millimeters) == (whole * 10_000 + part) * 1000
+  expect length_of(text, :inches) == (whole * 10_000 + part) * 25_400
+}
+
+// A sixty-fourth of an inch is 0.396875 mm.
+test "a mixed number is read exactly" (whole: Whole, part: SixtyFourths, has_hyphen: Bool) {
+  text = "{whole}{if has_hyphen { "-" } else { " " }}{part}/64"
+  expect length_of(text, :inches) == (whole * 64 + part) * 3_968_750
+}
+
 test "thousandths read back as they're shown" (thousandths: u16, unit: Unit) {
   length = from_fraction(thousandths, 1000, unit) else return
   measure = Measure { length, unit }

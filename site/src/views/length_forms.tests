@@ -1,0 +1,50 @@
+import test_tabs { BrowserTab, css, open_tab }
+import ../steps { open_with, record_diameter, record_ridges }
+
+with test_tabs
+
+fn recorded(tab: BrowserTab) -> List<Text> { tab.texts(css("#readings :is(strong, small)")) }
+
+test "a diameter is recorded with the tool and the unit that were chosen" {
+  (tool, unit, typed, error) = each(
+    ("ruler", "mm", "8", "0.5 mm"),
+    ("ruler", "in", "5/16", "0.0313 in"),
+    ("calipers", "mm", "7.85", "0.05 mm"),
+    ("calipers", "in", "0.309", "0.002 in"),
+    ("micrometer", "mm", "7.853", "0.01 mm"),
+    ("micrometer", "in", "0.3092", "0.0005 in"),
+  )
+  tab = open_with(["Ruler", "Calipers", "Micrometer"])
+  tab.click("By {tool}")
+  tab.click(unit)
+  record_diameter(tab, typed)
+  expect recorded(tab) == ["{typed} {unit} across", "By {tool}, ± {error}"]
+}
+
+test "a count is echoed and recorded with the tool and the unit that were chosen" {
+  (tool, unit, typed, error, converted) = each(
+    ("ruler", "mm", "20", "0.5 mm", "0.7874 in"),
+    ("ruler", "in", "1 1/4", "0.0313 in", "31.75 mm"),
+    ("calipers", "mm", "20", "0.2 mm", "0.7874 in"),
+    ("calipers", "in", "1 1/4", "0.0079 in", "31.75 mm"),
+  )
+  tab = open_with(["Ruler", "Calipers"])
+  tab.click("Ridges")
+  tab.click("By {tool}")
+  tab.click(unit)
+  tab.type("Distance to the last one", typed)
+  expect tab.texts(css("#length-hint")) == ["{typed} {unit} ± {error}, or {converted}"]
+  record_ridges(tab, "20", typed)
+  expect recorded(tab) == ["20 ridges in {typed} {unit}", "By {tool}, ± {error}"]
+}
+
+test "a tool that another tab takes off the bench isn't credited with a reading" {
+  tab = open_with(["Ruler", "Calipers"])
+  tab.click("By calipers")
+  other = open_tab("/")
+  other.click("Change tools")
+  other.click("Calipers")
+  other.click("Start measuring")
+  record_diameter(tab, "8")
+  expect recorded(tab) == ["8 mm across", "By ruler, ± 0.5 mm"]
+}

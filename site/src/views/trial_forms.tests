@@ -1,0 +1,34 @@
+import test_tabs { css, role }
+import ../steps { open_with, record_trial }
+
+with test_tabs
+
+test "a nut that binds can't be recorded as anything without 1 to 20 whole turns" {
+  tab = open_with([], nuts: ["M6 × 1"])
+  tab.click(role(:radio, "Starts, then binds"))
+  for turns in ["0", "21", "-1", "2.5", "two"] {
+    tab.type("Whole turns before it binds (1 to 20)", turns)
+    tab.press("enter")
+    expect tab.is_disabled("Record") and tab.count(css("#readings li")) == 0
+  }
+}
+
+test "only a nut that stops is said to rule out its size" {
+  (feel, turns, meaning) = each(
+    ("Won’t start", "", "So it isn’t M6 × 1"),
+    ("Starts, then binds", "2", "So it isn’t M6 × 1"),
+    ("Spins on, snug", "", "A nut can also go onto a thinner bolt"),
+    ("Goes on, but loose", "", "A nut can also go onto a thinner bolt"),
+  )
+  tab = open_with([], nuts: ["M6 × 1"])
+  record_trial(tab, feel, turns: turns)
+  expect tab.texts(css("#readings small")) == [meaning]
+}
+
+test "each leaf of the gauge is recorded as the one that was picked" {
+  leaf = each("0.35 mm", "1.25 mm", "3.5 mm", "7 per inch", "20 per inch", "80 per inch")
+  tab = open_with(["Pitch gauge"])
+  tab.type("The leaf that seats", leaf)
+  tab.click("Record")
+  expect tab.texts(css("#readings strong")) == ["The {leaf} leaf seats"]
+}
