@@ -1,0 +1,140 @@
+// The page against a plain list of readings. The proofs stop at the rules, and this checks that the
+// page hands them every reading, and shows what they answer.
+import test_tabs { BrowserTab, css }
+import ./rules/nut { Outcome }
+import ./rules/samples { across, measure, names, size }
+import ./steps { open_with, record_diameter, record_ridges, record_trial, running }
+import ./wording { reading_text }
+
+with test_tabs
+
+// All of them are about an 8 mm bolt, so that readings often agree, repeat and conflict.
+table Nut   | size_name: Str {
+  metric    | "M8 × 1.25"
+  whitworth | "5/16-18 BSW"
+}
+
+table Feel   | label: Str           | turns: Str | outcome: Outcome {
+  wont_start | "Won’t start"        | ""         | :wont_start
+  binds      | "Starts, then binds" | "2"        | :binds(2)
+  snug       | "Spins on, snug"     | ""         | :snug
+}
+
+type Step =
+  | diameter(is_thin: Bool)
+  | count(is_metric: Bool)
+  | trial(Nut, Feel)
+  | remove(position: u8)
+  | wear(Wear)
+  | british
+  | reload
+  | new_bolt
+
+type Steps = List<Step> where it.size <= 12
+
+data Model { readings: List<Reading> = [], wear: Wear = :used, with_british: Bool = false }
+
+fn open_form(tab: BrowserTab, method: Str) {
+  if tab.is_visible("Take another reading") { tab.click("Take another reading") }
+  tab.click(method)
+}
+
+fn Model.add(edit self, reading: Reading) {
+  if not @readings.has(reading) { @readings.push(reading) }
+}
+
+fn Model.follow(edit self, tab: BrowserTab, step: Step) {
+  match step {
+    :diameter(is_thin) => {
+      typed = if is_thin { "7.45" } else { "7.85" }
+      open_form(tab, "Diameter")
+      record_diameter(tab, typed)
+      @add(across(:calipers, typed))
+    }
+    :count(is_metric) => {
+      count = if is_metric { 16 } else { 14 }
+      open_form(tab, "Ridges")
+      record_ridges(tab, "{count}", "19.9")
+      @add(:ridges(:calipers, count, measure("19.9")))
+    }
+    :trial(nut, feel) => {
+      open_form(tab, "Nut")
+      tab.type("Nut to try", nut.size_name)
+      record_trial(tab, feel.label, turns: feel.turns)
+      @add(:trial(size(nut.size_name), feel.outcome))
+    }
+    :remove(position) => if not @readings.is_empty() {
+      tab.click("Remove {reading_text(@readings.remove(position % @readings.size))}")
+    }
+    :wear(wear) => {
+      tab.click(wear.label)
+      @wear = wear
+    }
+    :british => {
+      tab.click("It could be British (BSW, BSF or BA)")
+      @with_british = not @with_british
+    }
+    :reload => tab.reload()
+    :new_bolt => if not @readings.is_empty() {
+      tab.click("New bolt")
+      tab.click("Clear the readings")
+      self = Model { with_british: @with_british }
+    }
+  }
+}
+
+fn Model.compare(self, tab: BrowserTab) {
+  listed = catalog.threads(@with_british)
+  left = listed.filter(thread => @readings.all(reading => reading.fits(thread, @wear)))
+  expect tab.texts(css("#readings strong")) == @readings.map(reading_text)
+  expect tab.attribute(@wear.label, "aria-pressed") == "true"
+  expect tab.texts(css("#running h2")) == ["{left.size} of {listed.size} threads in the running"]
+  if not @readings.is_empty() and left.size <= 10 { expect running(tab) == names(left) }
+  if left is [only] { expect tab.texts(css("#verdict h2")) == [only.name] }
+  expect tab.count(css("#verdict .size")) == if left.size == 1 { 1 } else { 0 }
+
+  // Nothing in the result, its warnings or its errand names the size of a nut that stopped.
+  shown = tab.texts(css("#verdict")).join(" ")
+  for reading in @readings {
+    :trial(nut, :binds(_) | :wont_start) = reading else continue
+    expect not shown.contains(nut.name.replace(" BSW", ""))
+  }
+}
+
+fn play(steps: [Step]) {
+  tab = open_with(["Calipers"], nuts: Nut.all.map(nut => nut.size_name))
+  var model = Model {}
+  for step in steps {
+    model.follow(tab, step)
+    model.compare(tab)
+  }
+}
+
+test "the page agrees with a plain list of readings" (steps: Steps) {
+  set_time_limit(120s)
+  play(steps)
+}
+
+test "trials are removed one at a time, and a new bolt starts with the usual wear" {
+  play([
+    :wear(:rough),
+    :diameter(true),
+    :count(true),
+    :trial(:metric, :binds),
+    :trial(:whitworth, :wont_start),
+    :trial(:metric, :snug),
+    :remove(4),
+    :reload,
+    :remove(3),
+    :new_bolt,
+  ])
+}
+
+test "Undo doesn't list a reading twice if it was taken again meanwhile" {
+  tab = open_with(["Calipers"])
+  record_diameter(tab, "7.85")
+  tab.click("Remove 7.85 mm across")
+  record_diameter(tab, "7.85")
+  tab.click("Undo")
+  expect tab.texts(css("#readings strong")) == ["7.85 mm across"]
+}
