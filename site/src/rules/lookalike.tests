@@ -12,6 +12,13 @@ test "the well-known traps come first" {
   expect names_like("M8 × 1")[0] == "5/16-24 UNF"
 }
 
+// An M5 nut has 79%, 72% and 65% of its grip on these, since they're 4.826, 4.763 and 4.7 mm
+// across.
+test "of the wrong bolts that spin in, the one with the most grip comes first" {
+  expect lookalikes(size("M5 × 0.8"), :used, catalog.all)[..3].map(it => it.thread.name)
+    == ["#10-32 UNF", "3/16-32 BSF", "2 BA"]
+}
+
 test "a plainly thinner bolt of the same pitch is listed if it has enough grip to spin in" {
   expect not names_like("M16 × 2").has("M14 × 2")
   expect names_like("M22 × 2.5").has("M20 × 2.5")

@@ -24,6 +24,9 @@ test "an M5 nut runs right onto a #10-32 bolt, with less to hold on to" {
   pairing = pair("M5 × 0.8", "#10-32 UNF")
   expect pairing.least_travel() == :runs_on and pairing.grip() == 79
   expect pairing.allows(:snug) and pairing.allows(:loose) and not pairing.allows(:binds(3))
+
+  // Its usual clearance is 0.170 + 0.126 mm, and a snug M5 has at most 0.252 mm.
+  expect pairing.usual_outcome() == :loose
 }
 
 test "an M10 nut rattles on a 3/8-16 bolt, or binds late" {

@@ -84,3 +84,16 @@ test "the longest list of lookalikes is shown whole" {
   tab.click("It could be British (BSW, BSF or BA)")
   expect running(tab) == ["1/2-13 UNC"] and cells(tab).size == 12 * 3
 }
+
+test "a bolt that's too thin to reach the nut's ridges is said to hold nothing" {
+  tab = identify("23.9", "20", "30")
+  expect cells(tab)[..3] == ["7/8-9 UNC", "Jams at once", "Slips over"]
+  expect tab.has_text(css("#cutaway"), "The ridges don’t reach each other, so it holds nothing.")
+}
+
+test "a nut that usually binds comes with a warning if a slack one may go on" {
+  tab = identify("5.9", "20", "20")
+  tab.click("Binds in 5 turns")
+  expect tab.texts(css("#cutaway text")) == ["M6 × 1 bolt", "1/4-28 UNF nut"]
+  expect tab.has_text(css("#cutaway"), "A slack pair may go right on, and still be wrong.")
+}

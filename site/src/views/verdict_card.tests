@@ -20,6 +20,7 @@ test "the size to buy is given in both systems" {
   tab.click("It could be British (BSW, BSF or BA)")
   expect verdict(tab)[1] == "5/16-18 UNC or 5/16-18 BSW" and cautions(tab) == []
   expect tab.has_text(css("#errand"), "Go by where the machine was made.")
+  expect not tab.has_text(css("#verdict"), "Don’t guess.")
 }
 
 test "a size is withdrawn when its nut binds" {
@@ -38,6 +39,7 @@ test "a tie is settled by the nut that the page sends for" {
   record_diameter(tab, "5")
   record_ridges(tab, "20", "16")
   expect verdict(tab)[1] == "#10-32 UNF or M5 × 0.8"
+  expect tab.has_text(css("#verdict"), "Don’t guess.")
   expect tab.is_visible("Get a single #10-32 UNF nut, add it to your bench, and try it.")
   tab.click("Change tools")
   add_nut(tab, "#10-32 UNF")
@@ -45,6 +47,21 @@ test "a tie is settled by the nut that the page sends for" {
   tab.click("Start measuring")
   record_trial(tab, "Won’t start")
   expect verdict(tab) == ["The size to buy", "M5 × 0.8"]
+}
+
+test "a tie names each thread that's left" {
+  tab = open_with(["Micrometer"])
+  record_diameter(tab, "9.95")
+  expect verdict(tab)[1] == "M10 × 1.5, M10 × 1.25 or M10 × 1"
+}
+
+test "two sizes that nothing tells apart aren't said to differ only in their angle" {
+  tab = open_with(["Calipers"], nuts: ["M5 × 0.8", "#10-32 UNF"])
+  record_diameter(tab, "4.85")
+  record_ridges(tab, "20", "16")
+  record_trial(tab, "Spins on, snug")
+  expect verdict(tab)[1] == "#10-32 UNF or M5 × 0.8"
+  expect tab.has_text(css("#errand"), "use the thickest that turns all the way in.")
 }
 
 test "a diameter alone isn't enough to buy on" {
@@ -58,9 +75,11 @@ test "a diameter and a gauge's leaf are enough to buy on" {
   tab = open_with(["Micrometer", "Pitch gauge"])
   record_diameter(tab, "6.9")
   expect verdict(tab) == ["Likely, but not confirmed", "M7 × 1"]
+  expect tab.count(css("#verdict.found")) == 0
   tab.type("The leaf that seats", "1 mm")
   tab.click("Record")
   expect verdict(tab) == ["The size to buy", "M7 × 1"]
+  expect tab.count(css("#verdict.found")) == 1
   expect tab.texts(css("#readings small")) == ["By micrometer, ± 0.01 mm", "By gauge, ± 2.5%"]
 }
 
@@ -76,6 +95,14 @@ test "a bolt that's too thin for any size may just be worn" {
   record_diameter(tab, "6.55")
   expect verdict(tab)[0] == "No match"
   expect cautions(tab) == ["If the ridges are rusty or worn, M7 × 1 would fit."]
+}
+
+test "the warning about wear names British threads only if they're asked for" {
+  tab = open_with(["Micrometer"])
+  record_diameter(tab, "3.66")
+  expect cautions(tab) == ["If the ridges are rusty or worn, M4 × 0.7 would fit."]
+  tab.click("It could be British (BSW, BSF or BA)")
+  expect cautions(tab) == ["If the ridges are rusty or worn, 5/32-32 BSW or M4 × 0.7 would fit."]
 }
 
 fn try_nut_that_binds(tab: BrowserTab) {
