@@ -117,7 +117,6 @@ pub proof fn count_fits_within_error(
   spec is_honest = (span.length - error) * bottom <= top <= (span.length + error) * bottom
   claim Reading.ridges(tool, count, span).fits(thread, wear) == is_honest
 
-  prove span_error(tool, span.unit) == error
   compare_ratios(span.length - error, top, bottom, count * thread.pitch.span, thread.pitch.ridges)
   compare_ratios(span.length + error, top, bottom, count * thread.pitch.span, thread.pitch.ridges)
 }
