@@ -98,7 +98,7 @@ test "the turns match a nut that's screwed on a little at a time" {
 }
 
 // The rest of this file is a second model of the whole range of nuts, in floating-point
-// millimeters, which shares no figure and no function with the code.
+// millimeters, which shares no constant and no function with the code.
 fn millimeters(length: Int) -> F64 { F64(length) / 1e7 }
 
 fn pitch_of(thread: Thread) -> F64 { millimeters(thread.pitch.span) / F64(thread.pitch.ridges) }

@@ -97,3 +97,9 @@ test "a nut that usually binds comes with a warning if a slack one may go on" {
   expect tab.texts(css("#cutaway text")) == ["M6 × 1 bolt", "1/4-28 UNF nut"]
   expect tab.has_text(css("#cutaway"), "A slack pair may go right on, and still be wrong.")
 }
+
+test "a wrong nut that spins on with its full grip is still said to fit badly" {
+  tab = identify("2.45", "112", "50.8")
+  expect running(tab) == ["#3-56 UNF"]
+  expect cells(tab)[..2] == ["M2.5 × 0.45", "Spins on, fits badly"]
+}
