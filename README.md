@@ -32,7 +32,7 @@ whose pages are experimental.
    ten-millionths of a millimeter, and pitches are ratios of whole numbers.
 3. **A nut that binds is never taken as a match,** after any number of turns, whatever else was
    measured. So a right nut that's stopped by a burr rules out the right size, until that reading
-   is removed.
+   is removed. A nut that won't start counts as one that binds.
 
 The brief left these open:
 - A size is "the size to buy" only with a diameter and a pitch, or a snug nut. Before that it's "likely".
@@ -43,33 +43,66 @@ The brief left these open:
 
 ## What's proved
 
-These are proved of the functions in site/src/rules, for every call that returns.
+These are proved of the functions in site/src/rules, for every call that returns. No proof covers
+what the page passes to them, or what it does with their answers.
+
+**The result**
 - The threads in the running are just those that fit every reading. A size is named exactly when
   it's the only one, and there's no match exactly when none fits.
+- A size that's named is "the size to buy" exactly when there's a snug nut, or a diameter and either
+  a count or a leaf. Otherwise it's "likely".
+- Each warning gets just the threads that it speaks of: those that would fit with rusty ridges,
+  with threads that were left out, with any count out by one, or without one reading.
+
+**Measurements,** with the figures of rule 1 written out again in the claims
 - A diameter fits just when a bolt within the wear allowance could have given it, within the tool's
-  error. A count of ridges fits just when its distance is within the error of the true one. That
-  proof covers true distances that are a whole number of our units, which leaves out one such as
-  5/13 in. Both take the errors and allowances from the code, so the figures above are only tested.
+  error.
+- A count of ridges fits just when its distance is within the error of the true one, whole or not.
+- A leaf fits just when the thread's pitch is within 2.5% of the leaf's.
 - A fraction of an inch converts at exactly 25.4 mm. It's refused only if it's out of range or
   would need rounding. Reading the typed text is only tested.
-- No thread of the same diameter and pitch as a nut that bound is ever in the running, or named. A
-  nut that goes on, snug or loose, never rules out its own size.
-- The threads that are picked as lookalikes never include the bolt's own, and include every one
-  whose nut or bolt the model says could feel snug. Sorting and showing them is only tested.
+
+**Nuts**
+- No thread of the same diameter and pitch as a nut that bound, or wouldn't start, is ever in the
+  running, named as the result, given to a warning, or picked as a nut to go and get. The one
+  exception is "Without this, … would fit", under that very trial.
+- A nut that goes on, snug or loose, never rules out its own size.
+- An honest trial never rules out the true thread, whichever nut is tried. That's for every
+  clearance that the tolerances and wear allow, every height from 65% to 100% of the diameter, turns
+  counted to within one and a half, and pitches of 0.1 mm or more, as all the listed ones are.
+- A snug nut keeps a thread only if the slackest, thinnest nut would run onto it. So does a loose
+  one, unless the bolt could pass through its hole. A nut that stops keeps a thread only if the
+  tightest, tallest nut would have stopped by then, to within one and a half turns.
+- Those last two take the code's word for how far one particular nut goes, which is only tested.
+
+**Lookalikes and questions**
+- The lookalikes never include the bolt's own thread. Of the threads that they're picked from, they
+  include every one within 8% of its diameter, and every one whose nut or bolt the model says could
+  feel snug. Their order is only tested.
+- The key never asks for a tool or a nut that isn't on the bench, or for a nut that's been tried.
 
 ## What's only tested
 
-- The gauge's error, and a sample of the catalog's sizes.
-- How soon a nut binds, against sums done by hand and a slow model of the same geometry.
-- The choice of question: for several benches, and every metric and Unified bolt, the key asks only
-  for what's at hand, ends, and keeps the true thread.
+- Every thread in the catalog, against a second table, or for BA against its formula.
+- How far a nut goes, against sums done by hand and a second model of the same geometry. That tries
+  every listed nut on every listed bolt, at 65 clearances, three heights and each kind of wear.
+- The choice of question: for several benches, and every metric and Unified bolt, the key ends, and
+  keeps the true thread.
+- That each form records the tool, unit and number that it was given, and that the page agrees with
+  a plain list of readings through generated runs of adding, removing and reloading.
 - All that the page shows, draws and saves, including two tabs at once and a phone's screen.
+
+The limits on a length (a meter), a count (200) and turns (20) are types, which are checked at run
+time as a reading is typed or loaded.
 
 ## What's neither
 
-The sizes and tolerances were written down without the standards at hand, and the model hasn't been
-checked against real nuts. It uses straight-line approximations of the ordinary classes of fit, and
-treats every ridge as a 60° one, so turns and grip are estimates, and rougher for British threads.
+The sizes and tolerances were written down without the standards at hand, and so was the tests'
+second table, which catches a slip but not a mistake that both share. The model hasn't been checked
+against real nuts. It uses straight-line approximations of the ordinary classes of fit, and treats
+every ridge as a 60° one, so turns and grip are estimates, and rougher for British threads. It errs
+toward keeping a thread: if some nuts bind on it and some go on, a late bind or a snug fit may keep
+it though no one nut would feel just so. A nut under 65% of its diameter in height isn't allowed for.
 Pipe, bicycle, left-hand and extra-fine inch threads aren't listed, and one of those may be taken
 for a listed thread of about its size.
 
