@@ -105,6 +105,25 @@ test "the warning about wear names British threads only if they're asked for" {
   expect cautions(tab) == ["If the ridges are rusty or worn, 5/32-32 BSW or M4 × 0.7 would fit."]
 }
 
+// A used M5 is at least 4.736 mm across, and a rusty one at least 4.616 mm.
+test "a size to buy comes with a warning if a rusty bolt of another size would measure the same" {
+  tab = open_with(["Calipers"])
+  record_diameter(tab, "4.65")
+  record_ridges(tab, "20", "16")
+  expect verdict(tab) == ["The size to buy", "#10-32 UNF"]
+  expect cautions(tab).has("If the ridges are rusty or worn, M5 × 0.8 would fit.")
+}
+
+// A used 7/16-18 is at least 10.708 mm across, and a rusty one at least 10.496 mm.
+test "a bolt that's both British and rusty gets a hint while neither is chosen" {
+  tab = open_with(["Calipers"])
+  tab.click("Ridges")
+  record_ridges(tab, "18", "25.4")
+  record_diameter(tab, "10.55")
+  expect verdict(tab)[0] == "No match"
+  expect cautions(tab) == ["If it’s both British and rusty or worn, 7/16-18 BSF would fit."]
+}
+
 fn try_nut_that_binds(tab: BrowserTab) {
   if tab.is_visible("Take another reading") { tab.click("Take another reading") }
   tab.click("Nut")
