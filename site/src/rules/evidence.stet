@@ -91,7 +91,28 @@ fn Evidence.is_thorough(self) -> Bool {
   (@has_diameter() and @has_pitch()) or @readings.any(reading => reading is :trial(_, :snug))
 }
 
-// The page's warnings name sizes too, and each takes them from one of the four functions below.
+// The threads that are out of the running, and that the result warns of.
+pub data Cautions { british: List<Thread>, worn: List<Thread>, miscounted: List<Thread> }
+
+pub fn Evidence.cautions(self, considered: [Thread], known: [Thread]) -> Cautions {
+  // Whatever the person said of its wear and its origin, a bolt that was read honestly is in the
+  // running or in a warning.
+  claim every thread in known {
+    every wear: Wear {
+      if every reading in @readings { reading.fits(thread, wear) } {
+        (considered.has(thread) and @admits(thread))
+          or result.british.has(thread)
+          or result.worn.has(thread)
+      }
+    }
+  }
+
+  Cautions {
+    british: @overlooked(considered, known),
+    worn: if @running(considered).is_empty() { @running_if_worn(considered) } else { [] },
+    miscounted: @one_ridge_away(considered),
+  }
+}
 
 // The threads that would be in the running if one reading hadn't been taken.
 pub fn Evidence.running_without(self, doubted: Reading, threads: [Thread]) -> List<Thread> {
@@ -113,7 +134,7 @@ pub fn Evidence.running_without(self, doubted: Reading, threads: [Thread]) -> Li
 }
 
 // The threads that would be in the running if the ridges were rusty or worn.
-pub fn Evidence.running_if_worn(self, threads: [Thread]) -> List<Thread> {
+fn Evidence.running_if_worn(self, threads: [Thread]) -> List<Thread> {
   claim every thread: Thread {
     result.has(thread)
       == (threads.has(thread) and every reading in @readings { reading.fits(thread, :rough) })
@@ -125,7 +146,7 @@ pub fn Evidence.running_if_worn(self, threads: [Thread]) -> List<Thread> {
 }
 
 // The threads that would be in the running if all the known ones were considered.
-pub fn Evidence.overlooked(self, considered: [Thread], known: [Thread]) -> List<Thread> {
+fn Evidence.overlooked(self, considered: [Thread], known: [Thread]) -> List<Thread> {
   claim every thread: Thread {
     result.has(thread) == (known.has(thread) and not considered.has(thread) and @admits(thread))
   }
@@ -137,7 +158,7 @@ pub fn Evidence.overlooked(self, considered: [Thread], known: [Thread]) -> List<
 
 // The threads that are out, but would be in if a count of ridges were one more or one fewer. It's
 // the easiest mistake to make, and no tool's error covers it.
-pub fn Evidence.one_ridge_away(self, threads: [Thread]) -> List<Thread> {
+fn Evidence.one_ridge_away(self, threads: [Thread]) -> List<Thread> {
   claim every thread: Thread {
     result.has(thread)
       == (threads.has(thread) and not @admits(thread) and every reading in @readings {

@@ -89,28 +89,23 @@ view Errand() {
 }
 
 view NothingFits() {
-  live if_worn = job.evidence.running_if_worn(job.threads)
-
   <hgroup><p>"No match"</p><h2>"No listed thread fits every reading"</h2></hgroup>
   <p>
     "Check your readings, and remove any that are wrong. If they’re right, it may be a pipe, "
     "bicycle, left-hand or special thread, or outside 1.5 to 30 mm."
   </p>
-  if not @if_worn.is_empty() {
-    <p class="alert warning">"If the ridges are rusty or worn, {either(@if_worn)} would fit."</p>
-  }
 }
 
 view Cautions() {
-  live british = job.evidence.overlooked(job.threads, catalog.all)
-  live miscounted = job.evidence.one_ridge_away(job.threads)
+  live cautions = job.evidence.cautions(job.threads, catalog.all)
 
-  if not @british.is_empty() {
-    <p class="alert warning">"If the machine is old and British, {either(@british)} would fit."</p>
-  }
-  if not @miscounted.is_empty() {
-    <p class="alert warning">
-      "Count twice. If you’re out by one ridge, {either(@miscounted)} would fit."
-    </p>
+  <Caution supposing="If the ridges are rusty or worn" threads={@cautions.worn}/>
+  <Caution supposing="If the machine is old and British" threads={@cautions.british}/>
+  <Caution supposing="Count twice. If you’re out by one ridge" threads={@cautions.miscounted}/>
+}
+
+view Caution(supposing: Str, threads: [Thread]) {
+  if not threads.is_empty() {
+    <p class="alert warning">"{supposing}, {either(threads)} would fit."</p>
   }
 }
