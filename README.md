@@ -40,6 +40,7 @@ The brief left these open:
 - A count of ridges is taken as exact, but the result warns if one more or fewer would let in another size.
 - British threads are off at first, since these tools can't tell most Whitworth sizes from UNC. The
   result still says when one would fit.
+- A bolt is taken to be used until you say otherwise. The result says when rust would let in another size.
 
 ## What's proved
 
@@ -51,8 +52,10 @@ what the page passes to them, or what it does with their answers.
   it's the only one, and there's no match exactly when none fits.
 - A size that's named is "the size to buy" exactly when there's a snug nut, or a diameter and either
   a count or a leaf. Otherwise it's "likely".
+- A listed thread that fits the readings at any wear is in the running or in a warning, whatever
+  was chosen for wear and for British threads. A miscount is only warned of at the chosen settings.
 - Each warning gets just the threads that it speaks of: those that would fit with rusty ridges,
-  with threads that were left out, with any count out by one, or without one reading.
+  with threads that were left out, with both, with any count out by one, or without one reading.
 
 **Measurements,** with the figures of rule 1 written out again in the claims
 - A diameter fits just when a bolt within the wear allowance could have given it, within the tool's

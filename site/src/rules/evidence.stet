@@ -1,6 +1,6 @@
 // All that's known about one bolt, and what follows from it.
 import json { Json }
-import ./reading { Reading }
+import ./reading { Reading, rust_keeps_what_fits }
 import ./thread { Ridges, Thread, Wear }
 
 pub data Evidence { readings: List<Reading> = [], wear: Wear = :used }
@@ -92,7 +92,12 @@ fn Evidence.is_thorough(self) -> Bool {
 }
 
 // The threads that are out of the running, and that the result warns of.
-pub data Cautions { british: List<Thread>, worn: List<Thread>, miscounted: List<Thread> }
+pub data Cautions {
+  worn: List<Thread>,
+  british: List<Thread>,
+  british_and_worn: List<Thread>,
+  miscounted: List<Thread>,
+}
 
 pub fn Evidence.cautions(self, considered: [Thread], known: [Thread]) -> Cautions {
   // Whatever the person said of its wear and its origin, a bolt that was read honestly is in the
@@ -101,15 +106,44 @@ pub fn Evidence.cautions(self, considered: [Thread], known: [Thread]) -> Caution
     every wear: Wear {
       if every reading in @readings { reading.fits(thread, wear) } {
         (considered.has(thread) and @admits(thread))
-          or result.british.has(thread)
           or result.worn.has(thread)
+          or result.british.has(thread)
+          or result.british_and_worn.has(thread)
       }
     }
   }
 
+  // Each warning has just the threads that it speaks of.
+  claim every thread: Thread {
+    is_left_out = known.has(thread) and not considered.has(thread)
+    needs_wear = not @admits(thread) and @admits_if_worn(thread)
+    result.worn.has(thread) == (considered.has(thread) and needs_wear)
+      and result.british.has(thread) == (is_left_out and @admits(thread))
+      and result.british_and_worn.has(thread) == (is_left_out and needs_wear)
+  }
+
+  claim result.miscounted == @one_ridge_away(considered)
+
+  // No warning names the size of a nut that bound.
+  claim every thread in result.worn + result.british + result.british_and_worn + result.miscounted {
+    not @has_bound(thread)
+  }
+
+  prove every reading in @readings {
+    every thread in known {
+      every wear: Wear {
+        if reading.fits(thread, wear) { reading.fits(thread, :rough) }
+      }
+    }
+  } by {
+    rust_keeps_what_fits(reading, thread, wear)
+  }
+
+  left_out = known.filter(thread => not considered.has(thread))
   Cautions {
-    british: @overlooked(considered, known),
-    worn: if @running(considered).is_empty() { @running_if_worn(considered) } else { [] },
+    worn: @lost_to_wear(considered),
+    british: @running(left_out),
+    british_and_worn: @lost_to_wear(left_out),
     miscounted: @one_ridge_away(considered),
   }
 }
@@ -133,27 +167,20 @@ pub fn Evidence.running_without(self, doubted: Reading, threads: [Thread]) -> Li
   Evidence { readings, wear: @wear }.running(threads)
 }
 
-// The threads that would be in the running if the ridges were rusty or worn.
-fn Evidence.running_if_worn(self, threads: [Thread]) -> List<Thread> {
+// The threads that are out, but would be in if the ridges were rusty or worn.
+fn Evidence.lost_to_wear(self, threads: [Thread]) -> List<Thread> {
   claim every thread: Thread {
-    result.has(thread)
-      == (threads.has(thread) and every reading in @readings { reading.fits(thread, :rough) })
+    result.has(thread) == (threads.has(thread) and not @admits(thread) and @admits_if_worn(thread))
   }
 
   claim every thread in result { not @has_bound(thread) }
 
   Evidence { readings: @readings, wear: :rough }.running(threads)
+    .filter(thread => not @admits(thread))
 }
 
-// The threads that would be in the running if all the known ones were considered.
-fn Evidence.overlooked(self, considered: [Thread], known: [Thread]) -> List<Thread> {
-  claim every thread: Thread {
-    result.has(thread) == (known.has(thread) and not considered.has(thread) and @admits(thread))
-  }
-
-  claim every thread in result { not @has_bound(thread) }
-
-  @running(known).filter(thread => not considered.has(thread))
+spec fn Evidence.admits_if_worn(self, thread: Thread) -> Bool {
+  every reading in @readings { reading.fits(thread, :rough) }
 }
 
 // The threads that are out, but would be in if a count of ridges were one more or one fewer. It's

@@ -215,6 +215,14 @@ pub proof fn fitting_trial_is_possible(pairing: Pairing, outcome: Outcome) {
   }
 }
 
+pub proof fn rust_keeps_a_trial(nut: Thread, bolt: Thread, wear: Wear, outcome: Outcome) {
+  spec pairing = Pairing { nut, bolt, wear }
+  spec rusty = Pairing { nut, bolt, wear: :rough }
+  claim if pairing.allows(outcome) { rusty.allows(outcome) }
+
+  slacker_goes_further(pairing, pairing.loosest(), 65, rusty.loosest(), 65)
+}
+
 spec fn goes_as_far(one: Travel, other: Travel) -> Bool {
   match (one, other) {
     (:runs_on, _) | (_, :wont_start) => true

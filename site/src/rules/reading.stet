@@ -1,7 +1,7 @@
 // The readings that a person can take, and which threads each one fits.
 import json { Json }
 import ./length { Measure, Unit, inch, micron }
-import ./nut { Outcome, Pairing }
+import ./nut { Outcome, Pairing, rust_keeps_a_trial }
 import ./thread { Pitch, Ridges, Thread, Wear }
 
 // They go from the coarsest to the finest.
@@ -139,4 +139,11 @@ pub proof fn leaf_fits_within_error(thread: Thread, wear: Wear, leaf: Pitch) {
 // Whoever has the right leaf in hand never loses their thread by it.
 pub proof fn own_leaf_fits(thread: Thread, wear: Wear) {
   claim Reading.leaf(thread.pitch).fits(thread, wear)
+}
+
+// A reading that fits a thread at any wear still fits it if the ridges are rusty.
+pub proof fn rust_keeps_what_fits(reading: Reading, thread: Thread, wear: Wear) {
+  claim if reading.fits(thread, wear) { reading.fits(thread, :rough) }
+
+  if reading is :trial(nut, outcome) { rust_keeps_a_trial(nut, thread, wear, outcome) }
 }

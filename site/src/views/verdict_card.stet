@@ -101,6 +101,7 @@ view Cautions() {
 
   <Caution supposing="If the ridges are rusty or worn" threads={@cautions.worn}/>
   <Caution supposing="If the machine is old and British" threads={@cautions.british}/>
+  <Caution supposing="If it’s both British and rusty or worn" threads={@cautions.british_and_worn}/>
   <Caution supposing="Count twice. If you’re out by one ridge" threads={@cautions.miscounted}/>
 }
 

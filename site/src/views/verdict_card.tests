@@ -97,10 +97,13 @@ test "a bolt that's too thin for any size may just be worn" {
   expect cautions(tab) == ["If the ridges are rusty or worn, M7 × 1 would fit."]
 }
 
-test "the warning about wear names British threads only if they're asked for" {
+test "the warning about wear keeps British threads apart until they're asked for" {
   tab = open_with(["Micrometer"])
   record_diameter(tab, "3.66")
-  expect cautions(tab) == ["If the ridges are rusty or worn, M4 × 0.7 would fit."]
+  expect cautions(tab) == [
+    "If the ridges are rusty or worn, M4 × 0.7 would fit.",
+    "If it’s both British and rusty or worn, 5/32-32 BSW would fit.",
+  ]
   tab.click("It could be British (BSW, BSF or BA)")
   expect cautions(tab) == ["If the ridges are rusty or worn, 5/32-32 BSW or M4 × 0.7 would fit."]
 }
