@@ -182,3 +182,9 @@ test "a size whose nut bound stays out until that very reading is removed" {
   tab.click("Remove M7 × 1 nut binds after 3 turns")
   expect verdict(tab) == ["The size to buy", "M7 × 1"]
 }
+
+test "a British nut that spins on keeps its own size, though British threads are off" {
+  tab = open_with([], nuts: ["2 BA"])
+  record_trial(tab, "Spins on, snug")
+  expect verdict(tab) == ["Too close to call with what’s on your bench", "2 BA or #10-32 UNF"]
+}
