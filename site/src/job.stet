@@ -30,7 +30,7 @@ pub live with_british = @saved.value.with_british
 pub live is_example = @saved.value.is_example
 pub live unit = @saved.value.unit
 
-pub live threads = catalog.threads(@with_british)
+pub live threads = @evidence.considered(catalog.all, @with_british)
 pub live running = @evidence.running(@threads)
 pub live verdict = @evidence.verdict(@threads)
 pub live question = @bench.next_question(@evidence, @threads)

@@ -39,6 +39,21 @@ spec fn is_bound_nut(reading: Reading, thread: Thread) -> Bool {
     and nut.pitch.span * thread.pitch.ridges == thread.pitch.span * nut.pitch.ridges
 }
 
+// The known threads that the key chooses among.
+pub fn Evidence.considered(self, known: [Thread], with_british: Bool) -> List<Thread> {
+  // A British thread is left out only if it wasn't asked for and no nut of it has gone on.
+  claim every thread: Thread {
+    has_gone_on = any reading in @readings {
+      reading is :trial(nut, :snug | :loose) and nut == thread
+    }
+
+    result.has(thread)
+      == (known.has(thread) and (with_british or not thread.family.is_british or has_gone_on))
+  }
+
+  known.filter(thread => with_british or not thread.family.is_british)
+}
+
 pub fn Evidence.running(self, threads: [Thread]) -> List<Thread> {
   // A thread stays in the running just as long as it fits every reading.
   claim every thread in threads {
