@@ -39,7 +39,7 @@ The brief left these open:
 - A nut that spins on keeps every thread that it could spin onto, so an M5 nut keeps #10-32 too.
 - A count of ridges is taken as exact, but the result warns if one more or fewer would let in another size.
 - British threads are off at first, since these tools can't tell most Whitworth sizes from UNC. The
-  result still says when one would fit.
+  result still says when one would fit, and a British nut that goes on brings in its own size.
 - A bolt is taken to be used until you say otherwise. The result says when rust would let in another size.
 
 ## What's proved
@@ -69,7 +69,8 @@ what the page passes to them, or what it does with their answers.
 - No thread of the same diameter and pitch as a nut that bound, or wouldn't start, is ever in the
   running, named as the result, given to a warning, or picked as a nut to go and get. The one
   exception is "Without this, … would fit", under that very trial.
-- A nut that goes on, snug or loose, never rules out its own size.
+- A nut that goes on, snug or loose, never rules out its own size, and that size is considered even
+  if it's British and those are off.
 - An honest trial never rules out the true thread, whichever nut is tried. That's for every
   clearance that the tolerances and wear allow, every height from 65% to 100% of the diameter, turns
   counted to within one and a half, and pitches of 0.1 mm or more, as all the listed ones are.

@@ -84,7 +84,10 @@ fn Model.follow(edit self, tab: BrowserTab, step: Step) {
 }
 
 fn Model.compare(self, tab: BrowserTab) {
-  listed = catalog.threads(@with_british)
+  listed = catalog.all.filter(thread => {
+    @with_british or not thread.family.is_british or @readings.has(:trial(thread, :snug))
+  })
+
   left = listed.filter(thread => @readings.all(reading => reading.fits(thread, @wear)))
   expect tab.texts(css("#readings strong")) == @readings.map(reading_text)
   expect tab.attribute(@wear.label, "aria-pressed") == "true"

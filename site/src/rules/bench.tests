@@ -1,7 +1,4 @@
-import ./catalog
-import ./samples { across, names, ridges, size }
-
-const usual: List<Thread> = catalog.threads(false)
+import ./samples { across, names, ridges, size, usual }
 
 fn after(bench: Bench, readings: List<Reading>) -> Question? {
   bench.next_question(Evidence { readings }, usual)

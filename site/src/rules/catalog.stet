@@ -44,10 +44,6 @@ pub const all: List<Thread> = (
   metric() + numbered() + fractional() + british_association()
 ).sorted_by(thread => (thread.diameter, -thread.pitch.step()))
 
-pub fn threads(with_british: Bool) -> List<Thread> {
-  all.filter(thread => with_british or not thread.family.is_british)
-}
-
 pub fn named(name: Str) -> Thread? { all.first_where(thread => thread.name == name) }
 
 // The leaves of a pitch gauge: the metric ones, and then the inch ones.

@@ -139,8 +139,8 @@ test "every thread has a name of its own" {
 }
 
 test "British threads can be left out" {
-  expect threads(false).size == 44 + 19 + 22
-  expect threads(true).size == 85 + 14 + 12 + 10
+  expect all.count(thread => not thread.family.is_british) == 44 + 19 + 22
+  expect all.size == 85 + 14 + 12 + 10
 }
 
 test "Whitworth has the size of UNC, except at half an inch" {

@@ -51,7 +51,12 @@ pub fn Evidence.considered(self, known: [Thread], with_british: Bool) -> List<Th
       == (known.has(thread) and (with_british or not thread.family.is_british or has_gone_on))
   }
 
-  known.filter(thread => with_british or not thread.family.is_british)
+  known.filter(thread => {
+    with_british
+      or not thread.family.is_british
+      or @readings.has(:trial(thread, :snug))
+      or @readings.has(:trial(thread, :loose))
+  })
 }
 
 pub fn Evidence.running(self, threads: [Thread]) -> List<Thread> {

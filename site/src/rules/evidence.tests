@@ -1,7 +1,5 @@
 import ./catalog
-import ./samples { across, names, ridges, size }
-
-const usual: List<Thread> = catalog.threads(false)
+import ./samples { across, names, ridges, size, usual }
 
 test "with no readings, everything is in the running" {
   expect Evidence {}.running(usual) == usual and Evidence {}.verdict(usual) == :several

@@ -1,8 +1,8 @@
 import ./catalog
-import ./samples { size }
+import ./samples { size, usual }
 
 fn names_like(name: Str) -> List<Text> {
-  lookalikes(size(name), :used, catalog.threads(false)).map(it => it.thread.name)
+  lookalikes(size(name), :used, usual).map(it => it.thread.name)
 }
 
 test "the well-known traps come first" {

@@ -4,6 +4,9 @@ import ./length { Measure }
 import ./reading { Reading, Tool }
 import ./thread { Ridges, Thread }
 
+// The threads that the key starts with.
+pub const usual: List<Thread> = catalog.all.filter(thread => not thread.family.is_british)
+
 pub fn size(name: Str) -> Thread { catalog.named(name) else panic("no such thread") }
 
 pub fn measure(text: Str) -> Measure { Measure.read(text, :millimeters) else panic("not a length") }

@@ -30,7 +30,7 @@ pub view ThreadChart() {
       <svg width={width} height={height}><Plot chart={@chart}/></svg>
     </svg>
     <figcaption class="row">
-      for system in System.all if system != :british or job.with_british {
+      for system in System.all if job.threads.any(it => system_of(it.family) == system) {
         <span>
           <svg viewBox="-6 -6 12 12" aria-hidden="true">
             <path class="{system.name}" d={system.marker}/>
