@@ -1,5 +1,5 @@
 import test_tabs { css, open_tab }
-import ../steps { open_with, record_diameter, record_ridges, running }
+import ../steps { open_with, record_diameter, record_ridges, record_trial, running }
 
 with test_tabs
 
@@ -59,4 +59,13 @@ test "two tabs add to the same readings, and none is listed twice" {
   record_diameter(tab, "8.0")
   expect tab.is_visible("That’s already recorded.")
   expect tab.texts(css("#readings strong")) == ["8 mm across", "16 ridges in 20 mm"]
+}
+
+test "a nut that bound is to be tried again, and its size isn't offered as one that would fit" {
+  tab = open_with(["Calipers"], nuts: ["M7 × 1"])
+  record_diameter(tab, "6.9")
+  tab.click("Nut")
+  record_trial(tab, "Starts, then binds", turns: "3")
+  expect tab.texts(css("#readings li:last-child .danger"))
+    == ["If a burr or dirt stopped it, clean the ridges, remove this and try the nut again."]
 }
