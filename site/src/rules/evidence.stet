@@ -176,12 +176,8 @@ pub fn Evidence.running_without(self, doubted: Reading, threads: [Thread]) -> Li
         and every reading in @readings { reading == doubted or reading.fits(thread, @wear) })
   }
 
-  // The size of a nut that bound comes back only when that very trial is the one in doubt.
-  claim every thread in result {
-    every reading in @readings {
-      if is_bound_nut(reading, thread) { reading == doubted }
-    }
-  }
+  // The size of a nut that bound never comes back, even when that very trial is the one in doubt.
+  claim every thread in result { not @has_bound(thread) }
 
   readings = @readings.filter(reading => reading != doubted)
   Evidence { readings, wear: @wear }.running(threads)
