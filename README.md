@@ -32,7 +32,8 @@ whose pages are experimental.
    ten-millionths of a millimeter, and pitches are ratios of whole numbers.
 3. **A nut that binds is never taken as a match,** after any number of turns, whatever else was
    measured. So a right nut that's stopped by a burr rules out the right size, until that reading
-   is removed. A nut that won't start counts as one that binds.
+   is removed, and the page says to clean the ridges and try it again. A nut that won't start counts
+   as one that binds.
 
 The brief left these open:
 - A size is "the size to buy" only with a diameter and a pitch, or a snug nut. Before that it's "likely".
@@ -67,8 +68,7 @@ what the page passes to them, or what it does with their answers.
 
 **Nuts**
 - No thread of the same diameter and pitch as a nut that bound, or wouldn't start, is ever in the
-  running, named as the result, given to a warning, or picked as a nut to go and get. The one
-  exception is "Without this, … would fit", under that very trial.
+  running, named as the result, given to a warning, or picked as a nut to go and get.
 - A nut that goes on, snug or loose, never rules out its own size, and that size is considered even
   if it's British and those are off.
 - An honest trial never rules out the true thread, whichever nut is tried. That's for every

@@ -96,8 +96,8 @@ fn Model.compare(self, tab: BrowserTab) {
   if left is [only] { expect tab.texts(css("#verdict h2")) == [only.name] }
   expect tab.count(css("#verdict .size")) == if left.size == 1 { 1 } else { 0 }
 
-  // Nothing in the result, its warnings or its errand names the size of a nut that stopped.
-  shown = tab.texts(css("#verdict")).join(" ")
+  // Nothing in the result, its errand or any warning names the size of a nut that stopped.
+  shown = tab.texts(css("#verdict, #readings .danger")).join(" ")
   for reading in @readings {
     :trial(nut, :binds(_) | :wont_start) = reading else continue
     expect not shown.contains(nut.name.replace(" BSW", ""))

@@ -173,14 +173,26 @@ pub fn Evidence.running_without(self, doubted: Reading, threads: [Thread]) -> Li
   claim every thread: Thread {
     result.has(thread)
       == (threads.has(thread)
+        and not @has_bound(thread)
         and every reading in @readings { reading == doubted or reading.fits(thread, @wear) })
   }
 
   // The size of a nut that bound never comes back, even when that very trial is the one in doubt.
   claim every thread in result { not @has_bound(thread) }
 
-  readings = @readings.filter(reading => reading != doubted)
-  Evidence { readings, wear: @wear }.running(threads)
+  @without(doubted).running(threads).filter(thread => {
+    not @readings.any(reading => reading.stopped_nut() is some(nut) and nut.is_same_size(thread))
+  })
+}
+
+// Whether this is a nut that stopped although its size fits every other reading, as a burr would
+// do.
+pub fn Evidence.is_worth_retrying(self, trial: Reading) -> Bool {
+  trial.stopped_nut() is some(nut) and @without(trial).admits(nut)
+}
+
+fn Evidence.without(self, doubted: Reading) -> Evidence {
+  Evidence { readings: @readings.filter(reading => reading != doubted), wear: @wear }
 }
 
 // The threads that are out, but would be in if the ridges were rusty or worn.

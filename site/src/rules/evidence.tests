@@ -35,8 +35,14 @@ test "a nut that binds overrules measurements that match it, and even a trial th
   }
 
   expect evidence.verdict(usual) == :nothing_fits
-  expect evidence.running_without(bound, usual) == [m8]
+  expect evidence.running_without(bound, usual) == []
+  expect evidence.readings.filter(reading => evidence.is_worth_retrying(reading)) == [bound]
   expect evidence.running_without(:trial(m8, :snug), usual) == []
+}
+
+test "a nut that stopped isn't worth trying again if another reading rules its size out too" {
+  stopped = Reading.trial(size("M6 × 1"), :wont_start)
+  expect not Evidence { readings: [across(:calipers, "7.9"), stopped] }.is_worth_retrying(stopped)
 }
 
 test "a snug nut doesn't hide a thinner bolt that it would also run onto" {

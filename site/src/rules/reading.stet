@@ -53,6 +53,11 @@ pub fn Reading.fits(self, thread: Thread, wear: Wear) -> Bool {
   }
 }
 
+// The nut, if this is a trial in which it bound or wouldn't start.
+pub fn Reading.stopped_nut(self) -> Thread? {
+  if self is :trial(nut, :binds(_) | :wont_start) { nut } else { none }
+}
+
 // The proofs below use README.md's figures, written out again so that a slip in the code's own
 // can't pass. A millimeter is 10,000,000 units, and an inch is 254,000,000.
 spec fn stated_error(tool: Tool, unit: Unit) -> Int {

@@ -56,6 +56,11 @@ view Entry(reading: Reading) {
       if not @blocked.is_empty() {
         <small class="danger">"Without this, {either(@blocked)} would fit."</small>
       }
+      if job.running.is_empty() and job.evidence.is_worth_retrying(reading) {
+        <small class="danger">
+          "If a burr or dirt stopped it, clean the ridges, remove this and try the nut again."
+        </small>
+      }
     </div>
     <button
       class="icon ghost"

@@ -164,9 +164,8 @@ test "a size whose nut bound stays out until that very reading is removed" {
   record_diameter(tab, "7")
   record_ridges(tab, "20", "20")
   try_nut_that_binds(tab)
-  expect tab.texts(css("#readings .danger")).filter(hint => hint.contains("M7"))
-    == ["Without this, M7 × 1 would fit."]
-  expect tab.has_text(css("#readings li:last-child"), "Without this, M7 × 1 would fit.")
+  expect tab.texts(css("#readings .danger")).filter(hint => hint.contains("M7")) == []
+  expect tab.has_text(css("#readings li:last-child"), "try the nut again.")
 
   for button in ["Rusty or worn", "It could be British (BSW, BSF or BA)", "Change tools"] {
     tab.click(button)
