@@ -103,3 +103,9 @@ test "a wrong nut that spins on with its full grip is still said to fit badly" {
   expect running(tab) == ["#3-56 UNF"]
   expect cells(tab)[..2] == ["M2.5 × 0.45", "Spins on, fits badly"]
 }
+
+// At its slackest, the play lasts 5.3 turns, and the thinnest M7 nut has 4.55.
+test "an M7 bolt's owner is warned that a 1/4-28 may go right into the nut" {
+  expect cells(identify("6.9", "20", "20"))
+    == ["1/4-28 UNF", "Jams at once", "Binds in 5 turns, or goes on"]
+}
