@@ -48,6 +48,14 @@ fn mistakable(own: Thread, wear: Wear, threads: [Thread]) -> List<Thread> {
     }
   }
 
+  // Nor is one that could go right on with a fifth of its grip, which is enough to seem to hold.
+  claim every other in threads {
+    if other != own and not result.has(other) {
+      not could_hold(Pairing { nut: other, bolt: own, wear })
+        and not could_hold(Pairing { nut: own, bolt: other, wear: :crisp })
+    }
+  }
+
   // Nor is one that's within 8% of the diameter, which the eye can't tell apart.
   claim every other in threads {
     (thinner, thicker) = (min(other.diameter, own.diameter), max(other.diameter, own.diameter))
@@ -59,6 +67,10 @@ fn mistakable(own: Thread, wear: Wear, threads: [Thread]) -> List<Thread> {
     thread != own
       and (looks_as_thick(thread, own) or seems_to_fit(pair.its_nut) or seems_to_fit(pair.its_bolt))
   })
+}
+
+spec fn could_hold(pairing: Pairing) -> Bool {
+  pairing.most_travel() == :runs_on and pairing.grip() >= 20
 }
 
 fn looks_as_thick(a: Thread, b: Thread) -> Bool {

@@ -1,4 +1,6 @@
 import test_tabs { BrowserTab, css, wait }
+import ../rules/catalog
+import ../rules/thread { Wear }
 import ../steps { open_with, record_diameter, record_ridges, running }
 
 with test_tabs
@@ -108,4 +110,16 @@ test "a wrong nut that spins on with its full grip is still said to fit badly" {
 test "an M7 bolt's owner is warned that a 1/4-28 may go right into the nut" {
   expect cells(identify("6.9", "20", "20"))
     == ["1/4-28 UNF", "Jams at once", "Binds in 5 turns, or goes on"]
+}
+
+test "a pair is said to go on just when some nut could, and every list fits the table's one page" {
+  wear = each(Wear.crisp, :used, :rough)
+  for own in catalog.all {
+    found = lookalikes(own, wear, catalog.all)
+    expect found.size <= data_table.Query {}.page_size
+    for pairing in found.flat_map(it => [it.its_nut, it.its_bolt]) {
+      is_said = ["goes on", "Spins on", "Slips over"].any(words => fate(pairing).contains(words))
+      expect is_said == (pairing.most_travel() == :runs_on)
+    }
+  }
 }
