@@ -82,7 +82,7 @@ what the page passes to them, or what it does with their answers.
 **Lookalikes and questions**
 - The lookalikes never include the bolt's own thread. Of the threads that they're picked from, they
   include every one within 8% of its diameter, and every one whose nut or bolt the model says could
-  feel snug. Their order is only tested.
+  feel snug, or could go right on with a fifth of its grip. Their order is only tested.
 - The key never asks for a tool or a nut that isn't on the bench, or for a nut that's been tried.
 
 ## What's only tested

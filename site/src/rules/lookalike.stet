@@ -78,8 +78,7 @@ fn looks_as_thick(a: Thread, b: Thread) -> Bool {
 }
 
 fn seems_to_fit(pairing: Pairing) -> Bool {
-  pairing.allows(:snug)
-    or (pairing.usual_travel() == :runs_on and pairing.grip() >= convincing_grip)
+  pairing.allows(:snug) or (pairing.most_travel() == :runs_on and pairing.grip() >= convincing_grip)
 }
 
 // A key that's lower, the longer a pairing hides that it's wrong.

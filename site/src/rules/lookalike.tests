@@ -6,7 +6,7 @@ fn names_like(name: Str) -> List<Text> {
 }
 
 test "the well-known traps come first" {
-  expect names_like("M5 × 0.8") == ["#10-32 UNF", "#10-24 UNC", "M5 × 0.5"]
+  expect names_like("M5 × 0.8") == ["#10-32 UNF", "#12-28 UNF", "#10-24 UNC", "M5 × 0.5"]
   expect names_like("5/16-18 UNC") == ["M8 × 1.25", "5/16-24 UNF", "M8 × 1", "M8 × 0.75"]
   expect names_like("M10 × 1.5")[0] == "3/8-16 UNC"
   expect names_like("M8 × 1")[0] == "5/16-24 UNF"

@@ -21,8 +21,11 @@ fn row_for(lookalike: Lookalike) -> Row {
 }
 
 fn fate(pairing: Pairing) -> Text {
+  may_go_on = pairing.most_travel() == :runs_on
+
   match pairing.usual_outcome() {
-    :wont_start => if pairing.allows(:snug) { "Jams, or just goes on" } else { "Jams at once" }
+    :wont_start => if may_go_on { "Jams, or just goes on" } else { "Jams at once" }
+    :binds(turns) if may_go_on => "Binds in {turns.with_noun("turn", "turns")}, or goes on"
     :binds(turns) => "Binds in {turns.with_noun("turn", "turns")}"
     :loose if pairing.grip() == 0 => "Slips over"
     :snug | :loose => if pairing.grip() < 100 {

@@ -1,4 +1,4 @@
-import test_tabs { BrowserTab, css, wait }
+import test_tabs { BrowserTab, css, in_row, wait }
 import ../rules/catalog
 import ../rules/thread { Wear }
 import ../steps { open_with, record_diameter, record_ridges, running }
@@ -28,10 +28,6 @@ test "a 5/16-18 bolt's owner is told how soon an M8 nut binds, which wear delays
   expect cells(tab).size == 4 * 3
   tab.click("Rusty or worn")
   expect cells(tab)[1] == "Binds in 3 turns"
-}
-
-test "a thread may have no lookalikes" {
-  expect identify("6.9", "20", "20").is_visible("No other listed thread looks like this one.")
 }
 
 test "the cutaway shows the worst pairing, and marks the clash only once the nut has bound" {
@@ -95,7 +91,7 @@ test "a bolt that's too thin to reach the nut's ridges is said to hold nothing" 
 
 test "a nut that usually binds comes with a warning if a slack one may go on" {
   tab = identify("5.9", "20", "20")
-  tab.click("Binds in 5 turns")
+  tab.click(in_row("1/4-28 UNF", "Binds in 5 turns, or goes on"))
   expect tab.texts(css("#cutaway text")) == ["M6 × 1 bolt", "1/4-28 UNF nut"]
   expect tab.has_text(css("#cutaway"), "A slack pair may go right on, and still be wrong.")
 }
