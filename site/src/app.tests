@@ -23,6 +23,15 @@ test "the bench is remembered, and can be changed" {
   expect tab.texts(css("#at-hand")) == ["On your bench: ruler, pitch gauge, 2 nuts"]
 }
 
+test "typing a nut's size and pressing Enter adds that nut" {
+  (typed, name) =
+    each(("M8x1", "M8 × 1"), ("M20", "M20 × 2.5"), ("M6x1.0", "M6 × 1"), ("1/4 BSW", "1/4-20 BSW"))
+  tab = open_tab("/")
+  tab.type("Nuts whose size you know", typed)
+  tab.press("enter")
+  expect tab.is_visible("Remove: {name}")
+}
+
 test "a diameter and then a count of ridges narrow the field" {
   tab = open_with(["Ruler"])
   expect tab.is_visible("85 of 85 threads in the running")
