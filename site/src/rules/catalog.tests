@@ -169,3 +169,47 @@ test "a search finds a size however it's typed, and puts names that begin that w
   expect names(search("4"))[..2] == ["#4-40 UNC", "#4-48 UNF"]
   expect search("") == all and search("wing") == []
 }
+
+// The ways that packets and people write a thread, each of which means just that one.
+fn spellings(thread: Thread) -> List<Text> {
+  name = thread.name
+  if thread.family == :ba { return [name, name.replace(" ", "")] }
+  if name.cut_text(" × ") is (diameter, some(step)) {
+    hundredths = (F64(thread.pitch.step()) / 1e7).to_fixed(2)
+    steps: List<Text> = [step, hundredths, step.replace(".", ","), step.replace("0.", ".")]
+    full = steps.flat_map(it => ["{diameter}x{it}", "{diameter} × {it}", "{diameter}-{it}"])
+    return if thread.family == :metric_coarse { full + [Text(diameter)] } else { full }
+  }
+
+  (diameter, some(rest)) = name.cut('-') else panic("an inch size has a hyphen")
+  (per_inch, some(family)) = rest.cut(' ') else panic("an inch size names its series")
+  var written: List<Text> = [name, "{diameter} x {per_inch} {family}", "{diameter} {family}"]
+  if not thread.family.is_british { written.push("{diameter}-{per_inch}") }
+  if name.starts_with("#") {
+    // Without its sign, "1 UNC" would be the one-inch size.
+    written + ["{diameter[1..]}-{per_inch}"]
+  } else {
+    written + ["{diameter}\" {family}", "{diameter.replace(" ", "-")}\"-{per_inch} {family}"]
+  }
+}
+
+test "however a size is written, a search puts it first, which is the one that Enter picks" {
+  var missed = List<Text>()
+  for thread in all {
+    for typed in spellings(thread).flat_map(it => [it, it.lower_ascii()]) {
+      if search(typed).first() != thread { missed.push(typed) }
+    }
+  }
+
+  expect missed == []
+}
+
+test "a size is on offer after every keystroke of its name" {
+  for thread in all {
+    var typed = ""
+    for char in thread.name.chars {
+      typed.push_char(char)
+      expect search(typed).has(thread)
+    }
+  }
+}
