@@ -58,16 +58,64 @@ fn gauge_leaves() -> List<Pitch> {
   pitches.sorted_by(pitch => (pitch.span, pitch.ridges))
 }
 
+// The threads whose names have what was typed, in that order. The closest comes first, since it's
+// the one that Enter picks.
 pub fn search(typed: Str) -> List<Thread> {
-  wanted = search_key(typed)
-  found = all.filter(thread => search_key(thread.name).contains(wanted))
-  found.sorted_by(thread => not search_key(thread.name).starts_with(wanted))
+  wanted = terms(typed)
+  if wanted.is_empty() { return all }
+
+  found = all.filter(thread => has_in_order(terms(thread.name), wanted))
+  found.sorted_by(thread => {
+    // People often leave the sign off a numbered screw, but "1 UNC" is the one-inch size.
+    lacks_sign = thread.name.starts_with("#") and not typed.has('#')
+    name = terms(if lacks_sign { thread.name[1..] } else { thread.name })
+    (-agreement(name, wanted), thread.family.is_british, lacks_sign)
+  })
 }
 
-fn search_key(text: Str) -> Text {
-  var bare = text.lower_ascii()
-  for mark in [" ", "×", "x", "-", "#", "\""] { bare = bare.replace(mark, "") }
-  bare
+// Splits a size into its words and numbers, so that "M6x1,0" gives "m", "6" and "1".
+fn terms(text: Str) -> List<Text> {
+  var spaced = "", was_number = false
+  for char in text.lower_ascii().replace(",", ".").chars {
+    is_number = char is '0'..='9' | '.' | '/'
+    if is_number != was_number { spaced.add(" ") }
+    spaced.push_char(if is_number or char is '#' | 'a'..='w' | 'y' | 'z' { char } else { ' ' })
+    was_number = is_number
+  }
+
+  spaced.words().list().map(plain_number)
+}
+
+// Writes ".50" as "0.5", and "1.0" as "1".
+fn plain_number(term: Str) -> Text {
+  (whole, some(decimals)) = term.cut('.') else return term
+  "{if whole == "" { "0" } else { whole }}.{decimals.trim_end_chars(ascii_set("0"))}".trim_suffix(
+    "."
+  )
+}
+
+// A term only has to begin as the wanted one does, since that may be half typed.
+fn has_in_order(name: [Text], wanted: [Text]) -> Bool {
+  var next = 0
+  for term in name {
+    if next < wanted.size and term.starts_with(wanted[next]) { next += 1 }
+  }
+
+  next == wanted.size
+}
+
+// Scores two for each term that agrees from the start, and one if the next begins alike.
+fn agreement(name: [Text], wanted: [Text]) -> Int {
+  var score = 0
+  for position in 0..min(name.size, wanted.size) {
+    if name[position] != wanted[position] {
+      return if name[position].starts_with(wanted[position]) { score + 1 } else { score }
+    }
+
+    score += 2
+  }
+
+  score
 }
 
 fn metric() -> List<Thread> {

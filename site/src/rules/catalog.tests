@@ -162,12 +162,13 @@ test "wear allows a thinner bolt" {
 }
 
 test "a search finds a size however it's typed, and puts names that begin that way first" {
-  expect names(search("m8x1")) == ["M8 × 1.25", "M8 × 1"]
+  expect names(search("m8x1")) == ["M8 × 1", "M8 × 1.25"]
   expect names(search("10-32")) == ["#10-32 UNF"]
   expect names(search("1/4\" 20")) == ["1/4-20 UNC", "1/4-20 BSW"]
   expect names(search("8-32")) == ["#8-32 UNC"]
   expect names(search("4"))[..2] == ["#4-40 UNC", "#4-48 UNF"]
-  expect search("") == all and search("wing") == []
+  expect search("") == all
+  expect search(each("wing", "M40", "M9", "1/4 BSP")) == []
 }
 
 // The ways that packets and people write a thread, each of which means just that one.
@@ -213,3 +214,5 @@ test "a size is on offer after every keystroke of its name" {
     }
   }
 }
+
+test "no text makes a search panic" (typed: Text) { _ = search(typed) }
