@@ -1,5 +1,5 @@
 import test_tabs { BrowserTab, css, open_tab, role, wait }
-import ./steps { open_with, record_diameter, record_ridges, record_trial, running }
+import ./steps { add_nut, open_with, record_diameter, record_ridges, record_trial, running }
 
 with test_tabs
 
@@ -129,6 +129,30 @@ test "the example can be seen from an empty bench, and leaves nothing behind" {
   expect tab.is_visible("85 of 85 threads in the running") and tab.is_disabled("Start measuring")
   tab.click("Ruler")
   expect not tab.is_visible("See an example")
+}
+
+test "a bench that's set up during the example is kept" {
+  tab = open_tab("/")
+  tab.click("See an example")
+  tab.click("Change tools")
+  tab.click("Micrometer")
+  add_nut(tab, "M6 × 1")
+  tab.press("escape")
+  tab.click("Start measuring")
+  tab.click("Identify your own bolt")
+  expect tab.texts(css("#at-hand")) == ["On your bench: ruler, calipers, micrometer, 2 nuts"]
+  expect tab.count(css("#readings li")) == 0 and not tab.is_visible("Identify your own bolt")
+}
+
+test "readings that are taken during the example aren't cleared without asking" {
+  tab = open_tab("/")
+  tab.click("See an example")
+  tab.click("Take another reading")
+  record_diameter(tab, "5.9")
+  tab.click("Identify your own bolt")
+  expect tab.count(css("#readings li")) == 4
+  tab.click("Clear the readings")
+  expect tab.count(css("#readings li")) == 0 and not tab.is_visible("Identify your own bolt")
 }
 
 test "saved text that can't be read gives an empty bench" {
