@@ -1,9 +1,9 @@
 // The page against a plain list of readings. The proofs stop at the rules, and this checks that the
 // page hands them every reading, and shows what they answer.
-import test_tabs { BrowserTab, css }
+import test_tabs { BrowserTab, css, open_tab }
 import ./rules/nut { Outcome }
 import ./rules/samples { across, measure, names, size }
-import ./steps { open_with, record_diameter, record_ridges, record_trial, running }
+import ./steps { add_nut, open_with, record_diameter, record_ridges, record_trial, running }
 import ./wording { reading_text }
 
 with test_tabs
@@ -140,4 +140,46 @@ test "Undo doesn't list a reading twice if it was taken again meanwhile" {
   record_diameter(tab, "7.85")
   tab.click("Undo")
   expect tab.texts(css("#readings strong")) == ["7.85 mm across"]
+}
+
+type Meddling = tool | gauge | nut | reading | removal | reload
+
+fn meddle(tab: BrowserTab, meddling: Meddling) {
+  match meddling {
+    :tool | :gauge | :nut => {
+      tab.click("Change tools")
+      if meddling == :nut {
+        add_nut(tab, "M6 × 1")
+        tab.press("escape")
+      } else {
+        tab.click(if meddling == :tool { "Ruler" } else { "Pitch gauge" })
+      }
+
+      tab.click("Start measuring")
+    }
+    :reading => {
+      open_form(tab, "Diameter")
+      record_diameter(tab, "5.9")
+    }
+    :removal => tab.click("Remove 7.82 mm across")
+    :reload => tab.reload()
+  }
+}
+
+test "leaving the example drops only what came with it, and asks before it clears anything else" {
+  (first, second) = (each(Meddling.all), each(Meddling.all))
+  done: List<Meddling> = if first == second { [first] } else { [first, second] }
+  tab = open_tab("/")
+  tab.click("See an example")
+  for meddling in done { meddle(tab, meddling) }
+
+  at_hand = tab.texts(css("#at-hand"))
+  tab.click("Identify your own bolt")
+  expect tab.is_visible("Clear the readings") == done.has(:reading)
+  if done.has(:reading) { tab.click("Clear the readings") }
+
+  is_own_bench = done.any(meddling => meddling is :tool | :gauge | :nut)
+  expect tab.texts(css("#at-hand")) == if is_own_bench { at_hand } else { [] }
+  expect tab.is_focused(css(if is_own_bench { "#question" } else { "#bench-heading" }))
+  expect tab.count(css("#readings li")) == 0 and not tab.is_visible("Identify your own bolt")
 }
