@@ -4,7 +4,8 @@ A workbench key for an unmarked bolt. Tick the tools and the known nuts that you
 what the page asks: a diameter, a count of ridges, a gauge's leaf or a trial with a nut. A chart
 closes in on the threads that are left. You get the size to buy and the lookalikes to avoid, with a
 cutaway in which each wrong nut can be turned until it binds. If your tools can't settle it, the
-page says what to borrow. "See an example" shows a finished case.
+page says what to borrow. "See an example" shows a finished case. Its bench goes when you leave it,
+unless you've changed it.
 
 It knows 85 metric and Unified threads from 1.5 to 30 mm, and 36 British ones (BSW, BSF and BA) if
 you ask for them. It has no server, and keeps your readings in the browser. It's written in Stet,

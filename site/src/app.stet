@@ -54,13 +54,10 @@ view Banner() {
 }
 
 view ExampleNotice() {
-  fn leave() {
-    job.start_new_bolt()
-    Window.focus("bench-heading")
-  }
-
   <div class="example row">
     <span>"This is an example: a bolt that measures like an M8, and isn’t one."</span>
-    <button class="primary end" on.click={leave()}>"Identify your own bolt"</button>
+    <button class="primary end" on.click={bolt_card.start_new_bolt()}>
+      "Identify your own bolt"
+    </button>
   </div>
 }

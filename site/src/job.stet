@@ -30,6 +30,10 @@ pub live with_british = @saved.value.with_british
 pub live is_example = @saved.value.is_example
 pub live unit = @saved.value.unit
 
+pub live has_own_readings = @evidence.readings.any(reading => {
+  not (@is_example and example.evidence.readings.has(reading))
+})
+
 pub live threads = @evidence.considered(catalog.all, @with_british)
 pub live running = @evidence.running(@threads)
 pub live verdict = @evidence.verdict(@threads)
@@ -69,26 +73,30 @@ pub fn set_with_british(is_wanted: Bool) { @saved.change(job => job.with_british
 
 pub fn start_new_bolt() {
   @saved.change(job => {
-    // The example's tools aren't the person's own, so they go with its bolt.
-    if job.is_example { job = Job { bolt_number: job.bolt_number } }
+    // The example's bench goes with its bolt, unless the person has made it their own.
+    if job.is_example and job.bench == example.bench { job = Job { bolt_number: job.bolt_number } }
+    job.is_example = false
     job.evidence = Evidence {}
     job.bolt_number += 1
   })
 }
 
-// The classic mix-up: a 5/16 in bolt that measures like an M8.
-pub fn show_example() {
+pub fn show_example() { @saved.set(Job { ..example, bolt_number: @bolt_number + 1 }) }
+
+const example: Job = classic_mix_up()
+
+// A 5/16 in bolt that measures like an M8.
+fn classic_mix_up() -> Job {
   m8 = catalog.named("M8 × 1.25") else panic("M8 is in the catalog")
   readings: List<Reading> = [
     :diameter(:calipers, Measure { length: 7820 * micron, unit: :millimeters }),
     :trial(m8, :binds(2)),
     :ridges(:ruler, 17, Measure { length: 24 * millimeter, unit: :millimeters }),
   ]
-  @saved.set(Job {
+  Job {
     bench: Bench { tools: [:ruler, :calipers], nuts: [m8] },
     is_bench_ready: true,
-    bolt_number: @bolt_number + 1,
     evidence: Evidence { readings },
     is_example: true,
-  })
+  }
 }

@@ -85,15 +85,18 @@ action remove(reading: Reading) {
   }
 }
 
-action start_new_bolt() {
+pub action start_new_bolt() {
   skip if running
 
-  if await dialog.confirm(
-    "Start on a new bolt?",
-    detail: "Your tools and nuts stay on the bench.",
-    accept: "Clear the readings",
-  ) {
-    job.start_new_bolt()
-    Window.focus("question")
+  if job.has_own_readings {
+    is_sure = await dialog.confirm(
+      "Start on a new bolt?",
+      detail: "Your own tools and nuts stay on the bench.",
+      accept: "Clear the readings",
+    )
+    if not is_sure { return }
   }
+
+  job.start_new_bolt()
+  Window.focus(if job.is_bench_ready { "question" } else { "bench-heading" })
 }
