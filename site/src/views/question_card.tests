@@ -1,0 +1,23 @@
+import test_tabs { BrowserTab, css }
+import ../steps { open_with, record_diameter }
+
+with test_tabs
+
+const nuts: List<Text> = ["#6-32 UNC", "#8-32 UNC", "#10-32 UNF"]
+
+// The best nut to try is the #6-32 on a used bolt, and the #8-32 on a rusty one.
+fn open_at_a_nut() -> BrowserTab {
+  tab = open_with(["Ruler", "Pitch gauge"], nuts: nuts.map(nut => nut[..]))
+  record_diameter(tab, "4")
+  tab.type("The leaf that seats", "32 per inch")
+  tab.click("Record")
+  tab
+}
+
+test "a change of wear doesn't ask for one nut while the form is set to record another" {
+  tab = open_at_a_nut()
+  expect tab.has_text(css("#question"), "Your #6-32 UNC nut may tell them apart.")
+  tab.click("Rusty or worn")
+  expect tab.value("Nut to try") == "#6-32 UNC"
+  expect not tab.has_text(css("#question"), "Your #8-32 UNC nut")
+}
