@@ -1,4 +1,4 @@
-import test_tabs { BrowserTab, css }
+import test_tabs { BrowserTab, css, open_tab }
 import ../steps { open_with, record_diameter }
 
 with test_tabs
@@ -20,4 +20,26 @@ test "a change of wear doesn't ask for one nut while the form is set to record a
   tab.click("Rusty or worn")
   expect tab.value("Nut to try") == "#6-32 UNC"
   expect not tab.has_text(css("#question"), "Your #8-32 UNC nut")
+}
+
+type Aside = rusty | crisp | british | other_nut | other_tab
+
+fn do_aside(tab: BrowserTab, aside: Aside) {
+  match aside {
+    :rusty => tab.click("Rusty or worn")
+    :crisp => tab.click("Crisp")
+    :british => tab.click("It could be British (BSW, BSF or BA)")
+    :other_nut => tab.type("Nut to try", "#10-32 UNF")
+    :other_tab => open_tab("/").click("Rusty or worn")
+  }
+}
+
+test "the only nut that the card ever asks for is the one that it would record" {
+  tab = open_at_a_nut()
+  for aside in [each(Aside.all), each(Aside.all)] {
+    do_aside(tab, aside)
+    if not tab.is_visible("Nut to try") { return }
+    named = nuts.filter(nut => tab.has_text(css("#question"), "Your {nut} nut"))
+    expect named.all(nut => nut == tab.value("Nut to try"))
+  }
 }
