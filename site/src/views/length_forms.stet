@@ -5,6 +5,7 @@ import ../rules/reading { Reading, Tool, span_error, tool_error }
 import ../rules/thread { Ridges }
 import ../wording { rounded }
 import ./pictures { DiameterPicture, RidgesPicture }
+import ./reason { Reason }
 
 pub view DiameterForm(on.record: Reading) {
   var typed = ""
@@ -15,6 +16,7 @@ pub view DiameterForm(on.record: Reading) {
   tool = pick_tool(@chosen, @tools) else return
 
   <form on.submit={if @across is some(across) { on.record(:diameter(tool, across)) }}>
+    <Reason answering={:diameter(tool)}/>
     <DiameterPicture/>
     <p>
       "Brush off any dirt or rust, then measure across the tops of the ridges, away from the tip."
@@ -44,6 +46,7 @@ pub view RidgesForm(on.record: Reading) {
       if @count is some(count) and @span is some(span) { on.record(:ridges(tool, count, span)) }
     }
   >
+    <Reason answering={:ridges(tool)}/>
     <RidgesPicture/>
     <p>
       if tool == :ruler {

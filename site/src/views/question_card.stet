@@ -3,10 +3,7 @@ import widgets/tabs
 import widgets/toasts
 import ../job
 import ../rules/bench { Bench, Question }
-import ../rules/evidence { Evidence }
 import ../rules/reading { Reading }
-import ../rules/thread { Thread }
-import ../wording { either }
 import ./length_forms { DiameterForm, RidgesForm }
 import ./trial_forms { GaugeForm, NutForm }
 
@@ -33,22 +30,6 @@ fn is_possible(method: Method, bench: Bench) -> Bool {
   }
 }
 
-// Once there's a diameter and a pitch, a further question needs explaining.
-fn reason(question: Question?, shown: Method, running: [Thread], evidence: Evidence) -> Text? {
-  asked = try question
-  if method_for(asked) != shown or not (evidence.has_diameter() and evidence.has_pitch()) {
-    return none
-  }
-
-  help = match asked {
-    :diameter(tool) | :ridges(tool) => "A reading by {tool.name}"
-    :leaf => "The gauge"
-    :trial(nut) => "Your {nut.name} nut"
-  }
-
-  "So far, {either(running)} would fit. {help} may tell them apart."
-}
-
 pub view QuestionCard() {
   <section id="question" class="card stack" tabindex="-1" aria-label="Next reading">
     // The key empties the form and drops the chosen tab whenever a reading comes or goes.
@@ -66,10 +47,7 @@ view Asking() {
   }
 
   if @shown is some(method) {
-    <hgroup>
-      <h2>{method.heading}</h2>
-      if reason(job.question, method, job.running, job.evidence) is some(why) { <p>{why}</p> }
-    </hgroup>
+    <h2>{method.heading}</h2>
     <tabs.Tabs
       id="methods"
       aria-label="Ways to measure"

@@ -5,6 +5,7 @@ import ../rules/nut { Outcome, Turns }
 import ../rules/reading { Reading }
 import ../rules/thread { Thread }
 import ../wording { pitch_text }
+import ./reason { Reason }
 
 table Feel   | label: Str           | detail: Str {
   wont_start | "Won’t start"        | "It doesn’t make one whole turn."
@@ -17,6 +18,7 @@ pub view GaugeForm(on.record: Reading) {
   var chosen: Int? = none
 
   <form on.submit={if @chosen is some(position) { on.record(:leaf(catalog.leaves[position])) }}>
+    <Reason answering={:leaf}/>
     <p>
       "Hold the bolt up to the light, and try both the metric and the inch leaves. "
       "The right one shows no gaps along its whole length."
@@ -41,6 +43,7 @@ pub view NutForm(on.record: Reading) {
   nut = @nuts.first_where(it => it.name == @chosen) else @nuts.first() else return
 
   <div class="stack">
+    <Reason answering={:trial(nut)}/>
     <label>
       "Nut to try"
       <select value={nut.name} on.change={@chosen = value}>
