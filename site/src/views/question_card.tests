@@ -43,3 +43,13 @@ test "the only nut that the card ever asks for is the one that it would record" 
     expect named.all(nut => nut == tab.value("Nut to try"))
   }
 }
+
+test "removing a reading doesn't empty a count that's being typed" {
+  tab = open_with(["Ruler"])
+  record_diameter(tab, "80")
+  tab.click("Take another reading")
+  tab.click("Ridges")
+  tab.type("Ridges counted", "23")
+  tab.click("Remove 80 mm across")
+  expect tab.value("Ridges counted") == "23"
+}
