@@ -1,5 +1,5 @@
 import test_tabs { BrowserTab, css, open_tab }
-import ../steps { open_with, record_diameter }
+import ../steps { open_with, record_diameter, record_ridges }
 
 with test_tabs
 
@@ -52,4 +52,38 @@ test "removing a reading doesn't empty a count that's being typed" {
   tab.type("Ridges counted", "23")
   tab.click("Remove 80 mm across")
   expect tab.value("Ridges counted") == "23"
+}
+
+type Interruption = removal | undo | wear | unit | other_tab | new_bolt_in_other_tab
+
+fn interrupt(tab: BrowserTab, interruption: Interruption) {
+  match interruption {
+    :removal => tab.click("Remove 8 mm across")
+    :undo => {
+      tab.click("Remove 8 mm across")
+      tab.click("Undo")
+    }
+    :wear => tab.click("Rusty or worn")
+    :unit => tab.click("in")
+    :other_tab => record_ridges(open_tab("/"), "16", "20")
+    :new_bolt_in_other_tab => {
+      other = open_tab("/")
+      other.click("New bolt")
+      other.click("Clear the readings")
+      record_diameter(other, "6")
+    }
+  }
+}
+
+test "an answer that's been begun lasts until it's recorded, or its bolt has gone" {
+  tab = open_with(["Ruler"])
+  record_diameter(tab, "8")
+  tab.type("Ridges counted", "23")
+  interruption = each(Interruption.all)
+  interrupt(tab, interruption)
+  expect tab.value("Ridges counted")
+    == if interruption == :new_bolt_in_other_tab { "" } else { "23" }
+
+  record_ridges(tab, "14", "20 mm")
+  expect tab.is_visible("14 ridges in 20 mm") and not tab.is_visible("Ridges counted")
 }
