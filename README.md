@@ -8,7 +8,8 @@ page says what to borrow. "See an example" shows a finished case. Its bench goes
 unless you've changed it.
 
 It knows 85 metric and Unified threads from 1.5 to 30 mm, and 36 British ones (BSW, BSF and BA) if
-you ask for them. It has no server, and keeps your readings in the browser. It's written in Stet,
+you ask for them. It has no server, and keeps your readings in the browser. An answer that isn't
+recorded yet lasts until you reload, change tools or pick another way to measure. It's written in Stet,
 whose pages are experimental.
 
     stet run --watch                   # serves it on this computer

@@ -31,14 +31,26 @@ fn is_possible(method: Method, bench: Bench) -> Bool {
 }
 
 pub view QuestionCard() {
+  var answers_given = 0
+
+  fn record(reading: Reading) {
+    if job.evidence.readings.has(reading) { return toasts.show("That’s already recorded.") }
+    job.record(reading)
+    @answers_given += 1
+    Window.focus(if job.question is none { "verdict" } else { "question" })
+  }
+
   <section id="question" class="card stack" tabindex="-1" aria-label="Next reading">
-    // The key empties the form and drops the chosen tab whenever a reading comes or goes.
-    <Asking key={job.evidence.readings.size}/>
+    // The key empties the form and drops the chosen tab after each answer, and for a new bolt.
+    <Asking key="{job.bolt_number} {@answers_given}" on.record={record(value)}/>
   </section>
 }
 
-view Asking() {
+view Asking(on.record: Reading) {
   var chosen: Method? = none
+
+  // How many readings there were when an answer was begun.
+  var begun_at: Int? = none
   live methods = Method.all.filter(method => is_possible(method, job.bench))
   live shown = if @chosen is some(method) and @methods.has(method) {
     method
@@ -57,13 +69,21 @@ view Asking() {
     >
       view label(tab) { {tab.label} }
     </tabs.Tabs>
-    // Once someone has begun an answer, a new suggestion mustn't take their form away.
-    <tabs.Panel id="methods" on.input={@chosen = method}>
+    // A form starts over with the new suggestion when a reading comes or goes. But once someone has
+    // begun an answer, nothing may take their form away.
+    <tabs.Panel
+      id="methods"
+      key={@begun_at else job.evidence.readings.size}
+      on.input={
+        @chosen = method
+        @begun_at = @begun_at else job.evidence.readings.size
+      }
+    >
       match method {
-        :diameter => <DiameterForm on.record={record(value)}/>
-        :ridges => <RidgesForm on.record={record(value)}/>
-        :gauge => <GaugeForm on.record={record(value)}/>
-        :nut => <NutForm on.record={record(value)}/>
+        :diameter => <DiameterForm on.record={on.record(value)}/>
+        :ridges => <RidgesForm on.record={on.record(value)}/>
+        :gauge => <GaugeForm on.record={on.record(value)}/>
+        :nut => <NutForm on.record={on.record(value)}/>
       }
     </tabs.Panel>
   } else {
@@ -74,10 +94,4 @@ view Asking() {
       </button>
     </div>
   }
-}
-
-fn record(reading: Reading) {
-  if job.evidence.readings.has(reading) { return toasts.show("That’s already recorded.") }
-  job.record(reading)
-  Window.focus(if job.question is none { "verdict" } else { "question" })
 }
