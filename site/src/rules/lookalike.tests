@@ -19,6 +19,10 @@ test "of the wrong bolts that spin in, the one with the most grip comes first" {
     == ["#10-32 UNF", "3/16-32 BSF", "2 BA"]
 }
 
+test "a bolt that drops through the nut isn't the most convincing" {
+  expect names_like("M24 × 1.5")[4..] == ["7/8-9 UNC", "7/8-14 UNF"]
+}
+
 test "a plainly thinner bolt of the same pitch is listed if it has enough grip to spin in" {
   expect not names_like("M16 × 2").has("M14 × 2")
   expect names_like("M22 × 2.5").has("M20 × 2.5")
