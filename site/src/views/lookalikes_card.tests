@@ -119,3 +119,13 @@ test "a pair is said to go on just when some nut could, and every list fits the 
     }
   }
 }
+
+test "a lookalike that would fool nobody comes after every one that might" {
+  wear = each(Wear.crisp, :used, :rough)
+  plain: List<Text> = ["Jams at once", "Slips over"]
+  for own in catalog.all {
+    rows = lookalikes(own, wear, catalog.all).map(row_for)
+    is_plain = rows.map(row => plain.has(row.its_nut) and plain.has(row.its_bolt))
+    expect is_plain == is_plain.sorted()
+  }
+}
