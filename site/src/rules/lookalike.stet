@@ -84,8 +84,10 @@ fn seems_to_fit(pairing: Pairing) -> Bool {
 // A key that's lower, the longer a pairing hides that it's wrong.
 fn honesty(pairing: Pairing) -> (Int, Int) {
   match pairing.usual_travel() {
-    :runs_on => (0, -pairing.grip())
+    :runs_on if pairing.grip() > 0 => (0, -pairing.grip())
     :binds(tenths) => (1, -tenths)
-    :wont_start => (2, 0)
+    :wont_start if pairing.most_travel() == :runs_on => (2, 0)
+    // It jams at once, or slips over, and so fools nobody.
+    :wont_start | :runs_on => (3, 0)
   }
 }

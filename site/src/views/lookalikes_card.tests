@@ -85,7 +85,8 @@ test "the longest list of lookalikes is shown whole" {
 
 test "a bolt that's too thin to reach the nut's ridges is said to hold nothing" {
   tab = identify("23.9", "20", "30")
-  expect cells(tab)[..3] == ["7/8-9 UNC", "Jams at once", "Slips over"]
+  expect cells(tab)[12..15] == ["7/8-9 UNC", "Jams at once", "Slips over"]
+  tab.click(in_row("7/8-9 UNC", "Slips over"))
   expect tab.has_text(css("#cutaway"), "The ridges don’t reach each other, so it holds nothing.")
 }
 
