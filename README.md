@@ -9,13 +9,33 @@ unless you've changed it.
 
 It knows 85 metric and Unified threads from 1.5 to 30 mm, and 36 British ones (BSW, BSF and BA) if
 you ask for them. It has no server, and keeps your readings in the browser. An answer that isn't
-recorded yet lasts until you reload, change tools or pick another way to measure. It's written in Stet,
-whose pages are experimental.
+recorded yet lasts until you reload, change tools or pick another way to measure. It's written in
+Stet, whose pages are experimental.
 
     stet run --watch                   # serves it on this computer
     stet prove --thorough              # proves the claims
     stet test --thorough --scripts     # runs the tests, some of them in Chromium
     stet release                       # writes the site to site/dist
+
+## Questions for the owner
+
+The brief doesn't settle these, and each can lead to a wrong answer.
+
+1. **Can the sizes and the nut model be checked against the standards and real nuts?** Both are from
+   memory (see "What's neither"). That should come before a release.
+2. **Should more sizes be listed?** By ruler, an old Japanese M5 × 0.9 is named as #12-28 UNF, and so
+   is a 7/32 BSF. Listing them would fix that, and make more ties.
+3. **Should a short count confirm a size?** Any count does now, so 6.9 mm and one ridge in 1 mm gives
+   M7 × 1 as the size to buy, though an unlisted M7 × 0.75 fits too. It could be only "likely".
+4. **Should a nut that binds rule out the same size with another angle?** It does now, by rule 3, so
+   an M6 nut that binds rules out 0 BA. A real one might bind on those 47.5° ridges.
+5. **Should thinner nuts be allowed for?** One under 65% of its diameter can go on where the model
+   says it must bind, which loses the true thread. Of the full nuts that are probably that thin (#1,
+   #3, #10 and 3/8), only a #3-48 on 7 BA or 8 BA does so at 57%. Allowing that height makes more
+   ties.
+6. **Should "snug" be stricter?** In nine pairs on a used bolt, such as M3.5 on #6-40, a snug nut
+   keeps a thread that only a loose one would go onto. It's kept because the mismatch takes up the
+   play.
 
 ## The rules
 
@@ -29,7 +49,8 @@ whose pages are experimental.
 
    Along the ridges, calipers are good to ± 0.2 mm, and a gauge to ± 2.5%. A bolt may be under its
    size by 0.08 mm and 13% of its pitch when it's crisp, by 10% more of its pitch when it's used,
-   and by 25% more when it's rusty or worn. It's never over its size, and wear leaves its pitch alone.
+   and by 25% more when it's rusty or worn. It's never over its size, and wear leaves its pitch
+   alone.
 2. **Inch and metric sizes are compared with the exact conversion.** Lengths are whole numbers of
    ten-millionths of a millimeter, and pitches are ratios of whole numbers.
 3. **A nut that binds is never taken as a match,** after any number of turns, whatever else was
@@ -38,12 +59,15 @@ whose pages are experimental.
    as one that binds.
 
 The brief left these open:
-- A size is "the size to buy" only with a diameter and a pitch, or a snug nut. Before that it's "likely".
+- A size is "the size to buy" only with a diameter and a pitch, or a snug nut. Before that it's
+  "likely".
 - A nut that spins on keeps every thread that it could spin onto, so an M5 nut keeps #10-32 too.
-- A count of ridges is taken as exact, but the result warns if one more or fewer would let in another size.
+- A count of ridges is taken as exact, but the result warns if one more or fewer would let in
+  another size.
 - British threads are off at first, since these tools can't tell most Whitworth sizes from UNC. The
   result still says when one would fit, and a British nut that goes on brings in its own size.
-- A bolt is taken to be used until you say otherwise. The result says when rust would let in another size.
+- A bolt is taken to be used until you say otherwise. The result says when rust would let in another
+  size.
 
 ## What's proved
 
@@ -51,14 +75,16 @@ These are proved of the functions in site/src/rules, for every call that returns
 what the page passes to them, or what it does with their answers.
 
 **The result**
-- The threads in the running are just those that fit every reading. A size is named exactly when
-  it's the only one, and there's no match exactly when none fits.
+- Every metric and Unified thread is considered, and the British ones if they're asked for.
+- Of those, the threads in the running are just the ones that fit every reading. A size is named
+  exactly when it's the only one, and there's no match exactly when none fits.
 - A size that's named is "the size to buy" exactly when there's a snug nut, or a diameter and either
   a count or a leaf. Otherwise it's "likely".
 - A listed thread that fits the readings at any wear is in the running or in a warning, whatever
   was chosen for wear and for British threads. A miscount is only warned of at the chosen settings.
 - Each warning gets just the threads that it speaks of: those that would fit with rusty ridges,
   with threads that were left out, with both, with any count out by one, or without one reading.
+  The page counts them instead if there are more than three.
 
 **Measurements,** with the figures of rule 1 written out again in the claims
 - A diameter fits just when a bolt within the wear allowance could have given it, within the tool's
@@ -94,6 +120,7 @@ what the page passes to them, or what it does with their answers.
   every listed nut on every listed bolt, at 65 clearances, three heights and each kind of wear.
 - The choice of question: for several benches, and every metric and Unified bolt, the key ends, and
   keeps the true thread.
+- That the usual spellings of each size find that nut first, and when a nut is worth trying again.
 - That each form records the tool, unit and number that it was given, and that the page agrees with
   a plain list of readings through generated runs of adding, removing and reloading.
 - All that the page shows, draws and saves, including two tabs at once and a phone's screen.
@@ -118,4 +145,5 @@ In site/src, rules/ has the rules and their claims, drawings/ lays out the chart
 job.stet holds the state, and views/ has the cards.
 
 The page uses Stet's look, data_table, MultiSelect, tabs, toasts, dialog and icons. Stet has no part
-for charts, so that's plain SVG, which frames itself and needs no panning or zooming by hand.
+for charts, so that's plain SVG, which frames itself and needs no panning or zooming by hand. A dot
+that has no label and isn't in the table can only be named by pointing at it.
