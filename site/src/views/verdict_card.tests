@@ -187,3 +187,14 @@ test "a British nut that spins on keeps its own size, though British threads are
   record_trial(tab, "Spins on, snug")
   expect verdict(tab) == ["Too close to call with what’s on your bench", "2 BA or #10-32 UNF"]
 }
+
+test "a thread that's warned of isn't said to fit, just above the advice not to buy it" {
+  tab = open_with(["Ruler"])
+  record_diameter(tab, "6")
+  record_ridges(tab, "15", "15")
+  expect verdict(tab) == ["The size to buy", "M6 × 1"]
+  expect not tab.screen().contains("would fit")
+  expect tab.texts(css("#verdict .alert > p")) == ["The bolt could instead be one of these."]
+  expect tab.texts(css("#verdict .alert li"))
+    == ["If it’s British: 0 BA or 1/4-26 BSF", "If the count is out by one ridge: 1/4-28 UNF"]
+}
