@@ -3,7 +3,9 @@
 import test_tabs { BrowserTab, css, open_tab }
 import ./rules/nut { Outcome }
 import ./rules/samples { across, measure, names, size }
-import ./steps { add_nut, open_with, record_diameter, record_ridges, record_trial, running }
+import ./steps {
+  add_nut, open_with, record_diameter, record_ridges, record_trial, running, warnings,
+}
 import ./wording { reading_text }
 
 with test_tabs
@@ -102,6 +104,45 @@ fn Model.compare(self, tab: BrowserTab) {
     :trial(nut, :binds(_) | :wont_start) = reading else continue
     expect not shown.contains(nut.name.replace(" BSW", ""))
   }
+
+  // To someone with a bolt in hand, "would fit" means that it's safe to buy.
+  expect not tab.screen().contains("would fit")
+  if tab.count(css("#verdict")) == 1 {
+    lines = @warnings(listed)
+    expect warnings(tab) == lines and tab.count(css("#verdict .alert")) == min(lines.size, 1)
+  }
+}
+
+fn Model.fits(self, thread: Thread, wear: Wear) -> Bool {
+  @readings.all(reading => reading.fits(thread, wear))
+}
+
+fn Model.fits_if_miscounted(self, thread: Thread) -> Bool {
+  @readings.all(reading => {
+    :ridges(tool, count, span) = reading else return reading.fits(thread, @wear)
+    [-1, 0, 1].any(slip => Reading.ridges(tool, count + slip, span).fits(thread, @wear))
+  })
+}
+
+fn Model.warnings(self, listed: [Thread]) -> List<Text> {
+  out = listed.filter(thread => not @fits(thread, @wear))
+  british = catalog.all.filter(thread => thread.family.is_british and not listed.has(thread))
+  conditions = [
+    ("it’s rusty or worn", out.filter(it => @fits(it, :rough))),
+    ("it’s British", british.filter(it => @fits(it, @wear))),
+    (
+      "it’s both British and rusty or worn",
+      british.filter(it => @fits(it, :rough) and not @fits(it, @wear)),
+    ),
+    ("the count is out by one ridge", out.filter(it => @fits_if_miscounted(it))),
+  ]
+
+  conditions.filter_map(((condition, threads)) => {
+    var items = names(threads)
+    if items.size > 6 { items = items[..6] + ["{items.size - 6} more"] }
+    last = try items.pop()
+    "If {condition}: {if items.is_empty() { last } else { "{items.join(", ")} or {last}" }}"
+  })
 }
 
 fn play(steps: [Step]) {

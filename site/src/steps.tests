@@ -28,6 +28,8 @@ pub fn record_ridges(tab: BrowserTab, count: Str, span: Str) {
 
 pub fn running(tab: BrowserTab) -> List<Text> { tab.texts(css("#running tbody strong")) }
 
+pub fn warnings(tab: BrowserTab) -> List<Text> { tab.texts(css("#verdict .alert li")) }
+
 pub fn record_trial(tab: BrowserTab, feel: Str, turns: Str = "") {
   tab.click(role(:radio, feel))
   if turns != "" { tab.type("Whole turns before it binds (1 to 20)", turns) }

@@ -1,5 +1,5 @@
 import test_tabs { BrowserTab, css }
-import ../steps { add_nut, open_with, record_diameter, record_ridges, record_trial }
+import ../steps { add_nut, open_with, record_diameter, record_ridges, record_trial, warnings }
 
 with test_tabs
 
@@ -195,6 +195,18 @@ test "a thread that's warned of isn't said to fit, just above the advice not to 
   expect verdict(tab) == ["The size to buy", "M6 × 1"]
   expect not tab.screen().contains("would fit")
   expect tab.texts(css("#verdict .alert > p")) == ["The bolt could instead be one of these."]
-  expect tab.texts(css("#verdict .alert li"))
+  expect warnings(tab)
     == ["If it’s British: 0 BA or 1/4-26 BSF", "If the count is out by one ridge: 1/4-28 UNF"]
+}
+
+// A loose nut may have slipped over any thinner bolt.
+test "a warning names up to six threads, and counts the rest" {
+  (nut, ending) = each(
+    ("M3.5 × 0.6", "1/8-40 BSW or 5 BA"),
+    ("M4 × 0.7", "1/8-40 BSW, 5 BA or 1 more"),
+    ("M5 × 0.8", "1/8-40 BSW, 5 BA or 5 more"),
+  )
+  tab = open_with([], nuts: [nut])
+  record_trial(tab, "Goes on, but loose")
+  expect warnings(tab).has("If it’s British: 10 BA, 8 BA, 7 BA, 6 BA, {ending}")
 }
