@@ -65,9 +65,12 @@ The brief left these open:
 - A count of ridges is taken as exact, but the result warns if one more or fewer would let in
   another size.
 - British threads are off at first, since these tools can't tell most Whitworth sizes from UNC. The
-  result still says when one would fit, and a British nut that goes on brings in its own size.
+  result still warns when the bolt could be one, and a British nut that goes on brings in its own size.
 - A bolt is taken to be used until you say otherwise. The result says when rust would let in another
   size.
+- The warnings come with the result, in one box. Each gives a condition and the threads that the
+  bolt could then be, naming up to six and counting the rest. The page never says that a thread
+  "would fit", which reads as advice to buy it.
 
 ## What's proved
 
@@ -82,9 +85,8 @@ what the page passes to them, or what it does with their answers.
   a count or a leaf. Otherwise it's "likely".
 - A listed thread that fits the readings at any wear is in the running or in a warning, whatever
   was chosen for wear and for British threads. A miscount is only warned of at the chosen settings.
-- Each warning gets just the threads that it speaks of: those that would fit with rusty ridges,
+- Each warning gets just the threads that it speaks of: those that fit the readings with rusty ridges,
   with threads that were left out, with both, with any count out by one, or without one reading.
-  The page counts them instead if there are more than three.
 
 **Measurements,** with the figures of rule 1 written out again in the claims
 - A diameter fits just when a bolt within the wear allowance could have given it, within the tool's

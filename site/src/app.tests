@@ -174,7 +174,7 @@ test "a count that's too short is asked for again by calipers, with the reason" 
   record_diameter(tab, "7.85")
   record_ridges(tab, "6", "6")
   expect tab.is_visible(
-    "So far, 5/16-24 UNF or M8 × 1 would fit. A reading by calipers may tell them apart."
+    "So far, your readings leave 5/16-24 UNF or M8 × 1. A reading by calipers may tell them apart."
   )
   record_ridges(tab, "6", "6")
   expect running(tab) == ["M8 × 1"]

@@ -54,7 +54,7 @@ view Entry(reading: Reading) {
       <strong>{reading_text(reading)}</strong>
       <small>{allowance_text(reading)}</small>
       if not @blocked.is_empty() {
-        <small class="danger">"Without this, {either(@blocked)} would fit."</small>
+        <small class="danger">"Without this, {either(@blocked)} would be in the running."</small>
       }
       if job.running.is_empty() and job.evidence.is_worth_retrying(reading) {
         <small class="danger">

@@ -46,8 +46,10 @@ test "readings that conflict each say what they rule out" {
   tab = open_with(["Calipers"])
   record_diameter(tab, "6.9")
   record_ridges(tab, "13", "25.4")
-  expect tab.texts(css("#readings .danger"))
-    == ["Without this, 1/2-13 UNC would fit.", "Without this, M7 × 1 would fit."]
+  expect tab.texts(css("#readings .danger")) == [
+    "Without this, 1/2-13 UNC would be in the running.",
+    "Without this, M7 × 1 would be in the running.",
+  ]
 }
 
 test "two tabs add to the same readings, and none is listed twice" {
@@ -61,7 +63,7 @@ test "two tabs add to the same readings, and none is listed twice" {
   expect tab.texts(css("#readings strong")) == ["8 mm across", "16 ridges in 20 mm"]
 }
 
-test "a nut that bound is to be tried again, and its size isn't offered as one that would fit" {
+test "a nut that bound is to be tried again, and its size isn't offered" {
   tab = open_with(["Calipers"], nuts: ["M7 × 1"])
   record_diameter(tab, "6.9")
   tab.click("Nut")

@@ -16,5 +16,7 @@ pub view Reason(answering: Question) {
     :trial(nut) => "Your {nut.name} nut"
   }
 
-  <p class="muted">"So far, {either(job.running)} would fit. {help} may tell them apart."</p>
+  <p class="muted">
+    "So far, your readings leave {either(job.running)}. {help} may tell them apart."
+  </p>
 }

@@ -4,7 +4,7 @@ import ../rules/bench { question_worth_a_trip }
 import ../rules/catalog
 import ../rules/length { decimal }
 import ../rules/thread { Thread }
-import ../wording { either, per_inch, rounded }
+import ../wording { either, first_six, per_inch, rounded }
 
 pub view VerdictCard() {
   if job.verdict == :several and (job.question is not none or not job.is_bench_ready) { return }
@@ -98,15 +98,21 @@ view NothingFits() {
 
 view Cautions() {
   live cautions = job.evidence.cautions(job.threads, catalog.all)
+  live conditions = [
+    ("it’s rusty or worn", @cautions.worn),
+    ("it’s British", @cautions.british),
+    ("it’s both British and rusty or worn", @cautions.british_and_worn),
+    ("the count is out by one ridge", @cautions.miscounted),
+  ].filter(((_, threads)) => not threads.is_empty())
 
-  <Caution supposing="If the ridges are rusty or worn" threads={@cautions.worn}/>
-  <Caution supposing="If the machine is old and British" threads={@cautions.british}/>
-  <Caution supposing="If it’s both British and rusty or worn" threads={@cautions.british_and_worn}/>
-  <Caution supposing="Count twice. If you’re out by one ridge" threads={@cautions.miscounted}/>
-}
+  if @conditions.is_empty() { return }
 
-view Caution(supposing: Str, threads: [Thread]) {
-  if not threads.is_empty() {
-    <p class="alert warning">"{supposing}, {either(threads)} would fit."</p>
-  }
+  <div class="alert warning">
+    <p><strong>"The bolt could instead be one of these."</strong></p>
+    <ul>
+      for (condition, threads) in @conditions key condition {
+        <li>"If {condition}: {first_six(threads)}"</li>
+      }
+    </ul>
+  </div>
 }

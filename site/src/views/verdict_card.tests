@@ -5,8 +5,6 @@ with test_tabs
 
 fn verdict(tab: BrowserTab) -> List<Text> { tab.texts(css("#verdict hgroup > *")) }
 
-fn cautions(tab: BrowserTab) -> List<Text> { tab.texts(css("#verdict .alert")) }
-
 test "the size to buy is given in both systems" {
   tab = open_with(["Ruler"])
   record_diameter(tab, "8")
@@ -15,10 +13,10 @@ test "the size to buy is given in both systems" {
   expect verdict(tab) == ["The size to buy", "5/16-18 UNC"] and tab.is_focused(css("#verdict"))
   expect tab.texts(css("#verdict dd"))
     == ["7.938 mm", "0.3125 in", "1.411 mm", "18 per inch", "Inch coarse", "60° ridges"]
-  expect cautions(tab) == ["If the machine is old and British, 5/16-18 BSW would fit."]
+  expect warnings(tab) == ["If it’s British: 5/16-18 BSW"]
 
   tab.click("It could be British (BSW, BSF or BA)")
-  expect verdict(tab)[1] == "5/16-18 UNC or 5/16-18 BSW" and cautions(tab) == []
+  expect verdict(tab)[1] == "5/16-18 UNC or 5/16-18 BSW" and warnings(tab) == []
   expect tab.has_text(css("#errand"), "Go by where the machine was made.")
   expect not tab.has_text(css("#verdict"), "Don’t guess.")
 }
@@ -87,25 +85,23 @@ test "a count that one ridge would change comes with a warning" {
   tab = open_with(["Ruler"])
   record_diameter(tab, "12.5")
   record_ridges(tab, "11", "19.5")
-  expect cautions(tab) == ["Count twice. If you’re out by one ridge, 1/2-13 UNC would fit."]
+  expect warnings(tab) == ["If the count is out by one ridge: 1/2-13 UNC"]
 }
 
 test "a bolt that's too thin for any size may just be worn" {
   tab = open_with(["Calipers"])
   record_diameter(tab, "6.55")
   expect verdict(tab)[0] == "No match"
-  expect cautions(tab) == ["If the ridges are rusty or worn, M7 × 1 would fit."]
+  expect warnings(tab) == ["If it’s rusty or worn: M7 × 1"]
 }
 
 test "the warning about wear keeps British threads apart until they're asked for" {
   tab = open_with(["Micrometer"])
   record_diameter(tab, "3.66")
-  expect cautions(tab) == [
-    "If the ridges are rusty or worn, M4 × 0.7 would fit.",
-    "If it’s both British and rusty or worn, 5/32-32 BSW would fit.",
-  ]
+  expect warnings(tab)
+    == ["If it’s rusty or worn: M4 × 0.7", "If it’s both British and rusty or worn: 5/32-32 BSW"]
   tab.click("It could be British (BSW, BSF or BA)")
-  expect cautions(tab) == ["If the ridges are rusty or worn, 5/32-32 BSW or M4 × 0.7 would fit."]
+  expect warnings(tab) == ["If it’s rusty or worn: 5/32-32 BSW or M4 × 0.7"]
 }
 
 // A used M5 is at least 4.736 mm across, and a rusty one at least 4.616 mm.
@@ -114,7 +110,7 @@ test "a size to buy comes with a warning if a rusty bolt of another size would m
   record_diameter(tab, "4.65")
   record_ridges(tab, "20", "16")
   expect verdict(tab) == ["The size to buy", "#10-32 UNF"]
-  expect cautions(tab).has("If the ridges are rusty or worn, M5 × 0.8 would fit.")
+  expect warnings(tab).has("If it’s rusty or worn: M5 × 0.8")
 }
 
 // A used 7/16-18 is at least 10.708 mm across, and a rusty one at least 10.496 mm.
@@ -124,7 +120,7 @@ test "a bolt that's both British and rusty gets a hint while neither is chosen" 
   record_ridges(tab, "18", "25.4")
   record_diameter(tab, "10.55")
   expect verdict(tab)[0] == "No match"
-  expect cautions(tab) == ["If it’s both British and rusty or worn, 7/16-18 BSF would fit."]
+  expect warnings(tab) == ["If it’s both British and rusty or worn: 7/16-18 BSF"]
 }
 
 fn try_nut_that_binds(tab: BrowserTab) {
@@ -137,26 +133,26 @@ test "the warning about a miscount drops the size of a nut that bound" {
   tab = open_with(["Ruler"], nuts: ["1/2-13 UNC"])
   record_diameter(tab, "12.5")
   record_ridges(tab, "11", "19.5")
-  expect cautions(tab) == ["Count twice. If you’re out by one ridge, 1/2-13 UNC would fit."]
+  expect warnings(tab) == ["If the count is out by one ridge: 1/2-13 UNC"]
   try_nut_that_binds(tab)
-  expect verdict(tab) == ["The size to buy", "M12 × 1.75"] and cautions(tab) == []
+  expect verdict(tab) == ["The size to buy", "M12 × 1.75"] and warnings(tab) == []
 }
 
 test "the warning about wear drops the size of a nut that bound" {
   tab = open_with(["Calipers"], nuts: ["M7 × 1"])
   record_diameter(tab, "6.55")
-  expect cautions(tab) == ["If the ridges are rusty or worn, M7 × 1 would fit."]
+  expect warnings(tab) == ["If it’s rusty or worn: M7 × 1"]
   try_nut_that_binds(tab)
-  expect verdict(tab)[0] == "No match" and cautions(tab) == []
+  expect verdict(tab)[0] == "No match" and warnings(tab) == []
 }
 
 test "the warning about British threads drops the size of a nut that bound, under either name" {
   tab = open_with(["Ruler"], nuts: [each("5/16-18 BSW", "5/16-18 UNC")])
   record_diameter(tab, "8")
   record_ridges(tab, "18", "25.5")
-  expect cautions(tab) == ["If the machine is old and British, 5/16-18 BSW would fit."]
+  expect warnings(tab) == ["If it’s British: 5/16-18 BSW"]
   try_nut_that_binds(tab)
-  expect verdict(tab)[0] == "No match" and cautions(tab) == []
+  expect verdict(tab)[0] == "No match" and warnings(tab) == []
 }
 
 test "a size whose nut bound stays out until that very reading is removed" {
