@@ -206,3 +206,11 @@ test "a warning names up to six threads, and counts the rest" {
   record_trial(tab, "Goes on, but loose")
   expect warnings(tab).has("If it’s British: 10 BA, 8 BA, 7 BA, 6 BA, {ending}")
 }
+
+test "an old Japanese M5 × 0.9 isn't named as #12-28 without a word of its own size" {
+  tab = open_with(["Ruler"])
+  record_diameter(tab, "5")
+  record_ridges(tab, "20", "18")
+  expect verdict(tab) == ["The size to buy", "#12-28 UNF"]
+  expect warnings(tab) == ["If it’s British: 1 BA or 7/32-28 BSF", "If it’s rare: M5 × 0.9"]
+}
