@@ -1,5 +1,7 @@
 import test_tabs { BrowserTab, css }
-import ../steps { add_nut, open_with, record_diameter, record_ridges, record_trial, warnings }
+import ../steps {
+  add_nut, open_with, record_diameter, record_ridges, record_trial, running, warnings,
+}
 
 with test_tabs
 
@@ -213,4 +215,37 @@ test "an old Japanese M5 × 0.9 isn't named as #12-28 without a word of its own 
   record_ridges(tab, "20", "18")
   expect verdict(tab) == ["The size to buy", "#12-28 UNF"]
   expect warnings(tab) == ["If it’s British: 1 BA or 7/32-28 BSF", "If it’s rare: M5 × 0.9"]
+}
+
+// Each row has a name, and a diameter and a pitch in millimeters. None comes from the catalog.
+const uncommon_bolts: List<(Text, F64, F64)> = [
+  ("7/32-28 BSF", 5.556, 0.907), ("M3 × 0.6", 3.0, 0.6), ("M4 × 0.75", 4.0, 0.75),
+  ("M5 × 0.9", 5.0, 0.9), ("M7 × 0.75", 7.0, 0.75), ("M9 × 1.25", 9.0, 1.25), ("M9 × 1", 9.0, 1.0),
+  ("M11 × 1.5", 11.0, 1.5), ("M11 × 1.25", 11.0, 1.25), ("1/4-24 UNS", 6.35, 1.058),
+  ("1-14 UNS", 25.4, 1.814), ("1/4-32 UNEF", 6.35, 0.794), ("5/16-26 Cycle", 7.938, 0.977),
+  ("3/8-26 Cycle", 9.525, 0.977), ("9/16-20 Cycle", 14.288, 1.27),
+]
+
+test "an uncommon bolt's own size is named, new or rusty, whichever boxes are ticked" {
+  (name, diameter, step) = each(uncommon_bolts)
+  lost = each(0.0, 0.08 + 0.38 * step)
+  tab = open_with(["Calipers"])
+  tab.click("Ridges")
+  record_ridges(tab, "20", (20.0 * step).to_fixed(1))
+  record_diameter(tab, (diameter - lost).to_fixed(2))
+
+  // Ticking the two boxes in turn, twice over, goes through every setting of them.
+  for box in ["British", "a rare size", "British", "a rare size"] {
+    warned = warnings(tab).flat_map(line => {
+      line.split_text(": ")
+        .list()[1]
+        .replace(" or ", ", ")
+        .split_text(", ")
+        .list()
+        .map(it => Text(it))
+    })
+
+    expect (running(tab) + warned).count(it => it == name) == 1
+    tab.click(css("label", showing: "It could be {box}"))
+  }
 }
