@@ -7,8 +7,8 @@ cutaway in which each wrong nut can be turned until it binds. If your tools can'
 page says what to borrow. "See an example" shows a finished case. Its bench goes when you leave it,
 unless you've changed it.
 
-It knows 85 metric and Unified threads from 1.5 to 30 mm, and 36 British ones (BSW, BSF and BA) if
-you ask for them. It has no server, and keeps your readings in the browser. An answer that isn't
+It knows 85 common metric and Unified threads from 1.5 to 30 mm. If you tick their boxes, it adds 37
+British ones (BSW, BSF and BA) and 14 rare ones. It has no server, and keeps your readings in the browser. An answer that isn't
 recorded yet lasts until you reload, change tools or pick another way to measure. It's written in
 Stet, whose pages are experimental.
 
@@ -23,17 +23,15 @@ The brief doesn't settle these, and each can lead to a wrong answer.
 
 1. **Can the sizes and the nut model be checked against the standards and real nuts?** Both are from
    memory (see "What's neither"). That should come before a release.
-2. **Should more sizes be listed?** By ruler, an old Japanese M5 × 0.9 is named as #12-28 UNF, and so
-   is a 7/32 BSF. Listing them would fix that, and make more ties.
-3. **Should a short count confirm a size?** Any count does now, so 6.9 mm and one ridge in 1 mm gives
+2. **Should a short count confirm a size?** Any count does now, so 6.9 mm and one ridge in 1 mm gives
    M7 × 1 as the size to buy, though an unlisted M7 × 0.75 fits too. It could be only "likely".
-4. **Should a nut that binds rule out the same size with another angle?** It does now, by rule 3, so
+3. **Should a nut that binds rule out the same size with another angle?** It does now, by rule 3, so
    an M6 nut that binds rules out 0 BA. A real one might bind on those 47.5° ridges.
-5. **Should thinner nuts be allowed for?** One under 65% of its diameter can go on where the model
+4. **Should thinner nuts be allowed for?** One under 65% of its diameter can go on where the model
    says it must bind, which loses the true thread. Of the full nuts that are probably that thin (#1,
    #3, #10 and 3/8), only a #3-48 on 7 BA or 8 BA does so at 57%. Allowing that height makes more
    ties.
-6. **Should "snug" be stricter?** In nine pairs on a used bolt, such as M3.5 on #6-40, a snug nut
+5. **Should "snug" be stricter?** In nine pairs on a used bolt, such as M3.5 on #6-40, a snug nut
    keeps a thread that only a loose one would go onto. It's kept because the mismatch takes up the
    play.
 
@@ -66,6 +64,9 @@ The brief left these open:
   another size.
 - British threads are off at first, since these tools can't tell most Whitworth sizes from UNC. The
   result still warns when the bolt could be one, and a British nut that goes on brings in its own size.
+- Rare sizes have a box of their own, and otherwise behave as British threads do. They're M3 × 0.6,
+  M4 × 0.75, M5 × 0.9, M7 × 0.75, M9 × 1.25, M9 × 1, M11 × 1.5, M11 × 1.25, 1/4-24 UNS, 1-14 UNS,
+  1/4-32 UNEF, 5/16-26 Cycle, 3/8-26 Cycle and 9/16-20 Cycle, all with 60° ridges.
 - A bolt is taken to be used until you say otherwise. The result says when rust would let in another
   size.
 - The warnings come with the result, in one box. Each gives a condition and the threads that the
@@ -78,15 +79,17 @@ These are proved of the functions in site/src/rules, for every call that returns
 what the page passes to them, or what it does with their answers.
 
 **The result**
-- Every metric and Unified thread is considered, and the British ones if they're asked for.
+- Every common thread is considered. A British or rare one is considered just when its box is
+  ticked, or its own nut has gone on.
 - Of those, the threads in the running are just the ones that fit every reading. A size is named
   exactly when it's the only one, and there's no match exactly when none fits.
 - A size that's named is "the size to buy" exactly when there's a snug nut, or a diameter and either
   a count or a leaf. Otherwise it's "likely".
 - A listed thread that fits the readings at any wear is in the running or in a warning, whatever
-  was chosen for wear and for British threads. A miscount is only warned of at the chosen settings.
+  was chosen for wear and whichever boxes are ticked.
 - Each warning gets just the threads that it speaks of: those that fit the readings with rusty ridges,
-  with threads that were left out, with both, with any count out by one, or without one reading.
+  with the rare or the other threads that were left out, with both, with any count out by one, or
+  without one reading.
 
 **Measurements,** with the figures of rule 1 written out again in the claims
 - A diameter fits just when a bolt within the wear allowance could have given it, within the tool's
@@ -100,7 +103,7 @@ what the page passes to them, or what it does with their answers.
 - No thread of the same diameter and pitch as a nut that bound, or wouldn't start, is ever in the
   running, named as the result, given to a warning, or picked as a nut to go and get.
 - A nut that goes on, snug or loose, never rules out its own size, and that size is considered even
-  if it's British and those are off.
+  if it's British or rare and its box is off.
 - An honest trial never rules out the true thread, whichever nut is tried. That's for every
   clearance that the tolerances and wear allow, every height from 65% to 100% of the diameter, turns
   counted to within one and a half, and pitches of 0.1 mm or more, as all the listed ones are.
@@ -120,7 +123,7 @@ what the page passes to them, or what it does with their answers.
 - Every thread in the catalog, against a second table, or for BA against its formula.
 - How far a nut goes, against sums done by hand and a second model of the same geometry. That tries
   every listed nut on every listed bolt, at 65 clearances, three heights and each kind of wear.
-- The choice of question: for several benches, and every metric and Unified bolt, the key ends, and
+- The choice of question: for several benches, and every common bolt, the key ends, and
   keeps the true thread.
 - That the usual spellings of each size find that nut first, and when a nut is worth trying again.
 - That each form records the tool, unit and number that it was given, and that the page agrees with
@@ -138,8 +141,8 @@ against real nuts. It uses straight-line approximations of the ordinary classes 
 every ridge as a 60° one, so turns and grip are estimates, and rougher for British threads. It errs
 toward keeping a thread: if some nuts bind on it and some go on, a late bind or a snug fit may keep
 it though no one nut would feel just so. A nut under 65% of its diameter in height isn't allowed for.
-Pipe, bicycle, left-hand and extra-fine inch threads aren't listed, and one of those may be taken
-for a listed thread of about its size.
+No other sizes are listed. That leaves out pipe and left-hand threads, and every other Cycle, UNS,
+UNEF or odd metric size. One of those may be taken for a listed thread of about its size.
 
 ## The code
 

@@ -1,5 +1,7 @@
 import test_tabs { BrowserTab, css, open_tab, role, wait }
-import ./steps { add_nut, open_with, record_diameter, record_ridges, record_trial, running }
+import ./steps {
+  add_nut, open_with, rare_box, record_diameter, record_ridges, record_trial, running,
+}
 
 with test_tabs
 
@@ -160,6 +162,27 @@ test "saved text that can't be read gives an empty bench" {
   tab.store(:local, "job", `{"evidence":{"readings":[{"leaf":{"ridges":0,"span":5}}]}}`)
   tab.reload()
   expect tab.is_visible("85 of 85 threads in the running")
+}
+
+// The page wrote this for its example, with the British box ticked.
+const saved_before_rare_sizes = """
+  \{"bench":\{"tools":["ruler","calipers"],"has_gauge":false,"nuts":[\{"name":"M8 × 1.25",
+  "family":"metric_coarse","diameter":80000000,"pitch":\{"ridges":1,"span":12500000\}\}]\},
+  "is_bench_ready":true,"bolt_number":2,"evidence":\{"readings":[\{"diameter":["calipers",
+  \{"length":78200000,"unit":"millimeters"\}]\},\{"trial":[\{"name":"M8 × 1.25",
+  "family":"metric_coarse","diameter":80000000,"pitch":\{"ridges":1,"span":12500000\}\},
+  \{"binds":2\}]\},\{"ridges":["ruler",17,\{"length":240000000,"unit":"millimeters"\}]\}],
+  "wear":"used"\},"with_british":true,"unit":"millimeters","is_example":true\}
+  """
+
+test "readings that were saved before there were rare sizes still load, with those off" {
+  tab = open_tab("/")
+  tab.store(:local, "job", saved_before_rare_sizes)
+  tab.reload()
+  expect tab.texts(css("#readings strong"))
+    == ["7.82 mm across", "M8 × 1.25 nut binds after 2 turns", "17 ridges in 24 mm"]
+  expect tab.texts(css("#at-hand")) == ["On your bench: ruler, calipers, 1 nut"]
+  expect running(tab) == ["5/16-18 UNC", "5/16-18 BSW"] and not tab.is_checked(rare_box)
 }
 
 test "random use doesn't break the page" {

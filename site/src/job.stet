@@ -14,6 +14,7 @@ data Job {
   bolt_number: Int = 1,
   evidence: Evidence = Evidence {},
   with_british: Bool = false,
+  with_rare: Bool = false,
   unit: Unit = :millimeters,
   is_example: Bool = false,
 }
@@ -27,6 +28,7 @@ pub live is_bench_ready = @saved.value.is_bench_ready and not @bench.is_empty()
 pub live evidence = @saved.value.evidence
 pub live bolt_number = @saved.value.bolt_number
 pub live with_british = @saved.value.with_british
+pub live with_rare = @saved.value.with_rare
 pub live is_example = @saved.value.is_example
 pub live unit = @saved.value.unit
 
@@ -34,7 +36,7 @@ pub live has_own_readings = @evidence.readings.any(reading => {
   not (@is_example and example.evidence.readings.has(reading))
 })
 
-pub live threads = @evidence.considered(catalog.all, @with_british)
+pub live threads = @evidence.considered(catalog.all, @with_british, @with_rare)
 pub live running = @evidence.running(@threads)
 pub live verdict = @evidence.verdict(@threads)
 pub live question = @bench.next_question(@evidence, @threads)
@@ -70,6 +72,8 @@ pub fn remove(reading: Reading) {
 pub fn set_wear(wear: Wear) { @saved.change(job => job.evidence.wear = wear) }
 
 pub fn set_with_british(is_wanted: Bool) { @saved.change(job => job.with_british = is_wanted) }
+
+pub fn set_with_rare(is_wanted: Bool) { @saved.change(job => job.with_rare = is_wanted) }
 
 pub fn start_new_bolt() {
   @saved.change(job => {

@@ -4,7 +4,7 @@ import test_tabs { BrowserTab, css, open_tab }
 import ./rules/nut { Outcome }
 import ./rules/samples { across, measure, names, size }
 import ./steps {
-  add_nut, open_with, record_diameter, record_ridges, record_trial, running, warnings,
+  add_nut, open_form, open_with, rare_box, record_diameter, record_ridges, record_trial, running, warnings,
 }
 import ./wording { reading_text }
 
@@ -14,6 +14,7 @@ with test_tabs
 table Nut   | size_name: Str {
   metric    | "M8 × 1.25"
   whitworth | "5/16-18 BSW"
+  cycle     | "5/16-26 Cycle"
 }
 
 table Feel   | label: Str           | turns: Str | outcome: Outcome {
@@ -29,16 +30,17 @@ type Step =
   | remove(position: u8)
   | wear(Wear)
   | british
+  | rare
   | reload
   | new_bolt
 
 type Steps = List<Step> where it.size <= 12
 
-data Model { readings: List<Reading> = [], wear: Wear = :used, with_british: Bool = false }
-
-fn open_form(tab: BrowserTab, method: Str) {
-  if tab.is_visible("Take another reading") { tab.click("Take another reading") }
-  tab.click(method)
+data Model {
+  readings: List<Reading> = [],
+  wear: Wear = :used,
+  with_british: Bool = false,
+  with_rare: Bool = false,
 }
 
 fn Model.add(edit self, reading: Reading) {
@@ -76,18 +78,28 @@ fn Model.follow(edit self, tab: BrowserTab, step: Step) {
       tab.click("It could be British (BSW, BSF or BA)")
       @with_british = not @with_british
     }
+    :rare => {
+      tab.click(rare_box)
+      @with_rare = not @with_rare
+    }
     :reload => tab.reload()
     :new_bolt => if not @readings.is_empty() {
       tab.click("New bolt")
       tab.click("Clear the readings")
-      self = Model { with_british: @with_british }
+      self = Model { with_british: @with_british, with_rare: @with_rare }
     }
   }
 }
 
 fn Model.compare(self, tab: BrowserTab) {
   listed = catalog.all.filter(thread => {
-    @with_british or not thread.family.is_british or @readings.has(:trial(thread, :snug))
+    is_ticked = if thread.family.is_rare {
+      @with_rare
+    } else {
+      @with_british or not thread.family.is_british
+    }
+
+    is_ticked or @readings.has(:trial(thread, :snug))
   })
 
   left = listed.filter(thread => @readings.all(reading => reading.fits(thread, @wear)))
@@ -127,12 +139,18 @@ fn Model.fits_if_miscounted(self, thread: Thread) -> Bool {
 fn Model.warnings(self, listed: [Thread]) -> List<Text> {
   out = listed.filter(thread => not @fits(thread, @wear))
   british = catalog.all.filter(thread => thread.family.is_british and not listed.has(thread))
+  rare = catalog.all.filter(thread => thread.family.is_rare and not listed.has(thread))
   conditions = [
     ("it’s rusty or worn", out.filter(it => @fits(it, :rough))),
     ("it’s British", british.filter(it => @fits(it, @wear))),
     (
       "it’s both British and rusty or worn",
       british.filter(it => @fits(it, :rough) and not @fits(it, @wear)),
+    ),
+    ("it’s rare", rare.filter(it => @fits(it, @wear))),
+    (
+      "it’s both rare and rusty or worn",
+      rare.filter(it => @fits(it, :rough) and not @fits(it, @wear)),
     ),
     ("the count is out by one ridge", out.filter(it => @fits_if_miscounted(it))),
   ]

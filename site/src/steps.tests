@@ -1,6 +1,8 @@
 // What a person does on the page, for the page tests to share.
 import test_tabs { BrowserTab, css, open_tab, role }
 
+pub const rare_box = "It could be a rare size (odd metric, UNS, UNEF or Cycle)"
+
 pub fn add_nut(tab: BrowserTab, name: Str) {
   tab.type("Nuts whose size you know", name)
   tab.click(role(:option, name))
@@ -13,6 +15,11 @@ pub fn open_with(tools: [Str], nuts: [Str] = []) -> BrowserTab {
   tab.press("escape")
   tab.click("Start measuring")
   tab
+}
+
+pub fn open_form(tab: BrowserTab, method: Str) {
+  if tab.is_visible("Take another reading") { tab.click("Take another reading") }
+  tab.click(method)
 }
 
 pub fn record_diameter(tab: BrowserTab, typed: Str) {

@@ -20,6 +20,7 @@ const fractional_sizes: List<(Text, Ridges?, Ridges?, Ridges?, Ridges?)> = [
   ("1/8", none, none, 40, none),
   ("5/32", none, none, 32, none),
   ("3/16", none, none, 24, 32),
+  ("7/32", none, none, none, 28),
   ("1/4", 20, 28, 20, 26),
   ("5/16", 18, 24, 18, 22),
   ("3/8", 16, 24, 16, 20),
@@ -39,9 +40,21 @@ const ba_sizes: List<(Int, Int, Int)> = [
   (6, 2800, 530), (7, 2500, 480), (8, 2200, 430), (10, 1700, 350),
 ]
 
+// Each row has a diameter and a pitch, in millimeters.
+const rare_metric_sizes: List<(Text, Text)> = [
+  ("3", "0.6"), ("4", "0.75"), ("5", "0.9"), ("7", "0.75"), ("9", "1.25"), ("9", "1"),
+  ("11", "1.5"), ("11", "1.25"),
+]
+
+// Each row has a diameter in inches, and its series and threads per inch.
+const rare_inch_sizes: List<(Text, Family, Ridges)> = [
+  ("1/4", :uns, 24), ("1", :uns, 14), ("1/4", :unef, 32), ("5/16", :cycle, 26), ("3/8", :cycle, 26),
+  ("9/16", :cycle, 20),
+]
+
 // They're in order of diameter, and then from coarse to fine.
 pub const all: List<Thread> = (
-  metric() + numbered() + fractional() + british_association()
+  metric() + numbered() + fractional() + british_association() + rare()
 ).sorted_by(thread => (thread.diameter, -thread.pitch.step()))
 
 pub fn named(name: Str) -> Thread? { all.first_where(thread => thread.name == name) }
@@ -69,7 +82,7 @@ pub fn search(typed: Str) -> List<Thread> {
     // People often leave the sign off a numbered screw, but "1 UNC" is the one-inch size.
     lacks_sign = thread.name.starts_with("#") and not typed.has('#')
     name = terms(if lacks_sign { thread.name[1..] } else { thread.name })
-    (-agreement(name, wanted), thread.family.is_british, lacks_sign)
+    (-agreement(name, wanted), not thread.family.is_common(), lacks_sign)
   })
 }
 
@@ -123,16 +136,21 @@ fn metric() -> List<Thread> {
   for row in metric_sizes {
     numbers = row.words().list()
     for position, step in numbers[1..] {
-      found.push(Thread {
-        name: "M{numbers[0]} × {step}",
-        family: if position == 0 { :metric_coarse } else { :metric_fine },
-        diameter: exactly(numbers[0], :millimeters),
-        pitch: Pitch { ridges: 1, span: exactly(step, :millimeters) },
-      })
+      family = if position == 0 { Family.metric_coarse } else { :metric_fine }
+      found.push(metric_thread(numbers[0], step, family))
     }
   }
 
   found
+}
+
+fn metric_thread(size: Str, step: Str, family: Family) -> Thread {
+  Thread {
+    name: "M{size} × {step}",
+    family,
+    diameter: exactly(size, :millimeters),
+    pitch: Pitch { ridges: 1, span: exactly(step, :millimeters) },
+  }
 }
 
 fn numbered() -> List<Thread> {
@@ -151,7 +169,7 @@ fn fractional() -> List<Thread> {
 fn inch_threads(size: Str, diameter: Length, series: [(Family, Ridges?)]) -> List<Thread> {
   series.filter_map(((family, per_inch)) => {
     ridges = try per_inch
-    name = "{size}-{ridges} {family.name.upper_ascii()}"
+    name = "{size}-{ridges} {if family == :cycle { "Cycle" } else { family.name.upper_ascii() }}"
     Thread { name, family, diameter, pitch: Pitch { ridges, span: inch } }
   })
 }
@@ -163,6 +181,13 @@ fn british_association() -> List<Thread> {
     diameter: diameter * micron,
     pitch: Pitch { ridges: 1, span: step * micron },
   })
+}
+
+fn rare() -> List<Thread> {
+  rare_metric_sizes.map(((size, step)) => metric_thread(size, step, :metric_rare))
+    + rare_inch_sizes.flat_map(((size, family, per_inch)) => {
+      inch_threads(size, exactly(size, :inches), [(family, per_inch)])
+    })
 }
 
 fn exactly(text: Str, unit: Unit) -> Length {

@@ -99,12 +99,28 @@ test "every Whitworth thread is listed at its size" {
 
 test "every BSF thread is listed at its size" {
   rows: List<(Str, Int, Int)> = [
-    ("3/16-32 BSF", 18_750, 32), ("1/4-26 BSF", 25_000, 26), ("5/16-22 BSF", 31_250, 22),
-    ("3/8-20 BSF", 37_500, 20), ("7/16-18 BSF", 43_750, 18), ("1/2-16 BSF", 50_000, 16),
-    ("9/16-16 BSF", 56_250, 16), ("5/8-14 BSF", 62_500, 14), ("3/4-12 BSF", 75_000, 12),
-    ("7/8-11 BSF", 87_500, 11), ("1-10 BSF", 100_000, 10), ("1 1/8-9 BSF", 112_500, 9),
+    ("3/16-32 BSF", 18_750, 32), ("7/32-28 BSF", 21_875, 28), ("1/4-26 BSF", 25_000, 26),
+    ("5/16-22 BSF", 31_250, 22), ("3/8-20 BSF", 37_500, 20), ("7/16-18 BSF", 43_750, 18),
+    ("1/2-16 BSF", 50_000, 16), ("9/16-16 BSF", 56_250, 16), ("5/8-14 BSF", 62_500, 14),
+    ("3/4-12 BSF", 75_000, 12), ("7/8-11 BSF", 87_500, 11), ("1-10 BSF", 100_000, 10),
+    ("1 1/8-9 BSF", 112_500, 9),
   ]
   expect series(:bsf) == in_inches(:bsf, rows)
+}
+
+test "every rare thread is listed at its size" {
+  rows: List<(Str, Int, Int)> = [
+    ("M3 × 0.6", 3000, 600), ("M4 × 0.75", 4000, 750), ("M5 × 0.9", 5000, 900),
+    ("M7 × 0.75", 7000, 750), ("M9 × 1.25", 9000, 1250), ("M9 × 1", 9000, 1000),
+    ("M11 × 1.5", 11_000, 1500), ("M11 × 1.25", 11_000, 1250),
+  ]
+  expect series(:metric_rare) == in_microns(:metric_rare, rows)
+  expect series(:uns) == in_inches(:uns, [("1/4-24 UNS", 25_000, 24), ("1-14 UNS", 100_000, 14)])
+  expect series(:unef) == in_inches(:unef, [("1/4-32 UNEF", 25_000, 32)])
+  cycle: List<(Str, Int, Int)> = [
+    ("5/16-26 Cycle", 31_250, 26), ("3/8-26 Cycle", 37_500, 26), ("9/16-20 Cycle", 56_250, 20),
+  ]
+  expect series(:cycle) == in_inches(:cycle, cycle)
 }
 
 // The series is defined by a formula: number n has a pitch of 0.9^n mm and a diameter of 6 times
@@ -120,9 +136,11 @@ test "every BA thread is listed at the size that its formula gives" {
   expect series(:ba) == threads
 }
 
-test "each series has its own angle, and only the British ones are optional" {
-  expect Family.all.map(family => family.angle) == [60.0, 60.0, 60.0, 60.0, 55.0, 55.0, 47.5]
+test "each series has its own angle, and only the British and rare ones are optional" {
+  expect Family.all.map(family => family.angle)
+    == [60.0, 60.0, 60.0, 60.0, 55.0, 55.0, 47.5, 60.0, 60.0, 60.0, 60.0]
   expect Family.all.filter(family => family.is_british) == [Family.bsw, :bsf, :ba]
+  expect Family.all.filter(family => family.is_rare) == [Family.metric_rare, :uns, :unef, :cycle]
 }
 
 test "the gauge has one leaf for each pitch, and no other" {
@@ -138,9 +156,9 @@ test "every thread has a name of its own" {
   expect Set.of(all.map(thread => thread.name)).size == all.size
 }
 
-test "British threads can be left out" {
-  expect all.count(thread => not thread.family.is_british) == 44 + 19 + 22
-  expect all.size == 85 + 14 + 12 + 10
+test "British and rare threads can be left out" {
+  expect all.count(thread => thread.family.is_common()) == 44 + 19 + 22
+  expect all.size == 85 + 14 + 13 + 10 + 14
 }
 
 test "Whitworth has the size of UNC, except at half an inch" {
@@ -167,8 +185,9 @@ test "a search finds a size however it's typed, and puts names that begin that w
   expect names(search("1/4\" 20")) == ["1/4-20 UNC", "1/4-20 BSW"]
   expect names(search("8-32")) == ["#8-32 UNC"]
   expect names(search("4"))[..2] == ["#4-40 UNC", "#4-48 UNF"]
+  expect names(search("M9")) == ["M9 × 1.25", "M9 × 1"]
   expect search("") == all
-  expect search(each("wing", "M40", "M9", "1/4 BSP")) == []
+  expect search(each("wing", "M40", "M13", "1/4 BSP")) == []
 }
 
 // The ways that packets and people write a thread, each of which means just that one.

@@ -40,20 +40,27 @@ spec fn is_bound_nut(reading: Reading, thread: Thread) -> Bool {
 }
 
 // The known threads that the key chooses among.
-pub fn Evidence.considered(self, known: [Thread], with_british: Bool) -> List<Thread> {
-  // A British thread is left out only if it wasn't asked for and no nut of it has gone on.
+pub fn Evidence.considered(
+  self,
+  known: [Thread],
+  with_british: Bool,
+  with_rare: Bool,
+) -> List<Thread> {
+  // A British or rare thread is left out only if it wasn't asked for and no nut of it has gone on.
   claim every thread: Thread {
     has_gone_on = any reading in @readings {
       reading is :trial(nut, :snug | :loose) and nut == thread
     }
 
-    result.has(thread)
-      == (known.has(thread) and (with_british or not thread.family.is_british or has_gone_on))
+    is_unasked =
+      (thread.family.is_british and not with_british) or (thread.family.is_rare and not with_rare)
+    result.has(thread) == (known.has(thread) and (not is_unasked or has_gone_on))
   }
 
   known.filter(thread => {
-    with_british
-      or not thread.family.is_british
+    thread.family.is_common()
+      or (with_british and thread.family.is_british)
+      or (with_rare and thread.family.is_rare)
       or @readings.has(:trial(thread, :snug))
       or @readings.has(:trial(thread, :loose))
   })
@@ -116,7 +123,18 @@ pub data Cautions {
   worn: List<Thread>,
   british: List<Thread>,
   british_and_worn: List<Thread>,
+  rare: List<Thread>,
+  rare_and_worn: List<Thread>,
   miscounted: List<Thread>,
+}
+
+spec fn Cautions.names(self, thread: Thread) -> Bool {
+  @worn.has(thread)
+    or @british.has(thread)
+    or @british_and_worn.has(thread)
+    or @rare.has(thread)
+    or @rare_and_worn.has(thread)
+    or @miscounted.has(thread)
 }
 
 pub fn Evidence.cautions(self, considered: [Thread], known: [Thread]) -> Cautions {
@@ -129,6 +147,8 @@ pub fn Evidence.cautions(self, considered: [Thread], known: [Thread]) -> Caution
           or result.worn.has(thread)
           or result.british.has(thread)
           or result.british_and_worn.has(thread)
+          or result.rare.has(thread)
+          or result.rare_and_worn.has(thread)
       }
     }
   }
@@ -136,17 +156,20 @@ pub fn Evidence.cautions(self, considered: [Thread], known: [Thread]) -> Caution
   // Each warning has just the threads that it speaks of.
   claim every thread: Thread {
     is_left_out = known.has(thread) and not considered.has(thread)
+    is_rare = thread.family.is_rare
     needs_wear = not @admits(thread) and @admits_if_worn(thread)
     result.worn.has(thread) == (considered.has(thread) and needs_wear)
-      and result.british.has(thread) == (is_left_out and @admits(thread))
-      and result.british_and_worn.has(thread) == (is_left_out and needs_wear)
+      and result.british.has(thread) == (is_left_out and not is_rare and @admits(thread))
+      and result.british_and_worn.has(thread) == (is_left_out and not is_rare and needs_wear)
+      and result.rare.has(thread) == (is_left_out and is_rare and @admits(thread))
+      and result.rare_and_worn.has(thread) == (is_left_out and is_rare and needs_wear)
   }
 
   claim result.miscounted == @one_ridge_away(considered)
 
   // No warning names the size of a nut that bound.
-  claim every thread in result.worn + result.british + result.british_and_worn + result.miscounted {
-    not @has_bound(thread)
+  claim every thread: Thread {
+    if result.names(thread) { not @has_bound(thread) }
   }
 
   prove every reading in @readings {
@@ -159,11 +182,16 @@ pub fn Evidence.cautions(self, considered: [Thread], known: [Thread]) -> Caution
     rust_keeps_what_fits(reading, thread, wear)
   }
 
+  // Only British and rare threads are ever left out.
   left_out = known.filter(thread => not considered.has(thread))
+  british = left_out.filter(thread => not thread.family.is_rare)
+  rare = left_out.filter(thread => thread.family.is_rare)
   Cautions {
     worn: @lost_to_wear(considered),
-    british: @running(left_out),
-    british_and_worn: @lost_to_wear(left_out),
+    british: @running(british),
+    british_and_worn: @lost_to_wear(british),
+    rare: @running(rare),
+    rare_and_worn: @lost_to_wear(rare),
     miscounted: @one_ridge_away(considered),
   }
 }

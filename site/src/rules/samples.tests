@@ -5,7 +5,7 @@ import ./reading { Reading, Tool }
 import ./thread { Ridges, Thread }
 
 // The threads that the key starts with.
-pub const usual: List<Thread> = catalog.all.filter(thread => not thread.family.is_british)
+pub const usual: List<Thread> = catalog.all.filter(thread => thread.family.is_common())
 
 pub fn size(name: Str) -> Thread { catalog.named(name) else panic("no such thread") }
 

@@ -2,17 +2,24 @@ import json { Json }
 import ./length { Length, Unit, micron }
 
 // `angle` is the angle between the two flanks of a ridge, in degrees.
-pub table Family | label: Str            | unit: Unit   | angle: F64 | is_british: Bool {
-  metric_coarse  | "Metric coarse"       | :millimeters | 60.0       | false
-  metric_fine    | "Metric fine"         | :millimeters | 60.0       | false
-  unc            | "Inch coarse"         | :inches      | 60.0       | false
-  unf            | "Inch fine"           | :inches      | 60.0       | false
-  bsw            | "Whitworth"           | :inches      | 55.0       | true
-  bsf            | "British fine"        | :inches      | 55.0       | true
-  ba             | "British Association" | :millimeters | 47.5       | true
+pub table Family | label: Str            | unit: Unit   | angle: F64 | is_british: Bool | is_rare: Bool {
+  metric_coarse  | "Metric coarse"       | :millimeters | 60.0       | false            | false
+  metric_fine    | "Metric fine"         | :millimeters | 60.0       | false            | false
+  unc            | "Inch coarse"         | :inches      | 60.0       | false            | false
+  unf            | "Inch fine"           | :inches      | 60.0       | false            | false
+  bsw            | "Whitworth"           | :inches      | 55.0       | true             | false
+  bsf            | "British fine"        | :inches      | 55.0       | true             | false
+  ba             | "British Association" | :millimeters | 47.5       | true             | false
+  metric_rare    | "Rare metric"         | :millimeters | 60.0       | false            | true
+  uns            | "Inch special"        | :inches      | 60.0       | false            | true
+  unef           | "Inch extra fine"     | :inches      | 60.0       | false            | true
+  cycle          | "Cycle"               | :inches      | 60.0       | false            | true
 }
 
 pub Family is Json
+
+// The key starts with the common threads, and the others each have a box to tick.
+pub fn Family.is_common(self) -> Bool { not @is_british and not @is_rare }
 
 pub type Ridges = Int where 1 <= it <= 200
 

@@ -38,6 +38,10 @@ pub view BoltCard() {
       <input type="checkbox" checked={job.with_british} on.change={job.set_with_british(checked)}/>
       "It could be British (BSW, BSF or BA)"
     </label>
+    <label>
+      <input type="checkbox" checked={job.with_rare} on.change={job.set_with_rare(checked)}/>
+      "It could be a rare size (odd metric, UNS, UNEF or Cycle)"
+    </label>
   </section>
 }
 

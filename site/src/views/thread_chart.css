@@ -14,6 +14,7 @@ text { font-size: 10.5px; text-anchor: middle; dominant-baseline: central; fill:
 .metric { fill: light-dark(#1f6fb0, #6db3ec) }
 .inch { fill: light-dark(#c8571b, #f59a63) }
 .british { fill: light-dark(#6f3fa8, #c3a2f0) }
+.rare { fill: light-dark(#b02a6b, #f08fbd) }
 
 .dot { stroke: var(--card); stroke-width: 0.6 }
 .dot.out { opacity: 0.35 }

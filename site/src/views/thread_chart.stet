@@ -9,12 +9,14 @@ table System | label: Str | marker: Str {
   metric     | "Metric"   | "M-4 0a4 4 0 0 0 8 0a4 4 0 0 0 -8 0"
   inch       | "Inch"     | "M0 -5l5 5l-5 5l-5 -5z"
   british    | "British"  | "M0 -4l3.8 7h-7.6z"
+  rare       | "Rare"     | "M-3.5 -3.5h7v7h-7z"
 }
 
 table system_of(family: Family) -> System {
-  :metric_coarse or :metric_fine => :metric
-  :unc or :unf                   => :inch
-  :bsw or :bsf or :ba            => :british
+  :metric_coarse or :metric_fine          => :metric
+  :unc or :unf                            => :inch
+  :bsw or :bsf or :ba                     => :british
+  :metric_rare or :uns or :unef or :cycle => :rare
 }
 
 pub view ThreadChart() {

@@ -54,7 +54,7 @@ view Found(thread: Thread) {
 view Likely(thread: Thread) {
   <hgroup><p>"Likely, but not confirmed"</p><h2 class="size">{thread.name}</h2></hgroup>
   <p>
-    "It’s the only listed thread that fits. "
+    "It’s the only thread left in the running. "
     "To be sure, it takes both a diameter and a pitch, or a nut that spins on snugly."
   </p>
   if job.question is none { <Errand/> }
@@ -89,7 +89,7 @@ view Errand() {
 }
 
 view NothingFits() {
-  <hgroup><p>"No match"</p><h2>"No listed thread fits every reading"</h2></hgroup>
+  <hgroup><p>"No match"</p><h2>"No thread is left in the running"</h2></hgroup>
   <p>
     "Check your readings, and remove any that are wrong. If they’re right, it may be a pipe, "
     "bicycle, left-hand or special thread, or outside 1.5 to 30 mm."
@@ -102,6 +102,8 @@ view Cautions() {
     ("it’s rusty or worn", @cautions.worn),
     ("it’s British", @cautions.british),
     ("it’s both British and rusty or worn", @cautions.british_and_worn),
+    ("it’s rare", @cautions.rare),
+    ("it’s both rare and rusty or worn", @cautions.rare_and_worn),
     ("the count is out by one ridge", @cautions.miscounted),
   ].filter(((_, threads)) => not threads.is_empty())
 

@@ -1,6 +1,7 @@
 import test_tabs { BrowserTab, css }
 import ../steps {
-  add_nut, open_with, record_diameter, record_ridges, record_trial, running, warnings,
+  add_nut, open_form, open_with, rare_box, record_diameter, record_ridges, record_trial, running,
+  warnings,
 }
 
 with test_tabs
@@ -97,13 +98,21 @@ test "a bolt that's too thin for any size may just be worn" {
   expect warnings(tab) == ["If it’s rusty or worn: M7 × 1"]
 }
 
-test "the warning about wear keeps British threads apart until they're asked for" {
+test "the warning about wear keeps British and rare threads apart until they're asked for" {
   tab = open_with(["Micrometer"])
   record_diameter(tab, "3.66")
-  expect warnings(tab)
-    == ["If it’s rusty or worn: M4 × 0.7", "If it’s both British and rusty or worn: 5/32-32 BSW"]
+  expect warnings(tab) == [
+    "If it’s rusty or worn: M4 × 0.7",
+    "If it’s both British and rusty or worn: 5/32-32 BSW",
+    "If it’s both rare and rusty or worn: M4 × 0.75",
+  ]
   tab.click("It could be British (BSW, BSF or BA)")
-  expect warnings(tab) == ["If it’s rusty or worn: 5/32-32 BSW or M4 × 0.7"]
+  expect warnings(tab) == [
+    "If it’s rusty or worn: 5/32-32 BSW or M4 × 0.7",
+    "If it’s both rare and rusty or worn: M4 × 0.75",
+  ]
+  tab.click(rare_box)
+  expect warnings(tab) == ["If it’s rusty or worn: 5/32-32 BSW, M4 × 0.75 or M4 × 0.7"]
 }
 
 // A used M5 is at least 4.736 mm across, and a rusty one at least 4.616 mm.
@@ -126,8 +135,7 @@ test "a bolt that's both British and rusty gets a hint while neither is chosen" 
 }
 
 fn try_nut_that_binds(tab: BrowserTab) {
-  if tab.is_visible("Take another reading") { tab.click("Take another reading") }
-  tab.click("Nut")
+  open_form(tab, "Nut")
   record_trial(tab, "Starts, then binds", turns: "3")
 }
 
@@ -215,6 +223,53 @@ test "an old Japanese M5 × 0.9 isn't named as #12-28 without a word of its own 
   record_ridges(tab, "20", "18")
   expect verdict(tab) == ["The size to buy", "#12-28 UNF"]
   expect warnings(tab) == ["If it’s British: 1 BA or 7/32-28 BSF", "If it’s rare: M5 × 0.9"]
+  tab.click(rare_box)
+  expect verdict(tab) == ["Too close to call with what’s on your bench", "M5 × 0.9 or #12-28 UNF"]
+}
+
+test "a rare size is the size to buy once its box is ticked, which a reload keeps" {
+  tab = open_with(["Ruler", "Calipers"])
+  record_diameter(tab, "4.9")
+  record_ridges(tab, "20", "18")
+  expect verdict(tab)[0] == "No match"
+  expect warnings(tab) == ["If it’s both British and rusty or worn: 1 BA", "If it’s rare: M5 × 0.9"]
+  tab.click(rare_box)
+  expect verdict(tab) == ["The size to buy", "M5 × 0.9"]
+  expect tab.texts(css("#verdict dd"))[4..] == ["Rare metric", "60° ridges"]
+  tab.reload()
+  expect verdict(tab) == ["The size to buy", "M5 × 0.9"] and tab.is_checked(rare_box)
+}
+
+fn open_at_a_cycle_nut() -> BrowserTab {
+  tab = open_with(["Ruler", "Calipers"], nuts: ["5/16-26 Cycle"])
+  record_diameter(tab, "7.85")
+  record_ridges(tab, "12", "12")
+  expect verdict(tab) == ["The size to buy", "M8 × 1"]
+  expect warnings(tab)
+    == ["If it’s rare: 5/16-26 Cycle", "If the count is out by one ridge: 5/16-24 UNF"]
+  tab
+}
+
+test "a rare nut that spins on brings in its own size, though rare sizes are off" {
+  tab = open_at_a_cycle_nut()
+  open_form(tab, "Nut")
+  record_trial(tab, "Spins on, snug")
+  expect running(tab) == ["5/16-26 Cycle", "M8 × 1"] and not tab.is_checked(rare_box)
+
+  // The key asks for a count by calipers, and without them it's a tie.
+  expect tab.has_text(css("#question"), "A reading by calipers may tell them apart.")
+  for button in ["Change tools", "Calipers", "Start measuring"] { tab.click(button) }
+  expect verdict(tab) == ["Too close to call with what’s on your bench", "5/16-26 Cycle or M8 × 1"]
+}
+
+test "the size of a rare nut that bound isn't offered, with its box on or off" {
+  tab = open_at_a_cycle_nut()
+  try_nut_that_binds(tab)
+  for _ in 0..2 {
+    expect verdict(tab) == ["The size to buy", "M8 × 1"]
+    expect warnings(tab) == ["If the count is out by one ridge: 5/16-24 UNF"]
+    tab.click(rare_box)
+  }
 }
 
 // Each row has a name, and a diameter and a pitch in millimeters. None comes from the catalog.
@@ -232,6 +287,7 @@ test "an uncommon bolt's own size is named, new or rusty, whichever boxes are ti
   tab = open_with(["Calipers"])
   tab.click("Ridges")
   record_ridges(tab, "20", (20.0 * step).to_fixed(1))
+  open_form(tab, "Diameter")
   record_diameter(tab, (diameter - lost).to_fixed(2))
 
   // Ticking the two boxes in turn, twice over, goes through every setting of them.
