@@ -72,6 +72,13 @@ test "a diameter alone isn't enough to buy on" {
   expect tab.is_visible("Find a ruler, and count the ridges.")
 }
 
+test "one ridge doesn't confirm a size" {
+  tab = open_with(["Ruler", "Calipers"])
+  record_diameter(tab, "6.9")
+  record_ridges(tab, "1", "1")
+  expect verdict(tab) == ["Likely, but not confirmed", "M7 × 1"]
+}
+
 test "a diameter and a gauge's leaf are enough to buy on" {
   tab = open_with(["Micrometer", "Pitch gauge"])
   record_diameter(tab, "6.9")
