@@ -4,7 +4,8 @@ import test_tabs { BrowserTab, css, open_tab }
 import ./rules/nut { Outcome }
 import ./rules/samples { across, measure, names, size }
 import ./steps {
-  add_nut, open_form, open_with, rare_box, record_diameter, record_ridges, record_trial, running, warnings,
+  add_nut, open_form, open_with, rare_box, record_diameter, record_ridges, record_trial, running,
+  warnings,
 }
 import ./wording { reading_text }
 

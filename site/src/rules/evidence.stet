@@ -1,6 +1,7 @@
 // All that's known about one bolt, and what follows from it.
 import json { Json }
-import ./reading { Reading, rust_keeps_what_fits }
+import ./length { Measure }
+import ./reading { Reading, Tool, rust_keeps_what_fits }
 import ./thread { Ridges, Thread, Wear }
 
 pub data Evidence { readings: List<Reading> = [], wear: Wear = :used }
@@ -99,13 +100,39 @@ pub fn Evidence.verdict(self, threads: [Thread]) -> Verdict {
   }
 }
 
-// It takes a diameter and a pitch, which a count or a leaf gives, or else a snug nut.
+// It takes a diameter and a pitch, which a long count or a leaf gives, or else a snug nut.
 spec fn Evidence.is_confirmed(self) -> Bool {
   diameter = any reading in @readings { reading is :diameter(_, _) }
-  count = any reading in @readings { reading is :ridges(_, _, _) }
+  count = any reading in @readings {
+    reading is :ridges(tool, _, span) and is_far_enough(tool, span)
+  }
+
   leaf = any reading in @readings { reading is :leaf(_) }
   snug_nut = any reading in @readings { reading is :trial(_, :snug) }
   (diameter and (count or leaf)) or snug_nut
+}
+
+// These are README.md's distances, written out again: 5/16 in or 5 mm by ruler, and otherwise 2 mm.
+spec fn is_far_enough(tool: Tool, span: Measure) -> Bool {
+  match (tool, span.unit) {
+    (:ruler, :inches) => 16 * span.length >= 5 * 254_000_000
+    (:ruler, :millimeters) => span.length >= 50_000_000
+    else => span.length >= 20_000_000
+  }
+}
+
+// Whatever else is known, a short count never turns a likely size into the size to buy.
+pub proof fn short_count_never_confirms(
+  before: Evidence,
+  after: Evidence,
+  threads: [Thread],
+  tool: Tool,
+  count: Ridges,
+  span: Measure,
+) {
+  require after.readings == before.readings + [Reading.ridges(tool, count, span)]
+  require not is_far_enough(tool, span)
+  claim if before.verdict(threads) is :likely(_) { after.verdict(threads) is not :found(_) }
 }
 
 pub fn Evidence.has_diameter(self) -> Bool { @readings.any(reading => reading is :diameter(_, _)) }
