@@ -23,15 +23,13 @@ The brief doesn't settle these, and each can lead to a wrong answer.
 
 1. **Can the sizes and the nut model be checked against the standards and real nuts?** Both are from
    memory (see "What's neither"). That should come before a release.
-2. **Should a short count confirm a size?** Any count does now, so 6.9 mm and one ridge in 1 mm gives
-   M7 × 1 as the size to buy, though an unlisted M7 × 0.75 fits too. It could be only "likely".
-3. **Should a nut that binds rule out the same size with another angle?** It does now, by rule 3, so
+2. **Should a nut that binds rule out the same size with another angle?** It does now, by rule 3, so
    an M6 nut that binds rules out 0 BA. A real one might bind on those 47.5° ridges.
-4. **Should thinner nuts be allowed for?** One under 65% of its diameter can go on where the model
+3. **Should thinner nuts be allowed for?** One under 65% of its diameter can go on where the model
    says it must bind, which loses the true thread. Of the full nuts that are probably that thin (#1,
    #3, #10 and 3/8), only a #3-48 on 7 BA or 8 BA does so at 57%. Allowing that height makes more
    ties.
-5. **Should "snug" be stricter?** In nine pairs on a used bolt, such as M3.5 on #6-40, a snug nut
+4. **Should "snug" be stricter?** In nine pairs on a used bolt, such as M3.5 on #6-40, a snug nut
    keeps a thread that only a loose one would go onto. It's kept because the mismatch takes up the
    play.
 
@@ -59,6 +57,10 @@ The brief doesn't settle these, and each can lead to a wrong answer.
 The brief left these open:
 - A size is "the size to buy" only with a diameter and a pitch, or a snug nut. Before that it's
   "likely".
+- A count gives that pitch only if its error is at most a tenth of its distance: 5 mm or 5/16 in by
+  ruler, and 2 mm by calipers. A shorter one still rules threads out. Where it leaves a size likely,
+  the result says how far to count, and the key asks for the gauge or that size's nut if you have
+  one.
 - A nut that spins on keeps every thread that it could spin onto, so an M5 nut keeps #10-32 too.
 - A count of ridges is taken as exact, but the result warns if one more or fewer would let in
   another size.
@@ -84,7 +86,8 @@ what the page passes to them, or what it does with their answers.
 - Of those, the threads in the running are just the ones that fit every reading. A size is named
   exactly when it's the only one, and there's no match exactly when none fits.
 - A size that's named is "the size to buy" exactly when there's a snug nut, or a diameter and either
-  a count or a leaf. Otherwise it's "likely".
+  a leaf or a count of at least the distances above. Otherwise it's "likely".
+- Adding a short count to any readings never turns a likely size into the size to buy.
 - A listed thread that fits the readings at any wear is in the running or in a warning, whatever
   was chosen for wear and whichever boxes are ticked.
 - Each warning gets just the threads that it speaks of: those that fit the readings with rusty ridges,

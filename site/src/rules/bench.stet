@@ -39,7 +39,10 @@ pub fn Bench.next_question(self, evidence: Evidence, threads: [Thread]) -> Quest
 
   running = evidence.running(threads)
   if running is [only] {
-    return open.first_where(question => question == :trial(only))
+    // A short count isn't asked for again, since the bolt may have no more ridges.
+    return open.first_where(question => {
+      question == :trial(only) or (question == :leaf and not evidence.has_sure_pitch())
+    })
   }
 
   best = try open.min_by(question => confusions(question, running, evidence.wear))

@@ -24,6 +24,13 @@ test "a likely size is confirmed with its own nut" {
   expect after(bench, [across(:micrometer, "6.9")]) == :trial(size("M7 × 1"))
 }
 
+test "a likely size with only a short count is confirmed with the gauge, if there is one" {
+  readings = [across(:calipers, "6.9"), ridges(4, "4")]
+  expect after(Bench { tools: [:ruler, :calipers], has_gauge: true }, readings) == :leaf
+  expect after(Bench { tools: [:ruler, :calipers] }, readings) is none
+  expect after(Bench { has_gauge: true }, [ridges(10, "35")]) is none
+}
+
 test "when a ruler can't tell M5 from #10-32, the thinner one's nut is worth buying" {
   evidence = Evidence { readings: [across(:ruler, "5"), ridges(20, "16")] }
   expect Bench { tools: [:ruler] }.next_question(evidence, usual) is none

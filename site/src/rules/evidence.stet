@@ -1,7 +1,7 @@
 // All that's known about one bolt, and what follows from it.
 import json { Json }
 import ./length { Measure }
-import ./reading { Reading, Tool, rust_keeps_what_fits }
+import ./reading { Reading, Tool, rust_keeps_what_fits, shortest_span }
 import ./thread { Ridges, Thread, Wear }
 
 pub data Evidence { readings: List<Reading> = [], wear: Wear = :used }
@@ -141,8 +141,17 @@ pub fn Evidence.has_pitch(self) -> Bool {
   @readings.any(reading => reading is :ridges(_, _, _) | :leaf(_))
 }
 
+// A short count rules threads out, but allows too many pitches to confirm one.
+pub fn Evidence.has_sure_pitch(self) -> Bool {
+  @readings.any(reading => match reading {
+    :ridges(tool, _, span) => span.length >= shortest_span(tool, span.unit)
+    :leaf(_) => true
+    :diameter(_, _) | :trial(_, _) => false
+  })
+}
+
 fn Evidence.is_thorough(self) -> Bool {
-  (@has_diameter() and @has_pitch()) or @readings.any(reading => reading is :trial(_, :snug))
+  (@has_diameter() and @has_sure_pitch()) or @readings.any(reading => reading is :trial(_, :snug))
 }
 
 // The threads that are out of the running, and that the result warns of.

@@ -27,6 +27,12 @@ test "a leaf confirms a diameter, but a pitch alone only makes a size likely" {
   expect Evidence { readings: [:leaf(m30.pitch), ridges(10, "35")] }.verdict(usual) == :likely(m30)
 }
 
+test "a short count still rules threads out" {
+  diameter = across(:calipers, "5.9")
+  expect Evidence { readings: [diameter] }.verdict(usual) == :several
+  expect Evidence { readings: [diameter, ridges(4, "4")] }.verdict(usual) == :likely(size("M6 × 1"))
+}
+
 test "a nut that binds overrules measurements that match it, and even a trial that went well" {
   m8 = size("M8 × 1.25")
   bound = Reading.trial(m8, :binds(each(1..=20)))

@@ -1,6 +1,6 @@
 // The readings that a person can take, and which threads each one fits.
 import json { Json }
-import ./length { Measure, Unit, inch, micron }
+import ./length { Length, Measure, Unit, inch, micron }
 import ./nut { Outcome, Pairing, rust_keeps_a_trial }
 import ./thread { Pitch, Ridges, Thread, Wear }
 
@@ -20,6 +20,9 @@ pub table tool_error(tool: Tool, unit: Unit) -> Int {
 
 // Ridges are lined up by eye, however fine the tool is.
 pub fn span_error(tool: Tool, unit: Unit) -> Int { max(tool_error(tool, unit), 200 * micron) }
+
+// A count helps to confirm a size only if its error is at most a tenth of its distance.
+pub fn shortest_span(tool: Tool, unit: Unit) -> Length { 10 * span_error(tool, unit) }
 
 // A pitch gauge's leaf seems to seat on any pitch that's within this many thousandths of its own.
 pub const leaf_error = 25

@@ -16,7 +16,7 @@ pub view Reason(answering: Question) {
     :trial(nut) => "Your {nut.name} nut"
   }
 
-  <p class="muted">
-    "So far, your readings leave {either(job.running)}. {help} may tell them apart."
-  </p>
+  aim = if job.running.size == 1 { "confirm it" } else { "tell them apart" }
+
+  <p class="muted">"So far, your readings leave {either(job.running)}. {help} may {aim}."</p>
 }

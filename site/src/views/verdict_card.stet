@@ -2,7 +2,8 @@
 import ../job
 import ../rules/bench { question_worth_a_trip }
 import ../rules/catalog
-import ../rules/length { decimal }
+import ../rules/length { Measure, Unit, decimal }
+import ../rules/reading { Tool, shortest_span }
 import ../rules/thread { Thread }
 import ../wording { either, first_six, per_inch, rounded }
 
@@ -57,7 +58,19 @@ view Likely(thread: Thread) {
     "It’s the only thread left in the running. "
     "To be sure, it takes both a diameter and a pitch, or a nut that spins on snugly."
   </p>
-  if job.question is none { <Errand/> }
+  if job.evidence.has_pitch() and not job.evidence.has_sure_pitch() {
+    <p id="errand">
+      "Your count is too short to confirm it. "
+      "Count along at least {how_far(:ruler, :millimeters)} on a metric ruler, "
+      "{how_far(:ruler, :inches)} on an inch one, or {how_far(:calipers, :millimeters)} by calipers."
+    </p>
+  } else if job.question is none {
+    <Errand/>
+  }
+}
+
+fn how_far(tool: Tool, unit: Unit) -> Text {
+  Measure { length: shortest_span(tool, unit), unit }.text()
 }
 
 view Tie() {

@@ -72,11 +72,59 @@ test "a diameter alone isn't enough to buy on" {
   expect tab.is_visible("Find a ruler, and count the ridges.")
 }
 
-test "one ridge doesn't confirm a size" {
+fn count_on_an_m7(tool: Str, count: Str, span: Str) -> BrowserTab {
   tab = open_with(["Ruler", "Calipers"])
   record_diameter(tab, "6.9")
-  record_ridges(tab, "1", "1")
+  tab.click("By {tool}")
+  record_ridges(tab, count, span)
+  tab
+}
+
+test "a short count leaves a size likely, and the result says how far to count" {
+  (tool, count, span) = each(
+    ("ruler", "1", "1"),
+    ("ruler", "4", "4"),
+    ("ruler", "7", "9/32 in"),
+    ("calipers", "2", "1.99"),
+  )
+  tab = count_on_an_m7(tool, count, span)
+  expect verdict(tab) == ["Likely, but not confirmed", "M7 × 1"] and tab.is_focused(css("#verdict"))
+  expect tab.texts(css("#errand")) == [
+    "Your count is too short to confirm it. Count along at least 5 mm on a metric ruler, 5/16 in on an inch one, or 2 mm by calipers.",
+  ]
+}
+
+test "a count that goes just far enough confirms a size" {
+  (tool, count, span) = each(("ruler", "5", "5"), ("ruler", "8", "5/16 in"), ("calipers", "2", "2"))
+  tab = count_on_an_m7(tool, count, span)
+  expect verdict(tab) == ["The size to buy", "M7 × 1"] and tab.count(css("#errand")) == 0
+}
+
+test "a size goes back to likely when the longer of two counts is removed" {
+  tab = count_on_an_m7("ruler", "4", "4")
+  open_form(tab, "Ridges")
+  record_ridges(tab, "5", "5")
+  expect verdict(tab) == ["The size to buy", "M7 × 1"]
+  tab.click("Remove 5 ridges in 5 mm")
   expect verdict(tab) == ["Likely, but not confirmed", "M7 × 1"]
+}
+
+test "a long count isn't called short when it's the diameter that's missing" {
+  tab = open_with(["Ruler"])
+  tab.click("Ridges")
+  record_ridges(tab, "10", "35")
+  expect verdict(tab) == ["Likely, but not confirmed", "M30 × 3.5"]
+    and tab.count(css("#errand")) == 0
+}
+
+test "after a short count, a likely size's own nut is asked for, and confirms it" {
+  tab = open_with(["Ruler"], nuts: ["M7 × 1"])
+  record_diameter(tab, "7")
+  record_ridges(tab, "4", "4")
+  expect tab.is_visible("So far, your readings leave M7 × 1. Your M7 × 1 nut may confirm it.")
+  expect tab.has_text(css("#errand"), "at least 5 mm")
+  record_trial(tab, "Spins on, snug")
+  expect verdict(tab) == ["The size to buy", "M7 × 1"]
 }
 
 test "a diameter and a gauge's leaf are enough to buy on" {
