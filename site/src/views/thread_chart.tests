@@ -1,7 +1,8 @@
 import test_tabs { BoundingBox, BrowserTab, css, wait }
+import ../rules/catalog
 import ../rules/samples { size, usual }
 import ../rules/thread { Thread }
-import ../steps { open_with, record_diameter }
+import ../steps { open_with, rare_box, record_diameter }
 
 with test_tabs
 
@@ -40,4 +41,51 @@ test "a tap on a dot names it" {
   expect tab.texts(css("#running [role=status]")) == ["Tap a dot to name it."]
   tab.tap(dot_of(size("1/2-20 UNF"), usual))
   expect tab.texts(css("#running [role=status]")) == ["The ringed dot is 1/2-20 UNF."]
+}
+
+fn tick_both_boxes(tab: BrowserTab) {
+  tab.click("It could be British (BSW, BSF or BA)")
+  tab.click(rare_box)
+  wait(1s)
+}
+
+fn expect_legible(tab: BrowserTab) {
+  (frame, plot) =
+    (tab.bounding_box(css("#running figure > svg")), tab.bounding_box(css(".axes rect")))
+  expect tab.bounding_boxes(css(".names text")).all(label => is_within(label, plot))
+  labels = tab.bounding_boxes(css("#running svg text"))
+  for position, label in labels {
+    expect is_within(label, frame)
+    expect label.height >= least_line_height
+    expect not labels[..position].any(other => other.overlaps(label))
+  }
+}
+
+// At 900 pixels the page has two columns, and the narrower is about as wide as a phone's one.
+test "every label and tick is whole, readable and clear of the others, on any screen" {
+  set_time_limit(120s)
+  diameter = each("1.5", "2.9", "4.7", "6.2", "6.9", "9.8", "12.5", "19", "29.8", "80")
+  tab = chart_after(diameter, 1280)
+  for are_boxes_ticked in [false, true] {
+    if are_boxes_ticked { tick_both_boxes(tab) }
+    for screen_width in [320, 390, 900, 1280] {
+      tab.resize(screen_width, 900)
+      wait(1s)
+      expect_legible(tab)
+    }
+  }
+}
+
+test "on a phone, a tap names every dot, even one that another covers" {
+  set_time_limit(120s)
+  tab = open_with(["Calipers"])
+  tab.resize(390, 900)
+  tick_both_boxes(tab)
+  chart = Chart.around(catalog.all)
+  for thread in catalog.all {
+    dot = chart.place(thread)
+    tab.finger_down(css("#running figure > svg"), dot.x, dot.y)
+    tab.finger_up()
+    expect tab.texts(css("#running [role=status] strong")).has(thread.name)
+  }
 }
