@@ -74,6 +74,8 @@ The brief left these open:
 - The warnings come with the result, in one box. Each gives a condition and the threads that the
   bolt could then be, naming up to six and counting the rest. The page never says that a thread
   "would fit", which reads as advice to buy it.
+- No label on the chart is cut off, or under 11 pixels on a phone. A tap or a click names the
+  nearest dot, and any that lie on top of it. The keyboard can't pick a dot.
 
 ## What's proved
 
@@ -131,7 +133,8 @@ what the page passes to them, or what it does with their answers.
 - That the usual spellings of each size find that nut first, and when a nut is worth trying again.
 - That each form records the tool, unit and number that it was given, and that the page agrees with
   a plain list of readings through generated runs of adding, removing and reloading.
-- All that the page shows, draws and saves, including two tabs at once and a phone's screen.
+- All that the page shows, draws and saves, including two tabs at once and a phone's screen. The
+  chart's labels are measured in Chromium, with one font, on screens from 320 to 1280 pixels wide.
 
 The limits on a length (a meter), a count (200) and turns (20) are types, which are checked at run
 time as a reading is typed or loaded.
@@ -153,5 +156,6 @@ In site/src, rules/ has the rules and their claims, drawings/ lays out the chart
 job.stet holds the state, and views/ has the cards.
 
 The page uses Stet's look, data_table, MultiSelect, tabs, toasts, dialog and icons. Stet has no part
-for charts, so that's plain SVG, which frames itself and needs no panning or zooming by hand. A dot
-that has no label and isn't in the table can only be named by pointing at it.
+for charts, so that's plain SVG, which frames itself and needs no panning or zooming by hand. It leaves
+out tooltips, which need a resting pointer or the focus on the dot itself, and a finger is wider
+than a dot.

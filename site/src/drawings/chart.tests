@@ -14,7 +14,7 @@ fn is_inside(point: Point, outline: [Point]) -> Bool {
 }
 
 test "a reading's band covers just the threads that it fits" {
-  chart = Chart.around(catalog.all)
+  chart = Chart.around(catalog.all, 600.0)
   wear = each(Wear.crisp, :rough)
   reading = each(
     across(:ruler, "9.3"),
@@ -29,10 +29,20 @@ test "a reading's band covers just the threads that it fits" {
 }
 
 test "a thread that's alone is in the middle, and is named" {
+  (pixels, middle) = each((334.0, 186.0), (600.0, 120.0))
   for thread in catalog.all {
-    chart = Chart.around([thread])
+    chart = Chart.around([thread], pixels)
     dot = chart.place(thread)
-    expect (dot.x.round(), dot.y.round()) == (190.0, 120.0)
+    expect (dot.x.round(), dot.y.round()) == (190.0, middle)
     expect chart.labels(catalog.all, [thread]).first()?.name == thread.name
   }
+}
+
+test "a tap far from any dot names nothing, and nor does one on a thread that's left the chart" {
+  m8 = size("M8 × 1.25")
+  chart = Chart.around([m8], 600.0)
+  expect chart.tapped(Point { x: 200.0, y: 125.0 }, [m8]) == m8
+  expect chart.tapped(Point { x: 230.0, y: 120.0 }, [m8]) is none
+  expect chart.sharing_dot(m8, catalog.all) == [m8]
+  expect chart.sharing_dot(size("M20 × 2.5"), catalog.all) == [] and chart.sharing_dot(m8, []) == []
 }

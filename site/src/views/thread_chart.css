@@ -1,10 +1,13 @@
 figure { margin: 0 }
-figure > svg { display: block; width: 100% }
+figure > p { padding-block: 0.3rem; text-align: center; color: var(--muted-foreground) }
+figure > p strong { color: var(--foreground) }
+figure > div { -webkit-tap-highlight-color: transparent; user-select: none }
+#chart { display: block; width: 100% }
 figcaption { justify-content: center; --gap: 0.25rem 1rem }
 figcaption span { display: flex; align-items: center; gap: 0.3rem }
 figcaption svg { width: 0.9rem }
 
-text { font-size: 10.5px; text-anchor: middle; dominant-baseline: central; fill: var(--muted-foreground) }
+text { text-anchor: middle; dominant-baseline: central; fill: var(--muted-foreground) }
 
 .axes rect { fill: var(--muted) }
 .axes path { stroke: var(--border) }
@@ -16,8 +19,9 @@ text { font-size: 10.5px; text-anchor: middle; dominant-baseline: central; fill:
 .british { fill: light-dark(#6f3fa8, #c3a2f0) }
 .rare { fill: light-dark(#b02a6b, #f08fbd) }
 
-.dot { stroke: var(--card); stroke-width: 0.6 }
+.dot { stroke: var(--card); stroke-width: 0.6; cursor: pointer }
 .dot.out { opacity: 0.35 }
+.ring { fill: none; stroke: var(--foreground); stroke-width: 1.5 }
 
 .names { animation: appear 0.9s }
 .names text:not(.out) { fill: var(--foreground); font-weight: 700 }
