@@ -129,7 +129,7 @@ what the page passes to them, or what it does with their answers.
 - How far a nut goes, against sums done by hand and a second model of the same geometry. That tries
   every listed nut on every listed bolt, at 65 clearances, three heights and each kind of wear.
 - The choice of question: for several benches, and every common bolt, the key ends, and
-  keeps the true thread.
+  keeps the true thread. Of the nuts on a bench, it asks for one that tells the most threads apart.
 - That the usual spellings of each size find that nut first, and when a nut is worth trying again.
 - That each form records the tool, unit and number that it was given, and that the page agrees with
   a plain list of readings through generated runs of adding, removing and reloading.

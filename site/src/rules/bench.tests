@@ -37,6 +37,21 @@ test "when a ruler can't tell M5 from #10-32, the thinner one's nut is worth buy
   expect question_worth_a_trip(evidence, usual) == :trial(size("#10-32 UNF"))
 }
 
+// How many threads are left once this nut is tried, added up over each bolt that it might be.
+fn left_after(nut: Thread, evidence: Evidence) -> Int {
+  evidence.running(usual).sum(bolt => {
+    trial = Reading.trial(nut, Pairing { nut, bolt, wear: evidence.wear }.usual_outcome())
+    Int(Evidence { ..evidence, readings: evidence.readings + [trial] }.running(usual).size)
+  })
+}
+
+test "no nut on the bench would leave fewer threads than the one that's asked for" {
+  evidence = Evidence { readings: [across(:ruler, each("3", "4", "5.5", "8", "12.5", "19"))] }
+  nuts = each(usual, usual.reversed())
+  some(:trial(asked)) = after(Bench { nuts }, evidence.readings) else panic("no nut was asked for")
+  expect left_after(asked, evidence) == nuts.map(nut => left_after(nut, evidence)).min()
+}
+
 // Answers every question as this bolt usually would, and returns what's left.
 fn follow_the_key(bench: Bench, bolt: Thread, wear: Wear) -> List<Thread> {
   var evidence = Evidence { wear }

@@ -1,5 +1,5 @@
 import test_tabs { BrowserTab, css, open_tab }
-import ../steps { open_with, record_diameter, record_ridges }
+import ../steps { open_with, record_diameter, record_ridges, running }
 
 with test_tabs
 
@@ -20,6 +20,15 @@ test "a change of wear doesn't ask for one nut while the form is set to record a
   tab.click("Rusty or worn")
   expect tab.value("Nut to try") == "#6-32 UNC"
   expect not tab.has_text(css("#question"), "Your #8-32 UNC nut")
+}
+
+test "the nut that's asked for is the one that tells the most threads apart, not the first to help" {
+  tab = open_with(["Ruler"], nuts: ["1/4-20 UNC", "M6 × 1"])
+  record_diameter(tab, "5.5")
+  record_ridges(tab, "5", "5")
+  expect running(tab) == ["#12-24 UNC", "#12-28 UNF", "M6 × 1"]
+  expect tab.value("Nut to try") == "M6 × 1"
+  expect tab.has_text(css("#question"), "Your M6 × 1 nut may tell them apart.")
 }
 
 type Aside = rusty | crisp | british | other_nut | other_tab
