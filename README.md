@@ -92,6 +92,7 @@ what the page passes to them, or what it does with their answers.
 - Adding a short count to any readings never turns a likely size into the size to buy.
 - A listed thread that fits the readings at any wear is in the running or in a warning, whatever
   was chosen for wear and whichever boxes are ticked.
+- A thread in the running is never also in a warning.
 - Each warning gets just the threads that it speaks of: those that fit the readings with rusty ridges,
   with the rare or the other threads that were left out, with both, with any count out by one, or
   without one reading.

@@ -193,6 +193,11 @@ test "trials are removed one at a time, and a new bolt starts with the usual wea
   ])
 }
 
+test "a size that its own nut brought in leaves the warnings, and stays out once that nut stops" {
+  nut = each(Nut.whitworth, :cycle)
+  play([:trial(nut, :snug), :diameter(false), :count(false), :remove(2), :trial(nut, :wont_start)])
+}
+
 test "Undo doesn't list a reading twice if it was taken again meanwhile" {
   tab = open_with(["Calipers"])
   record_diameter(tab, "7.85")

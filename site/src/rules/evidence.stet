@@ -203,6 +203,9 @@ pub fn Evidence.cautions(self, considered: [Thread], known: [Thread]) -> Caution
 
   claim result.miscounted == @one_ridge_away(considered)
 
+  // A thread in the running is never also in a warning.
+  claim every thread in @running(considered) { not result.names(thread) }
+
   // No warning names the size of a nut that bound.
   claim every thread: Thread {
     if result.names(thread) { not @has_bound(thread) }

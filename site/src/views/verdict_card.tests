@@ -247,6 +247,9 @@ test "a British nut that spins on keeps its own size, though British threads are
   tab = open_with([], nuts: ["2 BA"])
   record_trial(tab, "Spins on, snug")
   expect verdict(tab) == ["Too close to call with what’s on your bench", "2 BA or #10-32 UNF"]
+
+  // It's in the running, and so in no warning.
+  expect warnings(tab) == ["If it’s rusty or worn: M5 × 0.8", "If it’s British: 3/16-32 BSF"]
 }
 
 test "a thread that's warned of isn't said to fit, just above the advice not to buy it" {
