@@ -8,30 +8,31 @@ page says what to borrow. "See an example" shows a finished case. Its bench goes
 unless you've changed it.
 
 It knows 85 common metric and Unified threads from 1.5 to 30 mm. If you tick their boxes, it adds 37
-British ones (BSW, BSF and BA) and 14 rare ones. It has no server, and keeps your readings in the browser. An answer that isn't
-recorded yet lasts until you reload, change tools or pick another way to measure. It's written in
-Stet, whose pages are experimental.
+British ones (BSW, BSF and BA) and 14 rare ones. It has no server, and keeps your readings in the
+browser. An answer that isn't recorded yet lasts until you reload, change tools or pick another way
+to measure. It's written in Stet, whose pages are experimental.
 
     stet run --watch                   # serves it on this computer
     stet prove --thorough              # proves the claims
     stet test --thorough --scripts     # runs the tests, some of them in Chromium
     stet release                       # writes the site to site/dist
 
-## Questions for the owner
+## Limits
 
-The brief doesn't settle these, and each can lead to a wrong answer.
+Each of these can lead to a wrong answer, or to a tie.
 
-1. **Can the sizes and the nut model be checked against the standards and real nuts?** Both are from
-   memory (see "What's neither"). That should come before a release.
-2. **Should a nut that binds rule out the same size with another angle?** It does now, by rule 3, so
-   an M6 nut that binds rules out 0 BA. A real one might bind on those 47.5° ridges.
-3. **Should thinner nuts be allowed for?** One under 65% of its diameter can go on where the model
-   says it must bind, which loses the true thread. Of the full nuts that are probably that thin (#1,
-   #3, #10 and 3/8), only a #3-48 on 7 BA or 8 BA does so at 57%. Allowing that height makes more
-   ties.
-4. **Should "snug" be stricter?** In nine pairs on a used bolt, such as M3.5 on #6-40, a snug nut
-   keeps a thread that only a loose one would go onto. It's kept because the mismatch takes up the
-   play.
+- **The sizes and the nut model haven't been checked** against the standards or real nuts. Both are
+  from memory (see "What's neither").
+- **No other sizes are listed.** That leaves out pipe and left-hand threads, and every Cycle, UNS,
+  UNEF or odd metric size but the fourteen below. One of those may be taken for a listed thread of
+  about its size.
+- **A nut that binds rules out its diameter and pitch at any angle.** So an M6 nut that binds rules
+  out 0 BA, though a real one might bind on those 47.5° ridges.
+- **Nuts under 65% of their diameter in height aren't allowed for.** One can go on where the model
+  says it must bind, which loses the true thread. A full #3-48 on 7 BA or 8 BA probably does.
+- **"Snug" errs toward keeping a thread.** In a few pairs, such as M3.5 on a used #6-40, it keeps
+  one that only a loose nut would go onto, since the mismatch takes up the play.
+- **A miscount is warned of only at the chosen settings,** for wear and the two boxes.
 
 ## The rules
 
@@ -65,15 +66,17 @@ The brief left these open:
 - A count of ridges is taken as exact, but the result warns if one more or fewer would let in
   another size.
 - British threads are off at first, since these tools can't tell most Whitworth sizes from UNC. The
-  result still warns when the bolt could be one, and a British nut that goes on brings in its own size.
+  result still warns when the bolt could be one, and a British nut that goes on brings in its own
+  size.
 - Rare sizes have a box of their own, and otherwise behave as British threads do. They're M3 × 0.6,
   M4 × 0.75, M5 × 0.9, M7 × 0.75, M9 × 1.25, M9 × 1, M11 × 1.5, M11 × 1.25, 1/4-24 UNS, 1-14 UNS,
   1/4-32 UNEF, 5/16-26 Cycle, 3/8-26 Cycle and 9/16-20 Cycle, all with 60° ridges.
 - A bolt is taken to be used until you say otherwise. The result says when rust would let in another
   size.
-- The warnings come with the result, in one box. Each gives a condition and the threads that the
-  bolt could then be, naming up to six and counting the rest. The page never says that a thread
-  "would fit", which reads as advice to buy it.
+- The warnings come with the result, so there are none while the key is still narrowing down several
+  threads. They're in one box. Each gives a condition and the threads that the bolt could then be,
+  naming up to six and counting the rest. The page never says that a thread "would fit", which reads
+  as advice to buy it.
 - No label on the chart is cut off, or under 11 pixels on a phone. A tap or a click names the
   nearest dot, and any that lie on top of it. The keyboard can't pick a dot.
 
@@ -93,9 +96,9 @@ what the page passes to them, or what it does with their answers.
 - A listed thread that fits the readings at any wear is in the running or in a warning, whatever
   was chosen for wear and whichever boxes are ticked.
 - A thread in the running is never also in a warning.
-- Each warning gets just the threads that it speaks of: those that fit the readings with rusty ridges,
-  with the rare or the other threads that were left out, with both, with any count out by one, or
-  without one reading.
+- Each warning gets just the threads that it speaks of: those that fit the readings with rusty
+  ridges, with the rare or the other threads that were left out, with both, with any count out by
+  one, or without one reading.
 
 **Measurements,** with the figures of rule 1 written out again in the claims
 - A diameter fits just when a bolt within the wear allowance could have given it, within the tool's
@@ -129,8 +132,8 @@ what the page passes to them, or what it does with their answers.
 - Every thread in the catalog, against a second table, or for BA against its formula.
 - How far a nut goes, against sums done by hand and a second model of the same geometry. That tries
   every listed nut on every listed bolt, at 65 clearances, three heights and each kind of wear.
-- The choice of question: for several benches, and every common bolt, the key ends, and
-  keeps the true thread. Of the nuts on a bench, it asks for one that tells the most threads apart.
+- The choice of question: for several benches, and every common bolt, the key ends, and keeps the
+  true thread. Of the nuts on a bench, it asks for one that tells the most threads apart.
 - That the usual spellings of each size find that nut first, and when a nut is worth trying again.
 - That each form records the tool, unit and number that it was given, and that the page agrees with
   a plain list of readings through generated runs of adding, removing and reloading.
@@ -147,9 +150,7 @@ second table, which catches a slip but not a mistake that both share. The model 
 against real nuts. It uses straight-line approximations of the ordinary classes of fit, and treats
 every ridge as a 60° one, so turns and grip are estimates, and rougher for British threads. It errs
 toward keeping a thread: if some nuts bind on it and some go on, a late bind or a snug fit may keep
-it though no one nut would feel just so. A nut under 65% of its diameter in height isn't allowed for.
-No other sizes are listed. That leaves out pipe and left-hand threads, and every other Cycle, UNS,
-UNEF or odd metric size. One of those may be taken for a listed thread of about its size.
+it though no one nut would feel just so.
 
 ## The code
 
@@ -157,6 +158,6 @@ In site/src, rules/ has the rules and their claims, drawings/ lays out the chart
 job.stet holds the state, and views/ has the cards.
 
 The page uses Stet's look, data_table, MultiSelect, tabs, toasts, dialog and icons. Stet has no part
-for charts, so that's plain SVG, which frames itself and needs no panning or zooming by hand. It leaves
-out tooltips, which need a resting pointer or the focus on the dot itself, and a finger is wider
-than a dot.
+for charts, so that's plain SVG, which frames itself and needs no panning or zooming by hand. It
+leaves out tooltips, which need a resting pointer or the focus on the dot itself, and a finger is
+wider than a dot.
