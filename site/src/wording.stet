@@ -30,11 +30,10 @@ pub fn either(threads: [Thread]) -> Text {
 }
 
 // Names up to six threads, and counts the rest.
-pub fn first_six(threads: [Thread]) -> Text {
+pub fn first_six(threads: [Thread]) -> List<Text> {
   var items = threads[..min(threads.size, 6)].map(thread => thread.name)
   if threads.size > items.size { items.push("{threads.size - items.size} more") }
-  last = items.pop() else panic("there's no thread to name")
-  if items.is_empty() { last } else { "{items.join(", ")} or {last}" }
+  items
 }
 
 pub fn reading_text(reading: Reading) -> Text {

@@ -13,3 +13,4 @@ dt + dd { font-weight: 700 }
 
 .alert { display: block }
 .alert ul { margin: 0.35rem 0 0; padding-inline-start: 1.1rem }
+.alert span { white-space: nowrap }

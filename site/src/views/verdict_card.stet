@@ -126,7 +126,16 @@ view Cautions() {
     <p><strong>"The bolt could instead be one of these."</strong></p>
     <ul>
       for (condition, threads) in @conditions key condition {
-        <li>"If {condition}: {first_six(threads)}"</li>
+        items = first_six(threads)
+        <li>
+          "If {condition}: "
+          for position, item in items key position {
+            if position > 0 {
+              if position == items.size - 1 { " or " } else { ", " }
+            }
+            <span>{item}</span>
+          }
+        </li>
       }
     </ul>
   </div>
