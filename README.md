@@ -7,6 +7,9 @@ cutaway in which each wrong nut can be turned until it binds. If your tools can'
 page says what to borrow. "See an example" shows a finished case. Its bench goes when you leave it,
 unless you've changed it.
 
+Give the bolt's head and length too, and the result names the whole bolt to order. Keep each bolt
+of a machine under a name, and they add up to a shopping list that you can copy.
+
 It knows 85 common metric and Unified threads from 1.5 to 30 mm. If you tick their boxes, it adds 37
 British ones (BSW, BSF and BA) and 14 rare ones. It has no server, and keeps your readings in the
 browser. An answer that isn't recorded yet lasts until you reload, change tools or pick another way
@@ -33,6 +36,8 @@ Each of these can lead to a wrong answer, or to a tie.
 - **"Snug" errs toward keeping a thread.** In a few pairs, such as M3.5 on a used #6-40, it keeps
   one that only a loose nut would go onto, since the mismatch takes up the play.
 - **A miscount is warned of only at the chosen settings,** for wear and the two boxes.
+- **Shops don't stock every length in every size.** The page has one series of lengths for all
+  metric threads, and one for all the others.
 
 ## The rules
 
@@ -54,6 +59,28 @@ Each of these can lead to a wrong answer, or to a tie.
    measured. So a right nut that's stopped by a burr rules out the right size, until that reading
    is removed, and the page says to clean the ridges and try it again. A nut that won't start counts
    as one that binds.
+4. **You're never told to fit, uncut, a stock length that doesn't match yours.** A stock length
+   matches if it differs from your reading by at most the tool's error above, plus 0.5 mm, plus 2%
+   of that stock length. The page orders the nearest match, or the shorter of two equally near. If
+   none matches, it orders the next longer, to be cut to your reading. If there's no longer one, it
+   orders your reading, as a special length.
+
+   | Threads | Stock lengths |
+   |-|-|
+   | Metric, rare or not | 3, 4, 5 and 6 mm, then every 2 to 20, every 5 to 80, and every 10 to 200 |
+   | All others, and BA | Every 1/16 in from 1/8 to 1/2, every 1/8 to 1, every 1/4 to 4, and every 1/2 to 8 |
+
+   A length is measured by ruler or calipers, under the head, or overall if that's countersunk. So
+   changing to or from countersunk clears it. Neither head nor length rules a thread in or out.
+5. **Every kept bolt is on the list once, and is ordered only in the size to buy that its own
+   readings give now.** Any bolt with a reading can be kept, but for the example. It has a name of 1
+   to 40 characters, a quantity from 1 to 99, and its own readings, wear, tick boxes, head and
+   length. The list holds 50.
+
+   "To order" has those with a size to buy, a head and a length. Those with the same thread, length
+   to order and head share a line, but "other" heads never do. "Not ready" has the rest. Both go in
+   the order that the bolts were first kept. "New bolt" and reopening ask first only if readings
+   that aren't kept would be lost.
 
 The brief left these open:
 - A size is "the size to buy" only with a diameter and a pitch, or a snug nut. Before that it's
@@ -79,6 +106,21 @@ The brief left these open:
   as advice to buy it.
 - No label on the chart is cut off, or under 11 pixels on a phone. A tap or a click names the
   nearest dot, and any that lie on top of it. The keyboard can't pick a dot.
+
+The ticket for the list left these open:
+- "Readings" are those of the thread. A head or a length alone can't be kept, and is cleared without
+  asking. A kept bolt whose last reading is removed stays on the list, as not ready.
+- A length can be given before a head, and is then taken under the head. Like every length on the
+  page, it's from 1 mm to a meter.
+- A special length or a cut keeps your unit and your exact number, spelled as the page spells any
+  reading, so 8.5 in is "8 1/2 in". 254 mm and 10 in are one length, and share a line.
+- A bolt that isn't ready is given all that it lacks, and no warnings. A tie lacks "more readings".
+- A name loses the spaces at its ends, and its characters are Unicode's code points. A new name or
+  quantity counts once it's saved, so that typing 100 doesn't order 10 on the way.
+- A new bolt starts with the last one's tick boxes, as it always has. Every tab has the same bolt
+  in hand.
+- If you remove the bolt that's in hand, it stays in hand, and is no longer kept. Undo puts a bolt
+  back in its old place, unless the list has filled up meanwhile.
 
 ## What's proved
 
