@@ -63,7 +63,7 @@ pub fn Reading.stopped_nut(self) -> Thread? {
 
 // The proofs below use README.md's figures, written out again so that a slip in the code's own
 // can't pass. A millimeter is 10,000,000 units, and an inch is 254,000,000.
-spec fn stated_error(tool: Tool, unit: Unit) -> Int {
+pub spec fn stated_error(tool: Tool, unit: Unit) -> Int {
   match tool {
     :ruler => if unit == :inches { 254_000_000 / 32 } else { 5_000_000 }
     :calipers => if unit == :inches { 2 * 254_000 } else { 500_000 }
