@@ -185,6 +185,25 @@ test "readings that were saved before there were rare sizes still load, with tho
   expect running(tab) == ["5/16-18 UNC", "5/16-18 BSW"] and not tab.is_checked(rare_box)
 }
 
+// This is in the form that the page saved before there were heads and lengths.
+const saved_before_heads = """
+  \{"bench":\{"tools":["ruler"],"has_gauge":true,"nuts":[]\},"is_bench_ready":true,"bolt_number":7,
+  "evidence":\{"readings":[\{"diameter":["ruler",\{"length":50000000,"unit":"millimeters"\}]\}],
+  "wear":"rough"\},"with_british":false,"with_rare":true,"unit":"inches","is_example":false\}
+  """
+
+test "all that was saved before there were heads and lengths still loads, and can be added to" {
+  tab = open_tab("/")
+  tab.store(:local, "job", saved_before_heads)
+  tab.reload()
+  tab.click("Ridges")
+  record_ridges(tab, "28", "1")
+  tab.reload()
+  expect tab.texts(css("#readings strong")) == ["5 mm across", "28 ridges in 1 in"]
+  expect tab.texts(css("#at-hand")) == ["On your bench: ruler, pitch gauge"]
+  expect tab.attribute("Rusty or worn", "aria-pressed") == "true" and tab.is_checked(rare_box)
+}
+
 test "random use doesn't break the page" {
   set_time_limit(120s)
   tab = open_tab("/")

@@ -2,6 +2,7 @@
 import json { Json }
 import storage
 import ./rules/bench { Bench }
+import ./rules/bolt { Bolt }
 import ./rules/catalog
 import ./rules/evidence { Evidence }
 import ./rules/length { Measure, Unit, micron, millimeter }
@@ -9,6 +10,34 @@ import ./rules/reading { Reading, Tool }
 import ./rules/thread { Thread, Wear }
 
 data Job {
+  bench: Bench = Bench {},
+  is_bench_ready: Bool = false,
+  bolt: Bolt = Bolt {},
+  unit: Unit = :millimeters,
+  is_example: Bool = false,
+}
+
+Job is Json {
+  is_saved = true
+  version = 2
+  fn upgrade(take old: JobV1) -> Job {
+    Job {
+      bench: old.bench,
+      is_bench_ready: old.is_bench_ready,
+      bolt: Bolt {
+        number: old.bolt_number,
+        evidence: old.evidence,
+        with_british: old.with_british,
+        with_rare: old.with_rare,
+      },
+      unit: old.unit,
+      is_example: old.is_example,
+    }
+  }
+}
+
+// What the page saved before a bolt had a head and a length.
+data JobV1 {
   bench: Bench = Bench {},
   is_bench_ready: Bool = false,
   bolt_number: Int = 1,
@@ -19,24 +48,22 @@ data Job {
   is_example: Bool = false,
 }
 
-Job is Json
+JobV1 is Json
 
 live saved = storage.slot("job", Job {})
 
 pub live bench = @saved.value.bench
 pub live is_bench_ready = @saved.value.is_bench_ready and not @bench.is_empty()
-pub live evidence = @saved.value.evidence
-pub live bolt_number = @saved.value.bolt_number
-pub live with_british = @saved.value.with_british
-pub live with_rare = @saved.value.with_rare
+pub live bolt = @saved.value.bolt
+pub live evidence = @bolt.evidence
 pub live is_example = @saved.value.is_example
 pub live unit = @saved.value.unit
 
 pub live has_own_readings = @evidence.readings.any(reading => {
-  not (@is_example and example.evidence.readings.has(reading))
+  not (@is_example and example.bolt.evidence.readings.has(reading))
 })
 
-pub live threads = @evidence.considered(catalog.all, @with_british, @with_rare)
+pub live threads = @bolt.threads(catalog.all)
 pub live running = @evidence.running(@threads)
 pub live verdict = @evidence.verdict(@threads)
 pub live question = @bench.next_question(@evidence, @threads)
@@ -59,33 +86,30 @@ pub fn set_bench_ready(is_ready: Bool) { @saved.change(job => job.is_bench_ready
 
 pub fn set_unit(chosen: Unit) { @saved.change(job => job.unit = chosen) }
 
+fn change_bolt(change: pure fn(edit Bolt)) { @saved.change(job => change(edit job.bolt)) }
+
 pub fn record(reading: Reading) {
-  @saved.change(job => if not job.evidence.readings.has(reading) {
-    job.evidence.readings.push(reading)
-  })
+  change_bolt(it => if not it.evidence.readings.has(reading) { it.evidence.readings.push(reading) })
 }
 
-pub fn remove(reading: Reading) {
-  @saved.change(job => job.evidence.readings.retain(other => other != reading))
-}
+pub fn remove(reading: Reading) { change_bolt(it => it.evidence.readings.retain(other => other != reading)) }
 
-pub fn set_wear(wear: Wear) { @saved.change(job => job.evidence.wear = wear) }
+pub fn set_wear(wear: Wear) { change_bolt(it => it.evidence.wear = wear) }
 
-pub fn set_with_british(is_wanted: Bool) { @saved.change(job => job.with_british = is_wanted) }
+pub fn set_with_british(is_wanted: Bool) { change_bolt(it => it.with_british = is_wanted) }
 
-pub fn set_with_rare(is_wanted: Bool) { @saved.change(job => job.with_rare = is_wanted) }
+pub fn set_with_rare(is_wanted: Bool) { change_bolt(it => it.with_rare = is_wanted) }
 
 pub fn start_new_bolt() {
   @saved.change(job => {
     // The example's bench goes with its bolt, unless the person has made it their own.
-    if job.is_example and job.bench == example.bench { job = Job { bolt_number: job.bolt_number } }
+    if job.is_example and job.bench == example.bench { job = Job { bolt: Bolt { number: job.bolt.number } } }
     job.is_example = false
-    job.evidence = Evidence {}
-    job.bolt_number += 1
+    job.bolt = Bolt { number: job.bolt.number + 1, with_british: job.bolt.with_british, with_rare: job.bolt.with_rare }
   })
 }
 
-pub fn show_example() { @saved.set(Job { ..example, bolt_number: @bolt_number + 1 }) }
+pub fn show_example() { @saved.set(Job { ..example, bolt: Bolt { ..example.bolt, number: @bolt.number + 1 } }) }
 
 const example: Job = classic_mix_up()
 
@@ -100,7 +124,7 @@ fn classic_mix_up() -> Job {
   Job {
     bench: Bench { tools: [:ruler, :calipers], nuts: [m8] },
     is_bench_ready: true,
-    evidence: Evidence { readings },
+    bolt: Bolt { evidence: Evidence { readings } },
     is_example: true,
   }
 }

@@ -1,7 +1,10 @@
 // Shorthand for the tests of the rules.
+import ./bolt { Bolt, Head }
 import ./catalog
+import ./evidence { Evidence }
 import ./length { Measure }
 import ./reading { Reading, Tool }
+import ./stock { BoltLength }
 import ./thread { Ridges, Thread }
 
 // The threads that the key starts with.
@@ -16,3 +19,11 @@ pub fn names(threads: [Thread]) -> List<Text> { threads.map(thread => thread.nam
 pub fn across(tool: Tool, text: Str) -> Reading { :diameter(tool, measure(text)) }
 
 pub fn ridges(count: Ridges, text: Str) -> Reading { :ridges(:ruler, count, measure(text)) }
+
+pub fn by_ruler(text: Str) -> BoltLength { BoltLength { tool: :ruler, measure: measure(text) } }
+
+// Its size to buy is M8 × 1.25.
+pub fn an_m8(head: Head, length: Str) -> Bolt {
+  evidence = Evidence { readings: [across(:calipers, "7.85"), ridges(16, "20")] }
+  Bolt { evidence, head, length: by_ruler(length) }
+}

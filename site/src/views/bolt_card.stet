@@ -35,11 +35,15 @@ pub view BoltCard() {
       </div>
     </div>
     <label>
-      <input type="checkbox" checked={job.with_british} on.change={job.set_with_british(checked)}/>
+      <input
+        type="checkbox"
+        checked={job.bolt.with_british}
+        on.change={job.set_with_british(checked)}
+      />
       "It could be British (BSW, BSF or BA)"
     </label>
     <label>
-      <input type="checkbox" checked={job.with_rare} on.change={job.set_with_rare(checked)}/>
+      <input type="checkbox" checked={job.bolt.with_rare} on.change={job.set_with_rare(checked)}/>
       "It could be a rare size (odd metric, UNS, UNEF or Cycle)"
     </label>
   </section>
@@ -79,10 +83,10 @@ view Entry(reading: Reading) {
 action remove(reading: Reading) {
   overlap if running
 
-  bolt_number = job.bolt_number
+  bolt_number = job.bolt.number
   job.remove(reading)
   if not await toasts.show_with_button("Removed: {reading_text(reading)}", "Undo") { return }
-  if job.bolt_number == bolt_number {
+  if job.bolt.number == bolt_number {
     job.record(reading)
   } else {
     toasts.show("That reading was of the last bolt, so it wasn’t put back.")

@@ -42,7 +42,7 @@ pub view QuestionCard() {
 
   <section id="question" class="card stack" tabindex="-1" aria-label="Next reading">
     // The key empties the form and drops the chosen tab after each answer, and for a new bolt.
-    <Asking key="{job.bolt_number} {@answers_given}" on.record={record(value)}/>
+    <Asking key="{job.bolt.number} {@answers_given}" on.record={record(value)}/>
   </section>
 }
 

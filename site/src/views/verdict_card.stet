@@ -110,7 +110,7 @@ view NothingFits() {
 }
 
 view Cautions() {
-  live cautions = job.evidence.cautions(job.threads, catalog.all)
+  live cautions = job.bolt.cautions(catalog.all)
   live conditions = [
     ("it’s rusty or worn", @cautions.worn),
     ("it’s British", @cautions.british),
