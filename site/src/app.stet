@@ -3,6 +3,7 @@ import widgets/toasts
 import ./job
 import ./views/bench_card { BenchCard }
 import ./views/bolt_card { BoltCard }
+import ./views/head_card { HeadCard }
 import ./views/lookalikes_card { LookalikesCard }
 import ./views/pictures { Bolt }
 import ./views/question_card { QuestionCard }
@@ -17,7 +18,10 @@ view Page() {
       <div class="stack">
         <BenchCard/>
         if job.is_bench_ready { <QuestionCard/> }
-        if job.is_bench_ready or not job.evidence.readings.is_empty() { <BoltCard/> }
+        if job.is_bench_ready or not job.evidence.readings.is_empty() {
+          <BoltCard/>
+          <HeadCard/>
+        }
         if job.sized is not none { <RunningCard/> }
       </div>
       <div class="stack">

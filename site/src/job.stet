@@ -2,11 +2,12 @@
 import json { Json }
 import storage
 import ./rules/bench { Bench }
-import ./rules/bolt { Bolt }
+import ./rules/bolt { Bolt, Head }
 import ./rules/catalog
 import ./rules/evidence { Evidence }
 import ./rules/length { Measure, Unit, micron, millimeter }
 import ./rules/reading { Reading, Tool }
+import ./rules/stock { BoltLength }
 import ./rules/thread { Thread, Wear }
 
 data Job {
@@ -66,6 +67,7 @@ pub live has_own_readings = @evidence.readings.any(reading => {
 pub live threads = @bolt.threads(catalog.all)
 pub live running = @evidence.running(@threads)
 pub live verdict = @evidence.verdict(@threads)
+pub live order = @bolt.order(catalog.all)
 pub live question = @bench.next_question(@evidence, @threads)
 
 // The bolt's size, once that's known. UNC and Whitworth may still both be in the running.
@@ -92,7 +94,9 @@ pub fn record(reading: Reading) {
   change_bolt(it => if not it.evidence.readings.has(reading) { it.evidence.readings.push(reading) })
 }
 
-pub fn remove(reading: Reading) { change_bolt(it => it.evidence.readings.retain(other => other != reading)) }
+pub fn remove(reading: Reading) {
+  change_bolt(it => it.evidence.readings.retain(other => other != reading))
+}
 
 pub fn set_wear(wear: Wear) { change_bolt(it => it.evidence.wear = wear) }
 
@@ -100,16 +104,29 @@ pub fn set_with_british(is_wanted: Bool) { change_bolt(it => it.with_british = i
 
 pub fn set_with_rare(is_wanted: Bool) { change_bolt(it => it.with_rare = is_wanted) }
 
+pub fn set_head(head: Head) { change_bolt(it => it.set_head(head)) }
+
+pub fn set_length(length: BoltLength) { change_bolt(it => it.length = length) }
+
 pub fn start_new_bolt() {
   @saved.change(job => {
     // The example's bench goes with its bolt, unless the person has made it their own.
-    if job.is_example and job.bench == example.bench { job = Job { bolt: Bolt { number: job.bolt.number } } }
+    if job.is_example and job.bench == example.bench {
+      job = Job { bolt: Bolt { number: job.bolt.number } }
+    }
+
     job.is_example = false
-    job.bolt = Bolt { number: job.bolt.number + 1, with_british: job.bolt.with_british, with_rare: job.bolt.with_rare }
+    job.bolt = Bolt {
+      number: job.bolt.number + 1,
+      with_british: job.bolt.with_british,
+      with_rare: job.bolt.with_rare,
+    }
   })
 }
 
-pub fn show_example() { @saved.set(Job { ..example, bolt: Bolt { ..example.bolt, number: @bolt.number + 1 } }) }
+pub fn show_example() {
+  @saved.set(Job { ..example, bolt: Bolt { ..example.bolt, number: @bolt.number + 1 } })
+}
 
 const example: Job = classic_mix_up()
 

@@ -42,3 +42,21 @@ pub fn record_trial(tab: BrowserTab, feel: Str, turns: Str = "") {
   if turns != "" { tab.type("Whole turns before it binds (1 to 20)", turns) }
   tab.click("Record")
 }
+
+pub const british_box = "It could be British (BSW, BSF or BA)"
+
+// With a ruler and calipers on the bench, the key asks for a diameter by calipers and then a count
+// by ruler.
+pub fn measure_thread(tab: BrowserTab, diameter: Str, count: Str, span: Str) {
+  record_diameter(tab, diameter)
+  record_ridges(tab, count, span)
+}
+
+pub fn measure_m8(tab: BrowserTab) { measure_thread(tab, "7.85", "16", "20") }
+
+pub fn record_length(tab: BrowserTab, typed: Str) {
+  tab.type(css("#bolt-length"), typed)
+  tab.click("Record the length")
+}
+
+pub fn whole_bolt(tab: BrowserTab) -> List<Text> { tab.texts(css("#order p")) }

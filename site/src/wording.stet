@@ -1,4 +1,5 @@
 // How the rules' values are put into words.
+import ./rules/bolt { Order }
 import ./rules/length { Unit, decimal, in_unit, inch }
 import ./rules/reading { Reading, leaf_error, span_error, tool_error }
 import ./rules/thread { Pitch, Thread }
@@ -34,6 +35,15 @@ pub fn first_six(threads: [Thread]) -> List<Text> {
   var items = threads[..min(threads.size, 6)].map(thread => thread.name)
   if threads.size > items.size { items.push("{threads.size - items.size} more") }
   items
+}
+
+pub fn order_text(order: Order) -> Text {
+  mark = if order.supply is :special(_) { ", special length" } else { "" }
+  "{order.thread.name} × {order.supply.ordered().text()}, {order.head.label.lower_ascii()} head{mark}"
+}
+
+pub fn cut_text(order: Order) -> Text? {
+  if order.supply is :cut(_, to) { "Cut it to {to.text()}." } else { none }
 }
 
 pub fn reading_text(reading: Reading) -> Text {

@@ -43,6 +43,10 @@ pub fn Bolt.set_head(edit self, head: Head) {
 
 pub fn Bolt.is_measured_overall(self) -> Bool { @head == :countersunk }
 
+pub fn Bolt.is_begun(self) -> Bool {
+  not @evidence.readings.is_empty() or @head is not none or @length is not none
+}
+
 pub fn Bolt.threads(self, known: [Thread]) -> List<Thread> {
   @evidence.considered(known, @with_british, @with_rare)
 }

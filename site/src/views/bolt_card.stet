@@ -11,7 +11,7 @@ pub view BoltCard() {
   <section class="card stack" tabindex="-1" aria-label="Your bolt">
     <div class="row">
       <h2>"Your bolt"</h2>
-      if not job.evidence.readings.is_empty() and not job.is_example {
+      if job.bolt.is_begun() and not job.is_example {
         <button class="small end" on.click={start_new_bolt()}>"New bolt"</button>
       }
     </div>

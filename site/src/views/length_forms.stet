@@ -2,10 +2,18 @@
 import ../job
 import ../rules/length { Measure, Unit, millimeter }
 import ../rules/reading { Reading, Tool, span_error, tool_error }
+import ../rules/stock { BoltLength }
 import ../rules/thread { Ridges }
 import ../wording { rounded }
 import ./pictures { DiameterPicture, RidgesPicture }
 import ./reason { Reason }
+
+// A form for the thread and one for the bolt's length show at once, so their controls need
+// different names.
+table Subject | id: Literal   | suffix: Str        | millimeter_examples: Str | inch_examples: Str {
+  thread      | "length"      | ""                 | "8 or 12.5"              | "0.309 or 5/16"
+  bolt        | "bolt-length" | ", for the length" | "30 or 28.5"             | "0.75 or 1 1/4"
+}
 
 pub view DiameterForm(on.record: Reading) {
   var typed = ""
@@ -88,11 +96,44 @@ pub view RidgesForm(on.record: Reading) {
   </form>
 }
 
-view ToolChoice(tools: [Tool], tool: Tool, on.choose: Tool) {
+pub view BoltLengthForm(label: Str, on.record: BoltLength) {
+  var typed = ""
+  var chosen: Tool? = none
+  live tools = job.bench.ridge_tools()
+  live length = plausible(@typed, job.unit)
+
+  if pick_tool(@chosen, @tools) is some(tool) {
+    <form
+      on.submit={
+        measure = @length else return
+        on.record(BoltLength { tool, measure })
+        @typed = ""
+      }
+    >
+      <ToolChoice subject={:bolt} tools={@tools} tool={tool} on.choose={@chosen = value}/>
+      <LengthField
+        subject={:bolt}
+        label={label}
+        typed={edit @typed}
+        error={tool_error(tool, @length?.unit else job.unit)}
+      />
+      <footer><button disabled={@length is none}>"Record the length"</button></footer>
+    </form>
+  } else {
+    <p>"Find a ruler, and add it to your bench to give the length."</p>
+  }
+}
+
+view ToolChoice(tools: [Tool], tool: Tool, subject: Subject = :thread, on.choose: Tool) {
   if tools.size > 1 {
-    <div class="segmented" role="group" aria-label="Measured with">
+    <div class="segmented" role="group" aria-label="Measured with{subject.suffix}">
       for choice in tools {
-        <button type="button" aria-pressed={choice == tool} on.click={on.choose(choice)}>
+        <button
+          type="button"
+          aria-label="By {choice.name}{subject.suffix}"
+          aria-pressed={choice == tool}
+          on.click={on.choose(choice)}
+        >
           "By {choice.name}"
         </button>
       }
@@ -100,27 +141,32 @@ view ToolChoice(tools: [Tool], tool: Tool, on.choose: Tool) {
   }
 }
 
-view LengthField(label: Str, edit typed: Text, error: Int) {
+view LengthField(label: Str, edit typed: Text, error: Int, subject: Subject = :thread) {
   <div class="entry">
-    <label for="length">{label}</label>
+    <label for={subject.id}>{label}</label>
     <div class="with-unit">
       // A phone's keypad for decimals has no slash for a fraction.
       <input
-        id="length"
+        id={subject.id}
         inputmode={if job.unit == :inches { "text" } else { "decimal" }}
         autocomplete="off"
-        aria-describedby="length-hint"
+        aria-describedby="{subject.id}-hint"
         value={edit @typed}
       />
-      <div class="segmented" role="group" aria-label="Unit">
+      <div class="segmented" role="group" aria-label="Unit{subject.suffix}">
         for unit in Unit.all {
-          <button type="button" aria-pressed={unit == job.unit} on.click={job.set_unit(unit)}>
+          <button
+            type="button"
+            aria-label="{unit.symbol}{subject.suffix}"
+            aria-pressed={unit == job.unit}
+            on.click={job.set_unit(unit)}
+          >
             {unit.symbol}
           </button>
         }
       </div>
     </div>
-    <small id="length-hint">{hint(@typed, job.unit, error)}</small>
+    <small id="{subject.id}-hint">{hint(@typed, job.unit, error, subject)}</small>
   </div>
 }
 
@@ -136,16 +182,13 @@ fn plausible(typed: Str, unit: Unit) -> Measure? {
   if measure.length < millimeter { none } else { measure }
 }
 
-fn hint(typed: Str, unit: Unit, error: Int) -> Text {
+fn hint(typed: Str, unit: Unit, error: Int, subject: Subject) -> Text {
   if plausible(typed, unit) is some(measure) {
     other = if measure.unit == :inches { Unit.millimeters } else { :inches }
     return "{measure.text()} ± {rounded(error, measure.unit)}, or {rounded(measure.length, other)}"
   }
 
   if Measure.read(typed, unit) is not none { return "That’s under 1 mm. Is the unit right?" }
-  if unit == :inches {
-    "Enter a number such as 0.309 or 5/16."
-  } else {
-    "Enter a number such as 8 or 12.5."
-  }
+  examples = if unit == :inches { subject.inch_examples } else { subject.millimeter_examples }
+  "Enter a number such as {examples}."
 }

@@ -1,4 +1,5 @@
 // Drawings of a bolt and of the tools. None of them is to scale.
+import ../rules/bolt { Head }
 import ../rules/reading { Tool }
 
 const first_ridge = 90
@@ -6,7 +7,7 @@ const ridge_spacing = 16
 const ridge_count = 15
 
 // A bolt that lies along y = 0, with its head at the left.
-pub view Bolt() {
+pub view Bolt(head: Head = :hex) {
   <g class="steel" stroke-width="1.5">
     <rect x="40" y="-26" width="42" height="52"/>
     <path d="M82 -19H326l6 6V13l-6 6H82z"/>
@@ -17,9 +18,45 @@ pub view Bolt() {
         <path d="M0 -28L7 28l-10 -10l-5 -36z" fill="white" fill-opacity="0.4" stroke="none"/>
       </g>
     }
-    <rect x="4" y="-46" width="38" height="92" rx="6"/>
-    <path d="M4 -22H42M4 22H42"/>
+    match head {
+      :hex => {
+        <rect x="4" y="-46" width="38" height="92" rx="6"/>
+        <path d="M4 -22H42M4 22H42"/>
+      }
+      :socket_cap => {
+        <rect x="-12" y="-40" width="54" height="80" rx="4"/>
+        <path class="hole" d="M-12 -20H18l8 20l-8 20H-12z"/>
+      }
+      :pan => <path d="M42 -48H32Q10 -48 10 -20V-6H24V6H10V20Q10 48 32 48H42z"/>
+      :countersunk => <path d="M42 -26L16 -50H12V-6H24V6H12V50H16L42 26z"/>
+      :other => {
+        <rect class="hole" x="-4" y="-44" width="46" height="88" rx="10" stroke-dasharray="8 5"/>
+        <path d="M7 -12a12 12 0 1 1 18 10q-6 4 -6 12M19 19v6" fill="none" stroke-width="5"/>
+      }
+    }
   </g>
+}
+
+pub view HeadIcon(head: Head) {
+  <svg viewBox="-16 -52 160 104" aria-hidden="true"><Bolt head={head}/></svg>
+}
+
+pub view LengthPicture(head: Head) {
+  (start, caption) = if head == :countersunk { (12, "Overall") } else { (42, "Under the head") }
+
+  <svg
+    class="drawing"
+    viewBox="-60 -60 440 146"
+    role="img"
+    aria-label="Where to measure: {caption}"
+  >
+    <Bolt head={head}/>
+    <path
+      class="pointer"
+      d="M{start} 52V78M332 18V78M{start} 68H332m-8 -4l8 4l-8 4M{start + 8} 64l-8 4l8 4"
+    />
+    <text class="count" x="187" y="60" font-size="16">{caption}</text>
+  </svg>
 }
 
 // Every tool is shown as a pair of jaws, since what matters is where they touch.

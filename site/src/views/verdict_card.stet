@@ -5,7 +5,7 @@ import ../rules/catalog
 import ../rules/length { Measure, Unit, decimal }
 import ../rules/reading { Tool, shortest_span }
 import ../rules/thread { Thread }
-import ../wording { either, first_six, per_inch, rounded }
+import ../wording { cut_text, either, order_text, first_six, per_inch, rounded }
 
 pub view VerdictCard() {
   if job.verdict == :several and (job.question is not none or not job.is_bench_ready) { return }
@@ -29,6 +29,12 @@ pub view VerdictCard() {
 
 view Found(thread: Thread) {
   <hgroup><p>"The size to buy"</p><h2 class="size">{thread.name}</h2></hgroup>
+  if job.order is some(order) {
+    <div id="order">
+      <p><strong>{order_text(order)}</strong></p>
+      if cut_text(order) is some(cut) { <p>{cut}</p> }
+    </div>
+  }
   <dl>
     <div>
       <dt>"Diameter"</dt>
@@ -47,7 +53,11 @@ view Found(thread: Thread) {
     </div>
   </dl>
   <p class="muted">
-    "Take the old bolt along to match its length, head and strength. "
+    match job.order?.head {
+      none => "Take the old bolt along to match its length, head and strength. "
+      some(:other) => "Take the old bolt along to match its head and strength. "
+      some(_) => "Take the old bolt along to match its strength. "
+    }
     "The new one should turn all the way in by hand."
   </p>
 }
