@@ -27,6 +27,13 @@ pub Bolt is Json
 
 pub data Order { thread: Thread, supply: Supply, head: Head }
 
+pub table Lack | label: Str {
+  readings     | "more readings"
+  a_match      | "a match"
+  head         | "a head"
+  length       | "a length"
+}
+
 // A countersunk bolt is measured overall and any other under its head, so one length can't do for
 // both.
 pub fn Bolt.set_head(edit self, head: Head) {
@@ -76,4 +83,18 @@ pub fn Bolt.order(self, known: [Thread]) -> Order? {
   (head, length) = (try @head, try @length)
   :found(thread) = @verdict(known) else return none
   Order { thread, supply: length.supply(stock_unit(thread.family)), head }
+}
+
+pub fn Bolt.lacks(self, known: [Thread]) -> List<Lack> {
+  claim result.is_empty() == (@order(known) is not none)
+
+  var lacks: List<Lack> = match @verdict(known) {
+    :found(_) => []
+    :likely(_) | :several => [:readings]
+    :nothing_fits => [:a_match]
+  }
+
+  if @head is none { lacks.push(:head) }
+  if @length is none { lacks.push(:length) }
+  lacks
 }

@@ -1,5 +1,5 @@
 import ./catalog
-import ./samples { an_m8, by_ruler, measure, size }
+import ./samples { across, an_m8, by_ruler, measure, size }
 
 test "an order takes a size to buy, a head and a length" {
   whole = an_m8(:hex, "30")
@@ -22,4 +22,14 @@ test "only a change to or from countersunk clears the length" {
   var bolt = Bolt { head: before, length: by_ruler("30") }
   bolt.set_head(after)
   expect bolt.head == after and (bolt.length is none) == is_cleared
+}
+
+test "a bolt that can't be ordered is given all that it lacks" {
+  whole = an_m8(:hex, "30")
+  likely = Evidence { readings: [across(:calipers, "6.9")] }
+  unmatched = Evidence { readings: [across(:calipers, "80")] }
+  expect whole.lacks(catalog.all) == []
+  expect Bolt {}.lacks(catalog.all) == [:readings, :head, :length]
+  expect Bolt { ..whole, evidence: likely }.lacks(catalog.all) == [:readings]
+  expect Bolt { ..whole, evidence: unmatched, head: none }.lacks(catalog.all) == [:a_match, :head]
 }
