@@ -21,7 +21,7 @@ html, body { background: var(--paper) }
 .hole { fill: var(--card); stroke: var(--steel-edge) }
 
 .card { background: var(--card); min-width: 0 }
-.card h2 { font-size: 1.2rem }
+.card h2 { font-size: 1.2rem; overflow-wrap: anywhere }
 .card p { margin: 0 }
 .card form footer { border: 0; padding: 0 }
 

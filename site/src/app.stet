@@ -4,6 +4,8 @@ import ./job
 import ./views/bench_card { BenchCard }
 import ./views/bolt_card { BoltCard }
 import ./views/head_card { HeadCard }
+import ./views/keep_card { KeepCard }
+import ./views/list_card { ListCard }
 import ./views/lookalikes_card { LookalikesCard }
 import ./views/pictures { Bolt }
 import ./views/question_card { QuestionCard }
@@ -18,9 +20,10 @@ view Page() {
       <div class="stack">
         <BenchCard/>
         if job.is_bench_ready { <QuestionCard/> }
-        if job.is_bench_ready or not job.evidence.readings.is_empty() {
+        if job.is_bench_ready or not job.evidence.readings.is_empty() or job.kept_as is not none {
           <BoltCard/>
           <HeadCard/>
+          <KeepCard/>
         }
         if job.sized is not none { <RunningCard/> }
       </div>
@@ -31,6 +34,7 @@ view Page() {
         } else {
           <RunningCard/>
         }
+        <ListCard/>
       </div>
     </main>
     <footer>
@@ -51,6 +55,11 @@ view Banner() {
           "Identify an unmarked bolt with whatever is on your bench, "
           "and steer clear of the near matches that strip."
         </p>
+        if not job.kept.is_empty() {
+          <p>
+            <a href="#list">"Your shopping list: {job.kept.size.with_noun("bolt", "bolts")}"</a>
+          </p>
+        }
       </hgroup>
       <svg viewBox="0 -52 340 104" aria-hidden="true"><Bolt/></svg>
     </div>

@@ -1,19 +1,22 @@
-// The page's state: the bench, and the bolt that's on it. It outlasts a reload.
+// The page's state: the bench, the bolt that's on it and those that are kept. It outlasts a reload.
 import json { Json }
 import storage
+import widgets/toasts
 import ./rules/bench { Bench }
 import ./rules/bolt { Bolt, Head }
 import ./rules/catalog
 import ./rules/evidence { Evidence }
 import ./rules/length { Measure, Unit, micron, millimeter }
 import ./rules/reading { Reading, Tool }
+import ./rules/shopping { shopping_list }
 import ./rules/stock { BoltLength }
 import ./rules/thread { Thread, Wear }
+import ./rules/tray { Name, Quantity, Tray }
 
 data Job {
   bench: Bench = Bench {},
   is_bench_ready: Bool = false,
-  bolt: Bolt = Bolt {},
+  tray: Tray = Tray(Bolt {}),
   unit: Unit = :millimeters,
   is_example: Bool = false,
 }
@@ -25,19 +28,19 @@ Job is Json {
     Job {
       bench: old.bench,
       is_bench_ready: old.is_bench_ready,
-      bolt: Bolt {
+      tray: Tray(Bolt {
         number: old.bolt_number,
         evidence: old.evidence,
         with_british: old.with_british,
         with_rare: old.with_rare,
-      },
+      }),
       unit: old.unit,
       is_example: old.is_example,
     }
   }
 }
 
-// What the page saved before a bolt had a head and a length.
+// What the page saved before there were heads, lengths and a list.
 data JobV1 {
   bench: Bench = Bench {},
   is_bench_ready: Bool = false,
@@ -55,13 +58,17 @@ live saved = storage.slot("job", Job {})
 
 pub live bench = @saved.value.bench
 pub live is_bench_ready = @saved.value.is_bench_ready and not @bench.is_empty()
-pub live bolt = @saved.value.bolt
+pub live bolt = @saved.value.tray.in_hand
 pub live evidence = @bolt.evidence
 pub live is_example = @saved.value.is_example
 pub live unit = @saved.value.unit
 
-pub live has_own_readings = @evidence.readings.any(reading => {
-  not (@is_example and example.bolt.evidence.readings.has(reading))
+pub live kept = @saved.value.tray.kept
+pub live kept_as = @saved.value.tray.find(@bolt.number)
+pub live list = shopping_list(@kept, catalog.all)
+
+pub live has_unkept_readings = @kept_as is none and @evidence.readings.any(reading => {
+  not (@is_example and example.tray.in_hand.evidence.readings.has(reading))
 })
 
 pub live threads = @bolt.threads(catalog.all)
@@ -88,7 +95,28 @@ pub fn set_bench_ready(is_ready: Bool) { @saved.change(job => job.is_bench_ready
 
 pub fn set_unit(chosen: Unit) { @saved.change(job => job.unit = chosen) }
 
-fn change_bolt(change: pure fn(edit Bolt)) { @saved.change(job => change(edit job.bolt)) }
+// A tab that was asleep may still show a bolt that's been put down. What's done to that one mustn't
+// land on the one that's in hand now.
+fn change_in_hand<E>(change: pure fn(edit Tray) fails E) {
+  shown = @bolt.number
+  is_in_hand = @saved.change(job => {
+    if job.tray.in_hand.number != shown { return false }
+    change(edit job.tray)
+    true
+  })
+
+  if not is_in_hand {
+    toasts.show("Another tab had moved on from that bolt, so nothing was changed.")
+  }
+}
+
+fn change_bolt(change: pure fn(edit Bolt)) {
+  change_in_hand((edit tray) => {
+    var changed = copy tray.in_hand
+    change(edit changed)
+    tray.update(changed)
+  })
+}
 
 pub fn record(reading: Reading) {
   change_bolt(it => if not it.evidence.readings.has(reading) { it.evidence.readings.push(reading) })
@@ -108,24 +136,36 @@ pub fn set_head(head: Head) { change_bolt(it => it.set_head(head)) }
 
 pub fn set_length(length: BoltLength) { change_bolt(it => it.length = length) }
 
+pub fn keep(name: Name, quantity: Quantity) {
+  if not @is_example { change_in_hand((edit tray) => tray.keep(name, quantity)) }
+}
+
 pub fn start_new_bolt() {
   @saved.change(job => {
-    // The example's bench goes with its bolt, unless the person has made it their own.
-    if job.is_example and job.bench == example.bench {
-      job = Job { bolt: Bolt { number: job.bolt.number } }
-    }
-
-    job.is_example = false
-    job.bolt = Bolt {
-      number: job.bolt.number + 1,
-      with_british: job.bolt.with_british,
-      with_rare: job.bolt.with_rare,
-    }
+    job.leave_example()
+    job.tray.start(Bolt {
+      with_british: job.tray.in_hand.with_british,
+      with_rare: job.tray.in_hand.with_rare,
+    })
   })
 }
 
 pub fn show_example() {
-  @saved.set(Job { ..example, bolt: Bolt { ..example.bolt, number: @bolt.number + 1 } })
+  @saved.change(job => {
+    job = Job { ..example, tray: job.tray }
+    job.tray.start(example.tray.in_hand)
+  })
+}
+
+// The example's bench and tick boxes go with its bolt, unless the person has made the bench their
+// own.
+fn Job.leave_example(edit self) {
+  if @is_example and @bench == example.bench {
+    self = Job { tray: @tray }
+    @tray.start(Bolt {})
+  }
+
+  @is_example = false
 }
 
 const example: Job = classic_mix_up()
@@ -141,7 +181,7 @@ fn classic_mix_up() -> Job {
   Job {
     bench: Bench { tools: [:ruler, :calipers], nuts: [m8] },
     is_bench_ready: true,
-    bolt: Bolt { evidence: Evidence { readings } },
+    tray: Tray(Bolt { evidence: Evidence { readings } }),
     is_example: true,
   }
 }

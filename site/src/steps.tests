@@ -60,3 +60,23 @@ pub fn record_length(tab: BrowserTab, typed: Str) {
 }
 
 pub fn whole_bolt(tab: BrowserTab) -> List<Text> { tab.texts(css("#order p")) }
+
+pub fn keep(tab: BrowserTab, name: Str, quantity: Str) {
+  tab.type("Name", name)
+  tab.type("Quantity", quantity)
+  tab.click("Keep this bolt")
+}
+
+// Keeps an M8, and starts a new bolt.
+pub fn keep_m8(tab: BrowserTab, name: Str, quantity: Str, head: Str, length: Str) {
+  measure_m8(tab)
+  tab.click(head)
+  record_length(tab, length)
+  keep(tab, name, quantity)
+  tab.click("New bolt")
+}
+
+// The list's headings, bolts and notes, from top to bottom, without its warnings.
+pub fn listed(tab: BrowserTab) -> List<Text> { tab.texts(css("#list :is(h3, h4, .entry p)")) }
+
+pub fn list_warnings(tab: BrowserTab) -> List<Text> { tab.texts(css("#list .alert li")) }

@@ -1,8 +1,11 @@
 // How the rules' values are put into words.
-import ./rules/bolt { Order }
+import ./rules/bolt { Lack, Order }
+import ./rules/evidence { Cautions }
 import ./rules/length { Unit, decimal, in_unit, inch }
 import ./rules/reading { Reading, leaf_error, span_error, tool_error }
+import ./rules/shopping { Line }
 import ./rules/thread { Pitch, Thread }
+import ./rules/tray { Kept, Refusal, most_bolts }
 
 // It rounds in whole numbers, since a float would take a half such as 1.5875 mm either way.
 pub fn rounded(length: Int, unit: Unit) -> Text {
@@ -37,6 +40,32 @@ pub fn first_six(threads: [Thread]) -> List<Text> {
   items
 }
 
+// What goes before the item at this position, in a list such as "a, b or c".
+pub fn separator(position: Int, size: Int, word: Str) -> Text {
+  if position == 0 { "" } else if position == size - 1 { " {word} " } else { ", " }
+}
+
+fn series(items: [Text], word: Str) -> Text {
+  var text = ""
+  for position, item in items { text.add("{separator(position, items.size, word)}{item}") }
+  text
+}
+
+pub const warning_lead = "The bolt could instead be one of these."
+
+// Each condition that's warned of, and the threads that the bolt could then be.
+pub fn conditions(cautions: Cautions) -> List<(Text, List<Thread>)> {
+  all: List<(Text, List<Thread>)> = [
+    ("it’s rusty or worn", cautions.worn),
+    ("it’s British", cautions.british),
+    ("it’s both British and rusty or worn", cautions.british_and_worn),
+    ("it’s rare", cautions.rare),
+    ("it’s both rare and rusty or worn", cautions.rare_and_worn),
+    ("the count is out by one ridge", cautions.miscounted),
+  ]
+  all.filter(((_, threads)) => not threads.is_empty())
+}
+
 pub fn order_text(order: Order) -> Text {
   mark = if order.supply is :special(_) { ", special length" } else { "" }
   "{order.thread.name} × {order.supply.ordered().text()}, {order.head.label.lower_ascii()} head{mark}"
@@ -44,6 +73,21 @@ pub fn order_text(order: Order) -> Text {
 
 pub fn cut_text(order: Order) -> Text? {
   if order.supply is :cut(_, to) { "Cut it to {to.text()}." } else { none }
+}
+
+pub fn line_text(line: Line) -> Text { "{line.quantity()} of {order_text(line.order)}" }
+
+pub fn kept_text(kept: Kept) -> Text { "{kept.name} ({kept.quantity})" }
+
+pub fn lacks_text(lacks: [Lack]) -> Text {
+  "Needs {series(lacks.map(lack => Text(lack.label)), "and")}."
+}
+
+pub fn refusal_text(refusal: Refusal) -> Text {
+  match refusal {
+    :no_reading => "This bolt has no reading to keep."
+    :full => "The list is full, at {most_bolts} bolts. Remove one to make room."
+  }
 }
 
 pub fn reading_text(reading: Reading) -> Text {

@@ -10,8 +10,10 @@ import ../wording { allowance_text, either, reading_text }
 pub view BoltCard() {
   <section class="card stack" tabindex="-1" aria-label="Your bolt">
     <div class="row">
-      <h2>"Your bolt"</h2>
-      if job.bolt.is_begun() and not job.is_example {
+      <h2>
+        if job.kept_as is some(kept) { "Your bolt: {kept.name}" } else { "Your bolt" }
+      </h2>
+      if (job.bolt.is_begun() or job.kept_as is not none) and not job.is_example {
         <button class="small end" on.click={start_new_bolt()}>"New bolt"</button>
       }
     </div>
@@ -96,7 +98,7 @@ action remove(reading: Reading) {
 pub action start_new_bolt() {
   skip if running
 
-  if job.has_own_readings {
+  if job.has_unkept_readings {
     is_sure = await dialog.confirm(
       "Start on a new bolt?",
       detail: "Your own tools and nuts stay on the bench.",

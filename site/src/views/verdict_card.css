@@ -13,7 +13,3 @@ dl > div { display: block }
 dt { color: var(--muted-foreground); font-size: 0.85rem }
 dd { margin: 0 }
 dt + dd { font-weight: 700 }
-
-.alert { display: block }
-.alert ul { margin: 0.35rem 0 0; padding-inline-start: 1.1rem }
-.alert span { white-space: nowrap }

@@ -5,7 +5,8 @@ import ../rules/catalog
 import ../rules/length { Measure, Unit, decimal }
 import ../rules/reading { Tool, shortest_span }
 import ../rules/thread { Thread }
-import ../wording { cut_text, either, order_text, first_six, per_inch, rounded }
+import ../wording { cut_text, either, order_text, per_inch, rounded }
+import ./warnings { Warnings }
 
 pub view VerdictCard() {
   if job.verdict == :several and (job.question is not none or not job.is_bench_ready) { return }
@@ -23,7 +24,7 @@ pub view VerdictCard() {
       :several => <Tie/>
       :nothing_fits => <NothingFits/>
     }
-    <Cautions/>
+    <Warnings cautions={job.bolt.cautions(catalog.all)}/>
   </section>
 }
 
@@ -117,36 +118,4 @@ view NothingFits() {
     "Check your readings, and remove any that are wrong. If they’re right, it may be a pipe, "
     "bicycle, left-hand or special thread, or outside 1.5 to 30 mm."
   </p>
-}
-
-view Cautions() {
-  live cautions = job.bolt.cautions(catalog.all)
-  live conditions = [
-    ("it’s rusty or worn", @cautions.worn),
-    ("it’s British", @cautions.british),
-    ("it’s both British and rusty or worn", @cautions.british_and_worn),
-    ("it’s rare", @cautions.rare),
-    ("it’s both rare and rusty or worn", @cautions.rare_and_worn),
-    ("the count is out by one ridge", @cautions.miscounted),
-  ].filter(((_, threads)) => not threads.is_empty())
-
-  if @conditions.is_empty() { return }
-
-  <div class="alert warning">
-    <p><strong>"The bolt could instead be one of these."</strong></p>
-    <ul>
-      for (condition, threads) in @conditions key condition {
-        items = first_six(threads)
-        <li>
-          "If {condition}: "
-          for position, item in items key position {
-            if position > 0 {
-              if position == items.size - 1 { " or " } else { ", " }
-            }
-            <span>{item}</span>
-          }
-        </li>
-      }
-    </ul>
-  </div>
 }
