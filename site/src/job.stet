@@ -11,7 +11,7 @@ import ./rules/reading { Reading, Tool }
 import ./rules/shopping { shopping_list }
 import ./rules/stock { BoltLength }
 import ./rules/thread { Thread, Wear }
-import ./rules/tray { Name, Quantity, Tray }
+import ./rules/tray { Kept, Name, Quantity, Tray }
 
 data Job {
   bench: Bench = Bench {},
@@ -139,6 +139,19 @@ pub fn set_length(length: BoltLength) { change_bolt(it => it.length = length) }
 pub fn keep(name: Name, quantity: Quantity) {
   if not @is_example { change_in_hand((edit tray) => tray.keep(name, quantity)) }
 }
+
+// Returns false if that bolt is no longer kept.
+pub fn reopen(number: Int) -> Bool {
+  @saved.change(job => {
+    if job.tray.find(number) is none { return false }
+    job.leave_example()
+    job.tray.reopen(number)
+  })
+}
+
+pub fn remove_kept(number: Int) -> Kept? { @saved.change(job => job.tray.remove(number)) }
+
+pub fn restore(removed: Kept) { @saved.change(job => job.tray.restore(removed)) }
 
 pub fn start_new_bolt() {
   @saved.change(job => {

@@ -8,7 +8,7 @@ import ../rules/thread { Wear }
 import ../wording { allowance_text, either, reading_text }
 
 pub view BoltCard() {
-  <section class="card stack" tabindex="-1" aria-label="Your bolt">
+  <section id="bolt" class="card stack" tabindex="-1" aria-label="Your bolt">
     <div class="row">
       <h2>
         if job.kept_as is some(kept) { "Your bolt: {kept.name}" } else { "Your bolt" }
@@ -95,18 +95,20 @@ action remove(reading: Reading) {
   }
 }
 
+// Whether the bolt in hand may be put down. It asks only if that would lose readings.
+pub fn may_put_down(question: Str) -> Bool {
+  if not job.has_unkept_readings { return true }
+  await dialog.confirm(
+    question,
+    detail: "The readings in hand aren’t kept. Your own tools and nuts stay on the bench.",
+    accept: "Clear the readings",
+  )
+}
+
 pub action start_new_bolt() {
   skip if running
 
-  if job.has_unkept_readings {
-    is_sure = await dialog.confirm(
-      "Start on a new bolt?",
-      detail: "Your own tools and nuts stay on the bench.",
-      accept: "Clear the readings",
-    )
-    if not is_sure { return }
-  }
-
+  if not await may_put_down("Start on a new bolt?") { return }
   job.start_new_bolt()
   Window.focus(if job.is_bench_ready { "question" } else { "bench-heading" })
 }

@@ -6,6 +6,7 @@ h4 { margin: 0 0 0.5rem; font-family: var(--font-sans); font-size: 1.05rem }
 #to-order { gap: 1.25rem }
 
 .kept { display: grid; grid-template-columns: minmax(0, 1fr); gap: 0.4rem; padding-inline-start: 0.75rem; border-inline-start: 3px solid var(--border) }
+.kept:has([aria-current="true"]) { border-color: var(--ring) }
 .entry { display: flex; align-items: center; gap: 0.25rem }
 .entry > div { flex: 1; min-width: 0; overflow-wrap: anywhere }
 .note { color: var(--warning); font-weight: 600 }

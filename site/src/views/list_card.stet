@@ -1,8 +1,11 @@
 // The shopping list.
+import icons { Icon }
+import widgets/toasts
 import ../job
 import ../rules/catalog
 import ../rules/tray { Kept }
-import ../wording { cut_text, kept_text, lacks_text, line_text }
+import ../wording { cut_text, kept_text, lacks_text, line_text, refusal_text }
+import ./bolt_card
 import ./warnings { Warnings }
 
 pub view ListCard() {
@@ -41,10 +44,33 @@ pub view ListCard() {
 }
 
 view Entry(kept: Kept, note: Text?) {
-  <div class="entry">
+  <div class="entry" aria-current={kept.bolt.number == job.bolt.number}>
     <div>
       <p>{kept_text(kept)}</p>
       if note is some(text) { <p class="note">{text}</p> }
     </div>
+    <button class="small" aria-label="Reopen {kept.name}" on.click={reopen(kept)}>"Reopen"</button>
+    <button class="icon ghost" aria-label="Remove {kept.name}" on.click={remove(kept.bolt.number)}>
+      <Icon name={icons.x}/>
+    </button>
   </div>
+}
+
+action reopen(kept: Kept) {
+  skip if running
+
+  if not await bolt_card.may_put_down("Reopen “{kept.name}”?") { return }
+  if job.reopen(kept.bolt.number) {
+    Window.focus("bolt")
+  } else {
+    toasts.show("That bolt is no longer on the list.")
+  }
+}
+
+action remove(number: Int) {
+  overlap if running
+
+  removed = job.remove_kept(number) else return
+  if not await toasts.show_with_button("Removed: {removed.name}", "Undo") { return }
+  job.restore(removed) catch refusal { toasts.show(refusal_text(refusal)) }
 }

@@ -1,7 +1,7 @@
 import test_tabs { BrowserTab, css, open_tab }
 import ../steps {
-  british_box, keep, keep_m8, list_warnings, listed, measure_m8, measure_thread, open_with,
-  record_diameter, record_length,
+  add_nut, british_box, keep, keep_m8, list_warnings, listed, measure_m8, measure_thread, open_with,
+  record_diameter, open_form, record_length, record_ridges, record_trial, whole_bolt,
 }
 
 with test_tabs
@@ -62,6 +62,9 @@ test "a kept bolt has its own tick boxes and wear, and its own warnings" {
   expect not tab.is_checked(british_box)
   expect listed(tab) == ["To order", "1 of 1 BA × 1 in, pan head", "Magneto (1)"]
   expect list_warnings(tab) == ["If it’s rusty or worn: #12-28 UNF or 7/32-28 BSF"]
+  tab.click("Reopen Magneto")
+  expect tab.is_checked(british_box) and tab.attribute("Used", "aria-pressed") == "true"
+  expect whole_bolt(tab) == ["1 BA × 1 in, pan head"] and tab.is_focused(css("#bolt"))
 }
 
 test "a bolt that isn't ready says what it lacks, and the list follows the bolt in hand" {
@@ -77,4 +80,113 @@ test "a bolt that isn't ready says what it lacks, and the list follows the bolt 
   record_length(tab, "206")
   expect listed(tab)
     == ["To order", "3 of M8 × 1.25 × 206 mm, hex head, special length", "Stay (3)"] + hinge
+}
+
+test "a reopened bolt leaves its line when its nut binds, and comes back without that reading" {
+  tab = open_with_four_m8s()
+  tab.click("Change tools")
+  add_nut(tab, "M8 × 1.25")
+  tab.press("escape")
+  tab.click("Start measuring")
+  tab.click("Reopen Water pump")
+  expect (tab.value("Name"), tab.value("Quantity")) == ("Water pump", "4")
+  open_form(tab, "Nut")
+  record_trial(tab, "Starts, then binds", turns: "3")
+  expect listed(tab) == [
+    "To order",
+    "2 of M8 × 1.25 × 30 mm, countersunk head",
+    "Cover (2)",
+    "4 of M8 × 1.25 × 30 mm, hex head",
+    "Bracket (3)",
+    "Cut it to 28 mm.",
+    "Guard (1)",
+    "Not ready",
+    "Water pump (4)",
+    "Needs a match.",
+  ]
+  tab.click("Remove M8 × 1.25 nut binds after 3 turns")
+  expect listed(tab) == four_m8s
+}
+
+test "a likely size isn't ordered until it's reopened and confirmed" {
+  tab = open_with(["Ruler", "Calipers"])
+  measure_thread(tab, "6.9", "4", "4")
+  tab.click("Hex")
+  record_length(tab, "20")
+  keep(tab, "Clamp", "2")
+  tab.click("New bolt")
+  expect listed(tab) == ["Not ready", "Clamp (2)", "Needs more readings."]
+  tab.click("Reopen Clamp")
+  open_form(tab, "Ridges")
+  record_ridges(tab, "10", "10")
+  expect listed(tab) == ["To order", "2 of M7 × 1 × 20 mm, hex head", "Clamp (2)"]
+}
+
+test "reopening asks first only if readings that aren't kept would be lost" {
+  tab = open_with(["Ruler", "Calipers"])
+  keep_m8(tab, "Cover", "2", "Hex", "30")
+  keep_m8(tab, "Guard", "1", "Pan", "30")
+  before = listed(tab)
+  record_diameter(tab, "9.8")
+  tab.click("Reopen Cover")
+  tab.click("Cancel")
+  expect tab.texts(css("#readings strong")) == ["9.8 mm across"]
+  tab.click("Reopen Cover")
+  tab.click("Clear the readings")
+  expect tab.is_visible("Your bolt: Cover")
+  tab.click("Reopen Guard")
+  expect tab.is_visible("Your bolt: Guard") and listed(tab) == before
+}
+
+test "a bolt that another tab removes while the page asks isn't reopened, and nothing is lost" {
+  tab = open_with(["Ruler", "Calipers"])
+  keep_m8(tab, "Cover", "2", "Hex", "30")
+  record_diameter(tab, "9.8")
+  tab.click("Reopen Cover")
+  open_tab("/").click("Remove Cover")
+  tab.click("Clear the readings")
+  expect tab.is_visible("That bolt is no longer on the list.")
+  expect tab.texts(css("#readings strong")) == ["9.8 mm across"]
+}
+
+test "reopening a bolt leaves the example, whose bench goes with it" {
+  tab = open_with(["Ruler", "Calipers"])
+  keep_m8(tab, "Cover", "2", "Hex", "30")
+  for button in ["Change tools", "Ruler", "Calipers", "See an example", "Reopen Cover"] {
+    tab.click(button)
+  }
+
+  expect whole_bolt(tab) == ["M8 × 1.25 × 30 mm, hex head"] and tab.is_disabled("Start measuring")
+  expect not tab.is_visible("Identify your own bolt")
+}
+
+test "undoing a removal puts the bolt back in its place" {
+  tab = open_with_four_m8s()
+  tab.click("Remove Water pump")
+  expect listed(tab)[1..4]
+    == ["2 of M8 × 1.25 × 30 mm, countersunk head", "Cover (2)", "4 of M8 × 1.25 × 30 mm, hex head"]
+  tab.click("Undo")
+  expect listed(tab) == four_m8s
+}
+
+test "a bolt that's removed while in hand stays in hand, and is never listed twice" {
+  tab = open_with(["Ruler", "Calipers"])
+  measure_m8(tab)
+  keep(tab, "Cover", "2")
+  tab.click("Remove Cover")
+  tab.click("New bolt")
+  tab.click("Cancel")
+  keep(tab, "Lid", "3")
+  tab.click("Undo")
+  expect listed(tab) == ["Not ready", "Lid (3)", "Needs a head and a length."]
+}
+
+test "a removed reading isn't put back on another kept bolt" {
+  tab = open_with(["Ruler", "Calipers"])
+  keep_m8(tab, "Cover", "2", "Hex", "30")
+  record_diameter(tab, "9.8")
+  tab.click("Remove 9.8 mm across")
+  tab.click("Reopen Cover")
+  tab.click("Undo")
+  expect tab.texts(css("#readings strong")) == ["7.85 mm across", "16 ridges in 20 mm"]
 }
