@@ -21,9 +21,12 @@ html, body { background: var(--paper) }
 .hole { fill: var(--card); stroke: var(--steel-edge) }
 
 .card { background: var(--card); min-width: 0 }
-.card h2 { font-size: 1.2rem; overflow-wrap: anywhere }
+.card h2 { font-size: 1.2rem }
 .card p { margin: 0 }
 .card form footer { border: 0; padding: 0 }
+
+/* These can hold a bolt's name, which may be one long word. */
+.card h2, .toast, dialog { overflow-wrap: anywhere }
 
 .drawing { display: block; width: 100%; background: var(--muted); border-radius: var(--radius) }
 .drawing text { fill: var(--foreground); text-anchor: middle }

@@ -1,5 +1,6 @@
 import widgets/dialog
 import widgets/toasts
+import ./copying { BrowserCopier, Copier }
 import ./job
 import ./views/bench_card { BenchCard }
 import ./views/bolt_card { BoltCard }
@@ -11,6 +12,8 @@ import ./views/pictures { Bolt }
 import ./views/question_card { QuestionCard }
 import ./views/running_card { RunningCard }
 import ./views/verdict_card { VerdictCard }
+
+with Copier = BrowserCopier {}
 
 view Page() {
   <div>

@@ -3,7 +3,7 @@ import ./rules/bolt { Lack, Order }
 import ./rules/evidence { Cautions }
 import ./rules/length { Unit, decimal, in_unit, inch }
 import ./rules/reading { Reading, leaf_error, span_error, tool_error }
-import ./rules/shopping { Line }
+import ./rules/shopping { Line, ShoppingList }
 import ./rules/thread { Pitch, Thread }
 import ./rules/tray { Kept, Refusal, most_bolts }
 
@@ -81,6 +81,31 @@ pub fn kept_text(kept: Kept) -> Text { "{kept.name} ({kept.quantity})" }
 
 pub fn lacks_text(lacks: [Lack]) -> Text {
   "Needs {series(lacks.map(lack => Text(lack.label)), "and")}."
+}
+
+// The shopping list as plain text.
+pub fn list_text(list: ShoppingList, known: [Thread]) -> Text {
+  var rows: List<Text> = ["Shopping list"]
+  if not list.to_order.is_empty() { rows += ["", "To order"] }
+  for line in list.to_order {
+    rows.push(line_text(line))
+    for item in line.items {
+      rows.push("  {kept_text(item.kept)}")
+      if cut_text(item.order) is some(cut) { rows.push("    {cut}") }
+      warned = conditions(item.kept.bolt.cautions(known))
+      if not warned.is_empty() { rows.push("    {warning_lead}") }
+      for (condition, threads) in warned {
+        rows.push("    - If {condition}: {series(first_six(threads), "or")}")
+      }
+    }
+  }
+
+  if not list.not_ready.is_empty() { rows += ["", "Not ready"] }
+  for kept in list.not_ready {
+    rows += ["  {kept_text(kept)}", "    {lacks_text(kept.bolt.lacks(known))}"]
+  }
+
+  rows.join("\n")
 }
 
 pub fn refusal_text(refusal: Refusal) -> Text {

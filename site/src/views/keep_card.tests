@@ -1,4 +1,8 @@
-import test_tabs { BrowserTab, css, open_tab }
+import json
+import test_tabs { BrowserTab, css, open_tab, wait }
+import ../rules/bolt { Bolt }
+import ../rules/samples { an_m8 }
+import ../rules/tray { Tray }
 import ../steps { keep, keep_m8, listed, measure_m8, open_with, record_diameter }
 
 with test_tabs
@@ -45,6 +49,38 @@ test "a kept bolt's name and quantity can be changed, even with no reading left"
   expect tab.is_visible("Your bolt: Lid")
   tab.click("New bolt")
   expect listed(tab) == ["Not ready", "Lid (5)", "Needs more readings, a head and a length."]
+}
+
+fn open_with_49_bolts() -> BrowserTab {
+  var tray = Tray(Bolt {})
+  for _ in 0..49 {
+    tray.start(an_m8(:hex, "30"))
+    tray.keep("Cover", 99)
+  }
+
+  tray.start(Bolt {})
+  tab = open_tab("/")
+  tab.store(:local, "job", `{"stet_version":2,"tray":` + json.encode(tray) + "}")
+  for button in ["Ruler", "Calipers", "Start measuring"] { tab.click(button) }
+  tab
+}
+
+test "a 51st bolt is refused with a message, whether it's kept or comes back by Undo" {
+  full = "The list is full, at 50 bolts. Remove one to make room."
+  tab = open_with_49_bolts()
+  keep_m8(tab, "Guard", "1", "Hex", "30")
+  before = listed(tab)
+  expect names(tab).size == 50 and before[1] == "4852 of M8 × 1.25 × 30 mm, hex head"
+  record_diameter(tab, "9.8")
+  keep(tab, "Hinge", "1")
+  expect tab.is_visible(full) and listed(tab) == before
+
+  wait(10s)
+  tab.click("Remove Guard")
+  tab.click("Keep this bolt")
+  expect not tab.is_visible(full)
+  tab.click("Undo")
+  expect tab.is_visible(full) and names(tab)[48..] == ["Cover (99)", "Hinge (1)"]
 }
 
 test "two tabs keep each other's bolts, and the example leaves them alone" {

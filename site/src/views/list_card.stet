@@ -1,16 +1,22 @@
 // The shopping list.
 import icons { Icon }
 import widgets/toasts
+import ../copying { Copier }
 import ../job
 import ../rules/catalog
 import ../rules/tray { Kept }
-import ../wording { cut_text, kept_text, lacks_text, line_text, refusal_text }
+import ../wording { cut_text, kept_text, lacks_text, line_text, list_text, refusal_text }
 import ./bolt_card
 import ./warnings { Warnings }
 
 pub view ListCard() {
   <section id="list" class="card stack" tabindex="-1" aria-labelledby="list-heading">
-    <h2 id="list-heading">"Shopping list"</h2>
+    <div class="row">
+      <h2 id="list-heading">"Shopping list"</h2>
+      if not job.kept.is_empty() {
+        <button class="small end" on.click={copy_list()}>"Copy the list"</button>
+      }
+    </div>
     if job.kept.is_empty() {
       <p class="muted">"The bolts that you keep will be listed here."</p>
     }
@@ -54,6 +60,16 @@ view Entry(kept: Kept, note: Text?) {
       <Icon name={icons.x}/>
     </button>
   </div>
+}
+
+action copy_list() {
+  skip if running
+
+  if await Copier.write(list_text(job.list, catalog.all)) is :copied {
+    toasts.show("The list is copied.", kind: :success)
+  } else {
+    toasts.show("This browser wouldn’t copy the list.", kind: :error)
+  }
 }
 
 action reopen(kept: Kept) {

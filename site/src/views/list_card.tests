@@ -1,4 +1,5 @@
 import test_tabs { BrowserTab, css, open_tab }
+import ../copying { Copier }
 import ../steps {
   add_nut, british_box, keep, keep_m8, list_warnings, listed, measure_m8, measure_thread, open_with,
   record_diameter, open_form, record_length, record_ridges, record_trial, whole_bolt,
@@ -189,4 +190,81 @@ test "a removed reading isn't put back on another kept bolt" {
   tab.click("Reopen Cover")
   tab.click("Undo")
   expect tab.texts(css("#readings strong")) == ["7.85 mm across", "16 ridges in 20 mm"]
+}
+
+fn open_with_axle_and_hinge(axle: Str = "Axle", hinge: Str = "Hinge") -> BrowserTab {
+  tab = open_with(["Ruler", "Calipers"])
+  measure_thread(tab, "7.82", "17", "24")
+  tab.click("Socket cap")
+  record_length(tab, "35")
+  keep(tab, axle, "2")
+  tab.click("New bolt")
+  record_diameter(tab, "9.8")
+  keep(tab, hinge, "1")
+  tab
+}
+
+const axle_and_hinge = """
+  Shopping list
+
+  To order
+  2 of 5/16-18 UNC × 1 1/2 in, socket cap head
+    Axle (2)
+      Cut it to 35 mm.
+      The bolt could instead be one of these.
+      - If it’s British: 5/16-18 BSW
+
+  Not ready
+    Hinge (1)
+      Needs more readings, a head and a length.
+  """
+
+test "the copied list has both parts, with cuts and warnings" {
+  tab = open_with_axle_and_hinge()
+  tab.click("Copy the list")
+  expect tab.copied() == axle_and_hinge and tab.is_visible("The list is copied.")
+  tab.click("Remove Axle")
+  tab.click("Copy the list")
+  expect tab.copied()
+    == "Shopping list\n\nNot ready\n  Hinge (1)\n    Needs more readings, a head and a length."
+  tab.click("Undo")
+  tab.click("Copy the list")
+  expect tab.copied() == axle_and_hinge
+}
+
+data RefusingCopier {}
+
+RefusingCopier is Copier {
+  fn write(self, _text: Str) -> Copier.write { :refused }
+}
+
+test "the page says so if the browser won't copy" with Copier = RefusingCopier {} {
+  tab = open_with_axle_and_hinge()
+  tab.click("Copy the list")
+  expect tab.is_visible("This browser wouldn’t copy the list.")
+  expect not tab.is_visible("The list is copied.")
+}
+
+test "a name of 40 letters is whole on a phone, with no scrolling sideways" {
+  tab = open_with_axle_and_hinge(axle: "W".repeat(40), hinge: "M".repeat(40))
+  tab.resize(each(390, 320), 800)
+  for _ in 0..2 {
+    expect not tab.overflows_horizontally(css("html"))
+    for part in ["#to-order", "#not-ready"] {
+      expect not tab.overflows_horizontally(css("{part} .entry > div"))
+      expect not tab.bounding_box(css("{part} .entry > div"))
+        .overlaps(tab.bounding_box(css("{part} button.small")))
+    }
+
+    tab.click("Reopen {"W".repeat(40)}")
+  }
+
+  // The list comes after the forms, however long it grows.
+  expect tab.bounding_box(css("#verdict")).y
+    < tab.bounding_box(css("#keep")).y
+    < tab.bounding_box(css("#list")).y
+
+  tab.click("Remove {"W".repeat(40)}")
+  toast = tab.bounding_box(css(".toast"))
+  expect toast.x >= 0.0 and not tab.overflows_horizontally(css(".toast"))
 }
