@@ -3,7 +3,7 @@ import ./rules/bolt { Lack, Order }
 import ./rules/evidence { Cautions }
 import ./rules/length { Unit, decimal, in_unit, inch }
 import ./rules/reading { Reading, leaf_error, span_error, tool_error }
-import ./rules/shopping { Line, ShoppingList }
+import ./rules/shopping { ShoppingList }
 import ./rules/thread { Pitch, Thread }
 import ./rules/tray { Kept, Refusal, most_bolts }
 
@@ -66,16 +66,15 @@ pub fn conditions(cautions: Cautions) -> List<(Text, List<Thread>)> {
   all.filter(((_, threads)) => not threads.is_empty())
 }
 
-pub fn order_text(order: Order) -> Text {
+// The thread, the length and the head.
+pub fn order_parts(order: Order) -> (Text, Text, Text) {
   mark = if order.supply is :special(_) { ", special length" } else { "" }
-  "{order.thread.name} × {order.supply.ordered().text()}, {order.head.label.lower_ascii()} head{mark}"
+  (order.thread.name, order.supply.ordered().text(), "{order.head.label.lower_ascii()} head{mark}")
 }
 
 pub fn cut_text(order: Order) -> Text? {
   if order.supply is :cut(_, to) { "Cut it to {to.text()}." } else { none }
 }
-
-pub fn line_text(line: Line) -> Text { "{line.quantity()} of {order_text(line.order)}" }
 
 pub fn kept_text(kept: Kept) -> Text { "{kept.name} ({kept.quantity})" }
 
@@ -88,7 +87,8 @@ pub fn list_text(list: ShoppingList, known: [Thread]) -> Text {
   var rows: List<Text> = ["Shopping list"]
   if not list.to_order.is_empty() { rows += ["", "To order"] }
   for line in list.to_order {
-    rows.push(line_text(line))
+    (thread, length, head) = order_parts(line.order)
+    rows.push("{line.quantity()} of {thread} × {length}, {head}")
     for item in line.items {
       rows.push("  {kept_text(item.kept)}")
       if cut_text(item.order) is some(cut) { rows.push("    {cut}") }

@@ -15,4 +15,4 @@ label {
 label:hover { background: var(--muted) }
 label:has(:checked) { background: var(--selected); border-color: var(--ring); box-shadow: 0 0 0 1px var(--ring) }
 label span { display: flex; align-items: center; gap: 0.35rem; font-size: 0.85rem; font-weight: 600 }
-label :global(svg) { width: 3.25rem }
+label :global(svg) { width: 4rem }

@@ -5,8 +5,9 @@ import ../copying { Copier }
 import ../job
 import ../rules/catalog
 import ../rules/tray { Kept }
-import ../wording { cut_text, kept_text, lacks_text, line_text, list_text, refusal_text }
+import ../wording { cut_text, kept_text, lacks_text, list_text, refusal_text }
 import ./bolt_card
+import ./order_name { OrderName }
 import ./warnings { Warnings }
 
 pub view ListCard() {
@@ -25,7 +26,7 @@ pub view ListCard() {
       <ul id="to-order">
         for line in job.list.to_order key line.items[0].kept.bolt.number {
           <li>
-            <h4>{line_text(line)}</h4>
+            <h4>"{line.quantity()} of " <OrderName order={line.order}/></h4>
             <ul>
               for item in line.items key item.kept.bolt.number {
                 <li class="kept">

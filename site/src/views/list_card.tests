@@ -268,3 +268,12 @@ test "a name of 40 letters is whole on a phone, with no scrolling sideways" {
   toast = tab.bounding_box(css(".toast"))
   expect toast.x >= 0.0 and not tab.overflows_horizontally(css(".toast"))
 }
+
+test "a length such as 1 1/2 in is never split over two lines" {
+  tab = open_with_axle_and_hinge()
+  tab.click("Reopen Axle")
+  for width in [320, 360, 390] {
+    tab.resize(width, 800)
+    expect tab.bounding_boxes(css(".length")).map(box => box.height < 30.0) == [true, true]
+  }
+}

@@ -5,7 +5,8 @@ import ../rules/catalog
 import ../rules/length { Measure, Unit, decimal }
 import ../rules/reading { Tool, shortest_span }
 import ../rules/thread { Thread }
-import ../wording { cut_text, either, order_text, per_inch, rounded }
+import ../wording { cut_text, either, per_inch, rounded }
+import ./order_name { OrderName }
 import ./warnings { Warnings }
 
 pub view VerdictCard() {
@@ -32,7 +33,7 @@ view Found(thread: Thread) {
   <hgroup><p>"The size to buy"</p><h2 class="size">{thread.name}</h2></hgroup>
   if job.order is some(order) {
     <div id="order">
-      <p><strong>{order_text(order)}</strong></p>
+      <p><strong><OrderName order={order}/></strong></p>
       if cut_text(order) is some(cut) { <p>{cut}</p> }
     </div>
   }
