@@ -11,9 +11,9 @@ Give the bolt's head and length too, and the result names the whole bolt to orde
 of a machine under a name, and they add up to a shopping list that you can copy.
 
 It knows 85 common metric and Unified threads from 1.5 to 30 mm. If you tick their boxes, it adds 37
-British ones (BSW, BSF and BA) and 14 rare ones. It has no server, and keeps your readings in the
-browser. An answer that isn't recorded yet lasts until you reload, change tools or pick another way
-to measure. It's written in Stet, whose pages are experimental.
+British ones (BSW, BSF and BA) and 14 rare ones. It has no server, and keeps your readings and
+your list in the browser. An answer about the thread that isn't recorded yet lasts until you reload,
+change tools or pick another way to measure. It's written in Stet, whose pages are experimental.
 
     stet run --watch                   # serves it on this computer
     stet prove --thorough              # proves the claims
@@ -169,6 +169,26 @@ what the page passes to them, or what it does with their answers.
   feel snug, or could go right on with a fifth of its grip. Their order is only tested.
 - The key never asks for a tool or a nut that isn't on the bench, or for a nut that's been tried.
 
+**The bolt to order**
+- The length to order is just the one that rule 4 gives, with its figures and both series written
+  out again in the claims. A stock length that's ordered uncut always matches, and a cut is always
+  to your reading, from a longer bolt. Which series a thread takes is only tested.
+- There's an order exactly when there's a size to buy, a head and a length, and it's for that size
+  and that head. The size fits every reading of that bolt, and is never that of a nut that bound.
+- Choosing a head clears the length just when it changes to or from countersunk, and changes
+  nothing else.
+
+**The list**
+- No bolt is kept twice, at most 50 are kept, and the kept copy of the bolt in hand is never out of
+  date.
+- Changing, keeping, removing or restoring a bolt leaves every other kept bolt as it was, and
+  starting or reopening one leaves them all. Keeping is refused just when a bolt that isn't kept has
+  no reading, or the list is full, and a refusal changes nothing.
+- Every kept bolt is on the list exactly once. It's under "Not ready" just when it has no order.
+  Otherwise its line has the thread, length and head of its own order.
+- No two lines could have been one, and an "other" head has a line to itself.
+- The order of the lines, their added quantities, and which things a bolt lacks are only tested.
+
 ## What's only tested
 
 - Every thread in the catalog, against a second table, or for BA against its formula.
@@ -179,11 +199,15 @@ what the page passes to them, or what it does with their answers.
 - That the usual spellings of each size find that nut first, and when a nut is worth trying again.
 - That each form records the tool, unit and number that it was given, and that the page agrees with
   a plain list of readings through generated runs of adding, removing and reloading.
+- That the shopping list agrees with a plain list of bolts, through generated runs of keeping,
+  changing, reopening, removing, undoing, reloading and changing tabs. The copied text, and the
+  message when a stand-in for the clipboard refuses it.
+- That what older versions of the page saved still loads.
 - All that the page shows, draws and saves, including two tabs at once and a phone's screen. The
   chart's labels are measured in Chromium, with one font, on screens from 320 to 1280 pixels wide.
 
-The limits on a length (a meter), a count (200) and turns (20) are types, which are checked at run
-time as a reading is typed or loaded.
+The limits on a length (a meter), a count (200), turns (20), a name (40) and a quantity (99) are
+types, which are checked at run time as they're typed or loaded.
 
 ## What's neither
 
@@ -194,6 +218,11 @@ every ridge as a 60° one, so turns and grip are estimates, and rougher for Brit
 toward keeping a thread: if some nuts bind on it and some go on, a late bind or a snug fit may keep
 it though no one nut would feel just so.
 
+The bench and the list are saved as one value. Each change is made to the newest copy, but a browser
+has no lock, so of two tabs that save within a few milliseconds, one may lose its change. A version
+of the page from before the list can't read that value. It starts empty, and at its first save moves
+the value to the key "job.unread", so reload any tab that was open before the update.
+
 ## The code
 
 In site/src, rules/ has the rules and their claims, drawings/ lays out the chart and the cutaway,
@@ -202,4 +231,5 @@ job.stet holds the state, and views/ has the cards.
 The page uses Stet's look, data_table, MultiSelect, tabs, toasts, dialog and icons. Stet has no part
 for charts, so that's plain SVG, which frames itself and needs no panning or zooming by hand. It
 leaves out tooltips, which need a resting pointer or the focus on the dot itself, and a finger is
-wider than a dot.
+wider than a dot. The shopping list leaves out data_table, since it has no columns and mustn't be
+sorted: it's lines with bolts and their warnings under them.
