@@ -219,9 +219,9 @@ toward keeping a thread: if some nuts bind on it and some go on, a late bind or 
 it though no one nut would feel just so.
 
 The bench and the list are saved as one value. Each change is made to the newest copy, but a browser
-has no lock, so of two tabs that save within a few milliseconds, one may lose its change. A version
-of the page from before the list can't read that value. It starts empty, and at its first save moves
-the value to the key "job.unread", so reload any tab that was open before the update.
+has no lock, so of two tabs that save within a few milliseconds, one may lose its change. What a
+version from before the list saved is taken over once. After that the two keep their data apart, so
+an old tab or a rollback doesn't show the list, and can't wipe it.
 
 ## The code
 

@@ -1,6 +1,6 @@
 import test_tabs { BrowserTab, css, open_tab, role, wait }
 import ./steps {
-  add_nut, open_with, rare_box, record_diameter, record_ridges, record_trial, running,
+  add_nut, keep, listed, open_with, rare_box, record_diameter, record_ridges, record_trial, running,
 }
 
 with test_tabs
@@ -202,6 +202,23 @@ test "all that was saved before there were heads and lengths still loads, and ca
   expect tab.texts(css("#readings strong")) == ["5 mm across", "28 ridges in 1 in"]
   expect tab.texts(css("#at-hand")) == ["On your bench: ruler, pitch gauge"]
   expect tab.attribute("Rusty or worn", "aria-pressed") == "true" and tab.is_checked(rare_box)
+}
+
+test "a tab that still runs the page from before the list can't wipe the list" {
+  tab = open_with(["Ruler"])
+  record_diameter(tab, "8")
+  keep(tab, "Cover", "2")
+  tab.store(:local, "job", saved_before_heads)
+  tab.reload()
+  expect listed(tab) == ["Not ready", "Cover (2)", "Needs more readings, a head and a length."]
+  expect tab.texts(css("#readings strong")) == ["8 mm across"]
+}
+
+test "a saved list that can't be read gives an empty bench" {
+  tab = open_tab("/")
+  tab.store(:local, "workshop", `{"tray":{"kept":[{"name":"","quantity":0}]}}`)
+  tab.reload()
+  expect tab.is_visible("85 of 85 threads in the running") and listed(tab) == []
 }
 
 test "random use doesn't break the page" {

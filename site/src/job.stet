@@ -13,7 +13,7 @@ import ./rules/stock { BoltLength }
 import ./rules/thread { Thread, Wear }
 import ./rules/tray { Kept, Name, Quantity, Tray }
 
-data Job {
+data Workshop {
   bench: Bench = Bench {},
   is_bench_ready: Bool = false,
   tray: Tray = Tray(Bolt {}),
@@ -21,27 +21,10 @@ data Job {
   is_example: Bool = false,
 }
 
-Job is Json {
-  is_saved = true
-  version = 2
-  fn upgrade(take old: JobV1) -> Job {
-    Job {
-      bench: old.bench,
-      is_bench_ready: old.is_bench_ready,
-      tray: Tray(Bolt {
-        number: old.bolt_number,
-        evidence: old.evidence,
-        with_british: old.with_british,
-        with_rare: old.with_rare,
-      }),
-      unit: old.unit,
-      is_example: old.is_example,
-    }
-  }
-}
+Workshop is Json
 
 // What the page saved before there were heads, lengths and a list.
-data JobV1 {
+data Job {
   bench: Bench = Bench {},
   is_bench_ready: Bool = false,
   bolt_number: Int = 1,
@@ -52,9 +35,29 @@ data JobV1 {
   is_example: Bool = false,
 }
 
-JobV1 is Json
+Job is Json
 
-live saved = storage.slot("job", Job {})
+fn Job.upgraded(self) -> Workshop {
+  in_hand = Bolt {
+    number: @bolt_number,
+    evidence: @evidence,
+    with_british: @with_british,
+    with_rare: @with_rare,
+  }
+
+  Workshop {
+    bench: @bench,
+    is_bench_ready: @is_bench_ready,
+    tray: Tray(in_hand),
+    unit: @unit,
+    is_example: @is_example,
+  }
+}
+
+// The older key is only read, and counts until the first save. An older page that's still open in
+// some tab goes on writing there, and would drop a list that it knows nothing of.
+live saved_before = storage.slot("job", Job {})
+live saved = storage.slot("workshop", @saved_before.value.upgraded())
 
 pub live bench = @saved.value.bench
 pub live is_bench_ready = @saved.value.is_bench_ready and not @bench.is_empty()
@@ -81,27 +84,27 @@ pub live question = @bench.next_question(@evidence, @threads)
 pub live sized = @running.first_where(first => @running.all(other => other.is_same_size(first)))
 
 pub fn set_tool(tool: Tool, is_at_hand: Bool) {
-  @saved.change(job => {
-    job.bench.tools.retain(other => other != tool)
-    if is_at_hand { job.bench.tools.push(tool) }
+  @saved.change(shop => {
+    shop.bench.tools.retain(other => other != tool)
+    if is_at_hand { shop.bench.tools.push(tool) }
   })
 }
 
-pub fn set_gauge(is_at_hand: Bool) { @saved.change(job => job.bench.has_gauge = is_at_hand) }
+pub fn set_gauge(is_at_hand: Bool) { @saved.change(shop => shop.bench.has_gauge = is_at_hand) }
 
-pub fn set_nuts(nuts: [Thread]) { @saved.change(job => job.bench.nuts = nuts) }
+pub fn set_nuts(nuts: [Thread]) { @saved.change(shop => shop.bench.nuts = nuts) }
 
-pub fn set_bench_ready(is_ready: Bool) { @saved.change(job => job.is_bench_ready = is_ready) }
+pub fn set_bench_ready(is_ready: Bool) { @saved.change(shop => shop.is_bench_ready = is_ready) }
 
-pub fn set_unit(chosen: Unit) { @saved.change(job => job.unit = chosen) }
+pub fn set_unit(chosen: Unit) { @saved.change(shop => shop.unit = chosen) }
 
 // A tab that was asleep may still show a bolt that's been put down. What's done to that one mustn't
 // land on the one that's in hand now.
 fn change_in_hand<E>(change: pure fn(edit Tray) fails E) {
   shown = @bolt.number
-  is_in_hand = @saved.change(job => {
-    if job.tray.in_hand.number != shown { return false }
-    change(edit job.tray)
+  is_in_hand = @saved.change(shop => {
+    if shop.tray.in_hand.number != shown { return false }
+    change(edit shop.tray)
     true
   })
 
@@ -142,56 +145,56 @@ pub fn keep(name: Name, quantity: Quantity) {
 
 // Returns false if that bolt is no longer kept.
 pub fn reopen(number: Int) -> Bool {
-  @saved.change(job => {
-    if job.tray.find(number) is none { return false }
-    job.leave_example()
-    job.tray.reopen(number)
+  @saved.change(shop => {
+    if shop.tray.find(number) is none { return false }
+    shop.leave_example()
+    shop.tray.reopen(number)
   })
 }
 
-pub fn remove_kept(number: Int) -> Kept? { @saved.change(job => job.tray.remove(number)) }
+pub fn remove_kept(number: Int) -> Kept? { @saved.change(shop => shop.tray.remove(number)) }
 
-pub fn restore(removed: Kept) { @saved.change(job => job.tray.restore(removed)) }
+pub fn restore(removed: Kept) { @saved.change(shop => shop.tray.restore(removed)) }
 
 pub fn start_new_bolt() {
-  @saved.change(job => {
-    job.leave_example()
-    job.tray.start(Bolt {
-      with_british: job.tray.in_hand.with_british,
-      with_rare: job.tray.in_hand.with_rare,
+  @saved.change(shop => {
+    shop.leave_example()
+    shop.tray.start(Bolt {
+      with_british: shop.tray.in_hand.with_british,
+      with_rare: shop.tray.in_hand.with_rare,
     })
   })
 }
 
 pub fn show_example() {
-  @saved.change(job => {
-    job = Job { ..example, tray: job.tray }
-    job.tray.start(example.tray.in_hand)
+  @saved.change(shop => {
+    shop = Workshop { ..example, tray: shop.tray }
+    shop.tray.start(example.tray.in_hand)
   })
 }
 
 // The example's bench and tick boxes go with its bolt, unless the person has made the bench their
 // own.
-fn Job.leave_example(edit self) {
+fn Workshop.leave_example(edit self) {
   if @is_example and @bench == example.bench {
-    self = Job { tray: @tray }
+    self = Workshop { tray: @tray }
     @tray.start(Bolt {})
   }
 
   @is_example = false
 }
 
-const example: Job = classic_mix_up()
+const example: Workshop = classic_mix_up()
 
 // A 5/16 in bolt that measures like an M8.
-fn classic_mix_up() -> Job {
+fn classic_mix_up() -> Workshop {
   m8 = catalog.named("M8 × 1.25") else panic("M8 is in the catalog")
   readings: List<Reading> = [
     :diameter(:calipers, Measure { length: 7820 * micron, unit: :millimeters }),
     :trial(m8, :binds(2)),
     :ridges(:ruler, 17, Measure { length: 24 * millimeter, unit: :millimeters }),
   ]
-  Job {
+  Workshop {
     bench: Bench { tools: [:ruler, :calipers], nuts: [m8] },
     is_bench_ready: true,
     tray: Tray(Bolt { evidence: Evidence { readings } }),

@@ -60,7 +60,7 @@ fn open_with_49_bolts() -> BrowserTab {
 
   tray.start(Bolt {})
   tab = open_tab("/")
-  tab.store(:local, "job", `{"stet_version":2,"tray":` + json.encode(tray) + "}")
+  tab.store(:local, "workshop", `{"tray":` + json.encode(tray) + "}")
   for button in ["Ruler", "Calipers", "Start measuring"] { tab.click(button) }
   tab
 }
@@ -108,12 +108,12 @@ test "a tab that missed another's work neither loses its bolt nor changes it" {
 
   // This browser does what the other tab did, and its save is copied over unheard.
   elsewhere = open_tab("/", browser: "elsewhere")
-  elsewhere.store(:local, "job", tab.stored(:local, "job"))
+  elsewhere.store(:local, "workshop", tab.stored(:local, "workshop"))
   keep(elsewhere, "Cover", "2")
   elsewhere.click("New bolt")
   measure_m8(elsewhere)
   keep(elsewhere, "Guard", "1")
-  tab.store(:local, "job", elsewhere.stored(:local, "job"), is_heard: false)
+  tab.store(:local, "workshop", elsewhere.stored(:local, "workshop"), is_heard: false)
 
   if each(true, false) { keep(tab, "Lid", "5") } else { tab.click("Hex") }
   expect tab.is_visible("Another tab had moved on from that bolt, so nothing was changed.")
