@@ -4,8 +4,8 @@ A workbench key for an unmarked bolt. Tick the tools and the known nuts that you
 what the page asks: a diameter, a count of ridges, a gauge's leaf or a trial with a nut. A chart
 closes in on the threads that are left. You get the size to buy and the lookalikes to avoid, with a
 cutaway in which each wrong nut can be turned until it binds. If your tools can't settle it, the
-page says what to borrow. "See an example" shows a finished case. Its bench goes when you leave it,
-unless you've changed it.
+page says what to borrow, and you can choose between the last two or three yourself. "See an
+example" shows a finished case. Its bench goes when you leave it, unless you've changed it.
 
 Give the bolt's head and length too, and the result names the whole bolt to order. Keep each bolt
 of a machine under a name, and they add up to a shopping list that you can copy.
@@ -73,14 +73,21 @@ Each of these can lead to a wrong answer, or to a tie.
    A length is measured by ruler or calipers, under the head, or overall if that's countersunk. So
    changing to or from countersunk clears it. Neither head nor length rules a thread in or out.
 5. **Every kept bolt is on the list once, and is ordered only in the size to buy that its own
-   readings give now.** Any bolt with a reading can be kept, but for the example. It has a name of 1
-   to 40 characters, a quantity from 1 to 99, and its own readings, wear, tick boxes, head and
-   length. The list holds 50.
+   readings give now,** or that you chose from those that they leave. Any bolt with a reading can be
+   kept, but for the example. It has a name of 1 to 40 characters, a quantity from 1 to 99, and its
+   own readings, wear, tick boxes, choice, head and length. The list holds 50.
 
    "To order" has those with a size to buy, a head and a length. Those with the same thread, length
    to order and head share a line, but "other" heads never do. "Not ready" has the rest. Both go in
    the order that the bolts were first kept. "New bolt" and reopening ask first only if readings
    that aren't kept would be lost.
+6. **The page never chooses for you, and one bolt's choice never changes another bolt.** When "Too
+   close to call" names two or three threads, and your readings would confirm a lone one, each has a
+   button. The one that you choose is the size to buy, and the key stops asking. The choice stays
+   with its bolt until you take it back, and a new bolt has none. Without it, such a bolt lacks
+   "more readings or a choice".
+7. **Wherever your choice is ordered over another thread, it's marked as your choice.** The result,
+   the list and its copied text name all the others that are in the running.
 
 The brief left these open:
 - A size is "the size to buy" only with a diameter and a pitch, or a snug nut. Before that it's
@@ -114,13 +121,27 @@ The ticket for the list left these open:
   page, it's from 1 mm to a meter.
 - A special length or a cut keeps your unit and your exact number, spelled as the page spells any
   reading, so 8.5 in is "8 1/2 in". 254 mm and 10 in are one length, and share a line.
-- A bolt that isn't ready is given all that it lacks, and no warnings. A tie lacks "more readings".
+- A bolt that isn't ready is given all that it lacks, and no warnings.
 - A name loses the spaces at its ends, and its characters are Unicode's code points. A new name or
   quantity counts once it's saved, so that typing 100 doesn't order 10 on the way.
 - A new bolt starts with the last one's tick boxes, as it always has. Every tab has the same bolt
   in hand.
 - If you remove the bolt that's in hand, it stays in hand, and is no longer kept. Undo puts a bolt
   back in its old place, unless the list has filled up meanwhile.
+
+The ticket for choosing has a choice outlast "whatever I change", and left these open:
+- **A choice is set aside while your readings rule its thread out,** as when its nut binds, or while
+  they wouldn't confirm a lone thread. Rules 1, 3 and 5 outrank it there. The page says so, and goes
+  by the readings alone. The choice isn't forgotten, and counts again once they allow it. If they
+  leave another tie meanwhile, you can choose from that, which replaces it.
+- Unticking a box doesn't undo a choice. A British or rare thread that you chose stays in the
+  running, as one does whose nut has gone on.
+- A choice still counts if more than three threads come into the running. If it's the only one left,
+  it's over no other, and isn't marked. It can be taken back in every case.
+- The threads that it was chosen over aren't among the lookalikes to avoid, since the bolt may still
+  be one of them.
+- While the key has a question to ask, there's no "Too close to call", and so no buttons. What a
+  kept bolt lacks doesn't depend on the bench.
 
 ## What's proved
 
