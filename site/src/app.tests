@@ -214,6 +214,28 @@ test "a tab that still runs the page from before the list can't wipe the list" {
   expect tab.texts(css("#readings strong")) == ["8 mm across"]
 }
 
+// The page wrote this for a kept quarter-inch bolt, before there were choices.
+const saved_before_choices = """
+  \{"bench":\{"tools":["ruler","calipers"],"has_gauge":false,"nuts":[]\},"is_bench_ready":true,
+  "tray":\{"in_hand":{bolt_before_choices},"kept":[\{"name":"Cover","quantity":1,
+  "bolt":{bolt_before_choices}\}],"last_number":1\},"unit":"millimeters","is_example":false\}
+  """
+
+const bolt_before_choices = """
+  \{"number":1,"evidence":\{"readings":[\{"diameter":["calipers",\{"length":62500000,
+  "unit":"millimeters"\}]\},\{"ridges":["ruler",20,\{"length":254000000,"unit":"millimeters"\}]\}],
+  "wear":"used"\},"with_british":true,"with_rare":false,"head":"hex","length":\{"tool":"ruler",
+  "measure":\{"length":254000000,"unit":"inches"\}\}\}
+  """
+
+test "a bolt that was saved before there were choices loads with none" {
+  tab = open_tab("/")
+  tab.store(:local, "workshop", saved_before_choices)
+  tab.reload()
+  expect tab.texts(css("#verdict h2")) == ["1/4-20 UNC or 1/4-20 BSW"]
+  expect listed(tab) == ["Not ready", "Cover (1)", "Needs more readings or a choice."]
+}
+
 test "a saved list that can't be read gives an empty bench" {
   tab = open_tab("/")
   tab.store(:local, "workshop", `{"tray":{"kept":[{"name":"","quantity":0}]}}`)

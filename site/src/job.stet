@@ -162,6 +162,7 @@ pub fn start_new_bolt() {
     shop.tray.start(Bolt {
       with_british: shop.tray.in_hand.with_british,
       with_rare: shop.tray.in_hand.with_rare,
+      choice: none,
     })
   })
 }

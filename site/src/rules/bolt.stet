@@ -21,14 +21,18 @@ pub data Bolt {
   with_rare: Bool = false,
   head: Head? = none,
   length: BoltLength? = none,
+  // The thread that its owner picked out of a tie. It stays here even while it's set aside.
+  choice: Thread? = none,
 }
 
 pub Bolt is Json
 
-pub data Order { thread: Thread, supply: Supply, head: Head }
+// `chosen_over` is empty unless the thread is its owner's choice.
+pub data Order { thread: Thread, supply: Supply, head: Head, chosen_over: List<Thread> = [] }
 
 pub table Lack | label: Str {
   readings     | "more readings"
+  a_choice     | "more readings or a choice"
   a_match      | "a match"
   head         | "a head"
   length       | "a length"
@@ -51,14 +55,51 @@ pub fn Bolt.set_head(edit self, head: Head) {
 pub fn Bolt.is_measured_overall(self) -> Bool { @head == :countersunk }
 
 pub fn Bolt.is_begun(self) -> Bool {
-  not @evidence.readings.is_empty() or @head is not none or @length is not none
+  not @evidence.readings.is_empty()
+    or @head is not none
+    or @length is not none
+    or @choice is not none
 }
 
 pub fn Bolt.threads(self, known: [Thread]) -> List<Thread> {
-  @evidence.considered(known, @with_british, @with_rare)
+  @evidence.considered(known, @with_british, @with_rare, @choice)
 }
 
-pub fn Bolt.verdict(self, known: [Thread]) -> Verdict { @evidence.verdict(@threads(known)) }
+pub fn Bolt.running(self, known: [Thread]) -> List<Thread> { @evidence.running(@threads(known)) }
+
+// A choice settles a tie, but can't overrule a reading or stand in for one. So this is none while
+// the readings rule its thread out, or are too few to confirm any.
+pub fn Bolt.standing_choice(self, known: [Thread]) -> Thread? {
+  chosen = try @choice
+  if known.has(chosen) and @evidence.admits(chosen) and @evidence.is_thorough() {
+    chosen
+  } else {
+    none
+  }
+}
+
+pub fn Bolt.verdict(self, known: [Thread]) -> Verdict {
+  if @standing_choice(known) is some(chosen) { return :found(chosen) }
+  @evidence.verdict(@threads(known))
+}
+
+// The threads that its owner may choose from.
+pub fn Bolt.options(self, known: [Thread]) -> List<Thread> {
+  if not @evidence.is_thorough() or @standing_choice(known) is not none { return [] }
+  running = @running(known)
+  if 2 <= running.size <= 3 { running } else { [] }
+}
+
+// It does nothing unless the thread is on offer, since another tab may have changed the bolt.
+pub fn Bolt.choose(edit self, thread: Thread, known: [Thread]) {
+  if @options(known).has(thread) { @choice = thread }
+}
+
+// The other threads in the running, if the size to buy is its owner's choice.
+pub fn Bolt.chosen_over(self, known: [Thread]) -> List<Thread> {
+  chosen = @standing_choice(known) else return []
+  @running(known).filter(thread => thread != chosen)
+}
 
 pub fn Bolt.cautions(self, known: [Thread]) -> Cautions {
   @evidence.cautions(@threads(known), known)
@@ -66,7 +107,7 @@ pub fn Bolt.cautions(self, known: [Thread]) -> Cautions {
 
 // Returns none until there's a size to buy, a head and a length.
 pub fn Bolt.order(self, known: [Thread]) -> Order? {
-  spec verdict = @evidence.verdict(@evidence.considered(known, @with_british, @with_rare))
+  spec verdict = @verdict(known)
   claim (result is not none) == (verdict is :found(_) and @head is not none and @length is not none)
   claim if result is some(order) {
     verdict == :found(order.thread)
@@ -82,7 +123,8 @@ pub fn Bolt.order(self, known: [Thread]) -> Order? {
 
   (head, length) = (try @head, try @length)
   :found(thread) = @verdict(known) else return none
-  Order { thread, supply: length.supply(stock_unit(thread.family)), head }
+  supply = length.supply(stock_unit(thread.family))
+  Order { thread, supply, head, chosen_over: @chosen_over(known) }
 }
 
 pub fn Bolt.lacks(self, known: [Thread]) -> List<Lack> {
@@ -90,6 +132,7 @@ pub fn Bolt.lacks(self, known: [Thread]) -> List<Lack> {
 
   var lacks: List<Lack> = match @verdict(known) {
     :found(_) => []
+    :several if not @options(known).is_empty() => [:a_choice]
     :likely(_) | :several => [:readings]
     :nothing_fits => [:a_match]
   }

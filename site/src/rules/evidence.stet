@@ -46,8 +46,10 @@ pub fn Evidence.considered(
   known: [Thread],
   with_british: Bool,
   with_rare: Bool,
+  choice: Thread?,
 ) -> List<Thread> {
-  // A British or rare thread is left out only if it wasn't asked for and no nut of it has gone on.
+  // A British or rare thread is left out only if it wasn't asked for or chosen, and no nut of it has
+  // gone on.
   claim every thread: Thread {
     has_gone_on = any reading in @readings {
       reading is :trial(nut, :snug | :loose) and nut == thread
@@ -55,7 +57,7 @@ pub fn Evidence.considered(
 
     is_unasked =
       (thread.family.is_british and not with_british) or (thread.family.is_rare and not with_rare)
-    result.has(thread) == (known.has(thread) and (not is_unasked or has_gone_on))
+    result.has(thread) == (known.has(thread) and (not is_unasked or has_gone_on or choice == thread))
   }
 
   known.filter(thread => {
@@ -64,6 +66,7 @@ pub fn Evidence.considered(
       or (with_rare and thread.family.is_rare)
       or @readings.has(:trial(thread, :snug))
       or @readings.has(:trial(thread, :loose))
+      or choice == thread
   })
 }
 
@@ -101,7 +104,7 @@ pub fn Evidence.verdict(self, threads: [Thread]) -> Verdict {
 }
 
 // It takes a diameter and a pitch, which a long count or a leaf gives, or else a snug nut.
-spec fn Evidence.is_confirmed(self) -> Bool {
+pub spec fn Evidence.is_confirmed(self) -> Bool {
   diameter = any reading in @readings { reading is :diameter(_, _) }
   count = any reading in @readings {
     reading is :ridges(tool, _, span) and is_far_enough(tool, span)
@@ -150,7 +153,7 @@ pub fn Evidence.has_sure_pitch(self) -> Bool {
   })
 }
 
-fn Evidence.is_thorough(self) -> Bool {
+pub fn Evidence.is_thorough(self) -> Bool {
   (@has_diameter() and @has_sure_pitch()) or @readings.any(reading => reading is :trial(_, :snug))
 }
 

@@ -22,6 +22,12 @@ pub fn ridges(count: Ridges, text: Str) -> Reading { :ridges(:ruler, count, meas
 
 pub fn by_ruler(text: Str) -> BoltLength { BoltLength { tool: :ruler, measure: measure(text) } }
 
+// It's 1/4-20 UNC or 1/4-20 BSW.
+pub fn a_quarter_inch() -> Bolt {
+  evidence = Evidence { readings: [across(:calipers, "6.25"), ridges(20, "25.4")] }
+  Bolt { evidence, with_british: true, head: :hex, length: by_ruler("1 in") }
+}
+
 // Its size to buy is M8 × 1.25.
 pub fn an_m8(head: Head, length: Str) -> Bolt {
   evidence = Evidence { readings: [across(:calipers, "7.85"), ridges(16, "20")] }
