@@ -76,12 +76,14 @@ pub live has_unkept_readings = @kept_as is none and @evidence.readings.any(readi
 
 pub live threads = @bolt.threads(catalog.all)
 pub live running = @evidence.running(@threads)
-pub live verdict = @evidence.verdict(@threads)
+pub live verdict = @bolt.verdict(catalog.all)
 pub live order = @bolt.order(catalog.all)
-pub live question = @bench.next_question(@evidence, @threads)
+pub live standing_choice = @bolt.standing_choice(catalog.all)
+pub live question = if @standing_choice is none { @bench.next_question(@evidence, @threads) } else { none }
 
-// The bolt's size, once that's known. UNC and Whitworth may still both be in the running.
-pub live sized = @running.first_where(first => @running.all(other => other.is_same_size(first)))
+// The bolt's size, once that's chosen or known. UNC and Whitworth may still both be in the running.
+pub live sized = @standing_choice
+  else @running.first_where(first => @running.all(other => other.is_same_size(first)))
 
 pub fn set_tool(tool: Tool, is_at_hand: Bool) {
   @saved.change(shop => {
@@ -138,6 +140,10 @@ pub fn set_with_rare(is_wanted: Bool) { change_bolt(it => it.with_rare = is_want
 pub fn set_head(head: Head) { change_bolt(it => it.set_head(head)) }
 
 pub fn set_length(length: BoltLength) { change_bolt(it => it.length = length) }
+
+pub fn choose(thread: Thread) { change_bolt(it => it.choose(thread, catalog.all)) }
+
+pub fn take_back_choice() { change_bolt(it => it.choice = none) }
 
 pub fn keep(name: Name, quantity: Quantity) {
   if not @is_example { change_in_hand((edit tray) => tray.keep(name, quantity)) }

@@ -33,6 +33,8 @@ pub fn record_ridges(tab: BrowserTab, count: Str, span: Str) {
   tab.click("Record")
 }
 
+pub fn verdict(tab: BrowserTab) -> List<Text> { tab.texts(css("#verdict hgroup > *")) }
+
 pub fn running(tab: BrowserTab) -> List<Text> { tab.texts(css("#running tbody strong")) }
 
 pub fn warnings(tab: BrowserTab) -> List<Text> { tab.texts(css("#verdict .alert li")) }
@@ -53,6 +55,18 @@ pub fn measure_thread(tab: BrowserTab, diameter: Str, count: Str, span: Str) {
 }
 
 pub fn measure_m8(tab: BrowserTab) { measure_thread(tab, "7.85", "16", "20") }
+
+pub fn measure_quarter_inch(tab: BrowserTab) {
+  measure_thread(tab, "6.25", "20", "25.4")
+  tab.click("Hex")
+  record_length(tab, "1 in")
+}
+
+pub const take_back_button = "Take back my choice"
+
+pub fn options(tab: BrowserTab) -> List<Text> { tab.texts(css("#options button")) }
+
+pub fn mark(tab: BrowserTab) -> List<Text> { tab.texts(css("#verdict .mark")) }
 
 pub fn record_length(tab: BrowserTab, typed: Str) {
   tab.type(css("#bolt-length"), typed)

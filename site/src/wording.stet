@@ -76,6 +76,8 @@ pub fn cut_text(order: Order) -> Text? {
   if order.supply is :cut(_, to) { "Cut it to {to.text()}." } else { none }
 }
 
+pub const choice_lead = "Your choice over"
+
 pub fn kept_text(kept: Kept) -> Text { "{kept.name} ({kept.quantity})" }
 
 pub fn lacks_text(lacks: [Lack]) -> Text {

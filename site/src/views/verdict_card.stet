@@ -6,6 +6,7 @@ import ../rules/length { Measure, Unit, decimal }
 import ../rules/reading { Tool, shortest_span }
 import ../rules/thread { Thread }
 import ../wording { cut_text, either, per_inch, rounded }
+import ./choice { ChoiceButtons, ChoiceMark, TakeBackButton }
 import ./order_name { OrderName }
 import ./warnings { Warnings }
 
@@ -31,6 +32,9 @@ pub view VerdictCard() {
 
 view Found(thread: Thread) {
   <hgroup><p>"The size to buy"</p><h2 class="size">{thread.name}</h2></hgroup>
+  if job.standing_choice is not none {
+    <div class="row"><ChoiceMark over={job.bolt.chosen_over(catalog.all)}/><TakeBackButton/></div>
+  }
   if job.order is some(order) {
     <div id="order">
       <p><strong><OrderName order={order}/></strong></p>
@@ -93,6 +97,7 @@ view Tie() {
     <p>"Don’t guess. A near match can seem to go in, and then strip as it’s tightened."</p>
   }
   <Errand/>
+  <ChoiceButtons/>
 }
 
 view Errand() {

@@ -1,12 +1,10 @@
 import test_tabs { BrowserTab, css }
 import ../steps {
   add_nut, open_form, open_with, rare_box, record_diameter, record_ridges, record_trial, running,
-  warnings,
+  verdict, warnings,
 }
 
 with test_tabs
-
-fn verdict(tab: BrowserTab) -> List<Text> { tab.texts(css("#verdict hgroup > *")) }
 
 test "the size to buy is given in both systems" {
   tab = open_with(["Ruler"])

@@ -1,0 +1,2 @@
+.mark { color: var(--warning); font-weight: 600 }
+.mark span { white-space: nowrap }

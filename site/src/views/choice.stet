@@ -1,0 +1,44 @@
+// Choosing between tied threads, and the mark that a choice carries.
+import ../job
+import ../rules/catalog
+import ../rules/thread { Thread }
+import ../wording { choice_lead, separator }
+
+pub view ChoiceButtons() {
+  live options = job.bolt.options(catalog.all)
+
+  if @options.is_empty() { return }
+
+  <div id="options" class="row">
+    for thread in @options {
+      <button on.click={choose(thread)}>"Choose {thread.name}"</button>
+    }
+  </div>
+}
+
+// Each name stays on one line.
+pub view ChoiceMark(over: [Thread]) {
+  if over.is_empty() { return }
+
+  <p class="mark">
+    "{choice_lead} "
+    for position, thread in over {
+      {separator(position, over.size, "and")}
+      <span>{thread.name}</span>
+    }
+  </p>
+}
+
+pub view TakeBackButton() {
+  <button class="small" on.click={take_back()}>"Take back my choice"</button>
+}
+
+fn choose(thread: Thread) {
+  job.choose(thread)
+  Window.focus("verdict")
+}
+
+fn take_back() {
+  job.take_back_choice()
+  Window.focus(if job.question is none { "verdict" } else { "question" })
+}

@@ -1,0 +1,128 @@
+import test_tabs { BrowserTab, css }
+import ../steps {
+  british_box, mark, measure_quarter_inch, measure_thread, open_with, options, record_diameter,
+  record_length, running, take_back_button, verdict, warnings, whole_bolt,
+}
+
+with test_tabs
+
+const too_close = "Too close to call with what’s on your bench"
+
+fn open_with_quarter_inch() -> BrowserTab {
+  tab = open_with(["Ruler", "Calipers"])
+  tab.click(british_box)
+  measure_quarter_inch(tab)
+  tab
+}
+
+fn open_with_three() -> BrowserTab {
+  tab = open_with(["Ruler"])
+  measure_thread(tab, "4.5", "15", "12")
+  tab
+}
+
+fn add_calipers(tab: BrowserTab) {
+  for button in ["Change tools", "Calipers", "Start measuring"] { tab.click(button) }
+}
+
+test "either thread of a tie can be chosen, and taking it back brings back the tie" {
+  tab = open_with_quarter_inch()
+  for (chosen, other) in [("1/4-20 BSW", "1/4-20 UNC"), ("1/4-20 UNC", "1/4-20 BSW")] {
+    expect verdict(tab) == [too_close, "1/4-20 UNC or 1/4-20 BSW"] and whole_bolt(tab) == []
+    expect options(tab) == ["Choose 1/4-20 UNC", "Choose 1/4-20 BSW"] and mark(tab) == []
+    expect tab.has_text(css("#errand"), "Go by where the machine was made.")
+    expect not tab.is_visible(take_back_button)
+
+    tab.click("Choose {chosen}")
+    expect verdict(tab) == ["The size to buy", chosen] and tab.is_focused(css("#verdict"))
+    expect whole_bolt(tab) == ["{chosen} × 1 in, hex head"] and options(tab) == []
+    expect mark(tab) == ["Your choice over {other}"]
+    expect running(tab) == ["1/4-20 UNC", "1/4-20 BSW"] and tab.count(css(".dot:not(.out)")) == 2
+    expect tab.texts(css("#cutaway text"))[0] == "{chosen} bolt"
+    tab.click(take_back_button)
+    expect tab.is_focused(css("#verdict"))
+  }
+}
+
+test "the stock length follows the chosen thread, and the warnings stay" {
+  tab = open_with(["Ruler", "Calipers"])
+  tab.click(british_box)
+  measure_thread(tab, "5.9", "20", "20")
+  tab.click("Pan")
+  record_length(tab, "22")
+  warned: List<Text> = ["If it’s rusty or worn: 1/4-26 BSF"]
+  expect warnings(tab) == warned
+  tab.click("Choose 0 BA")
+  expect whole_bolt(tab) == ["0 BA × 7/8 in, pan head"] and warnings(tab) == warned
+  tab.click(take_back_button)
+  tab.click("Choose M6 × 1")
+  expect whole_bolt(tab) == ["M6 × 1 × 25 mm, pan head", "Cut it to 22 mm."]
+  expect warnings(tab) == warned
+}
+
+test "one of three can be chosen, and then the key asks nothing, even of a better bench" {
+  tab = open_with_three()
+  expect options(tab) == ["Choose #8-32 UNC", "Choose #10-32 UNF", "Choose M5 × 0.8"]
+  expect tab.has_text(css("#verdict"), "Don’t guess.") and tab.count(css("#lookalikes")) == 0
+  tab.click("Choose M5 × 0.8")
+  expect mark(tab) == ["Your choice over #8-32 UNC and #10-32 UNF"]
+
+  // #10-32 UNF would head these, but a thread that's in the running is never one to avoid.
+  expect tab.texts(css("#lookalikes tbody strong")) == ["#12-28 UNF", "#10-24 UNC", "M5 × 0.5"]
+  expect tab.texts(css("#cutaway text")).any(label => label.starts_with("M5 × 0.8"))
+
+  add_calipers(tab)
+  expect verdict(tab) == ["The size to buy", "M5 × 0.8"]
+  expect tab.texts(css("#question :is(h2, p, button)"))
+    == ["There’s nothing more to ask.", "Take another reading"]
+  tab.click(take_back_button)
+  expect tab.is_visible("How thick is the bolt?") and tab.is_focused(css("#question"))
+}
+
+test "nothing is offered among four threads" {
+  tab = open_with(["Ruler"])
+  tab.click(british_box)
+  measure_thread(tab, "5", "15", "12")
+  expect verdict(tab) == [too_close, "4 threads"] and options(tab) == []
+}
+
+test "nothing is offered without a pitch" {
+  tab = open_with(["Micrometer"])
+  record_diameter(tab, "19")
+  expect verdict(tab) == [too_close, "3/4-10 UNC or 3/4-16 UNF"] and options(tab) == []
+}
+
+test "a new bolt starts with no choice" {
+  tab = open_with_quarter_inch()
+  tab.click("Choose 1/4-20 UNC")
+  tab.click("New bolt")
+  tab.click("Clear the readings")
+  measure_quarter_inch(tab)
+  expect verdict(tab)[0] == too_close
+    and whole_bolt(tab) == []
+    and not tab.is_visible(take_back_button)
+}
+
+test "a choice outlasts a reload, its tick box, and a change of wear or head" {
+  tab = open_with_quarter_inch()
+  tab.click("Choose 1/4-20 BSW")
+  for button in [british_box, "Rusty or worn", "Countersunk"] {
+    tab.click(button)
+    tab.reload()
+    expect verdict(tab) == ["The size to buy", "1/4-20 BSW"]
+    expect mark(tab) == ["Your choice over 1/4-20 UNC"] and warnings(tab) == []
+  }
+}
+
+test "the buttons and the mark are whole on a phone" {
+  tab = open_with_three()
+  width = each(390, 320)
+  tab.resize(width, 800)
+  for (parts, count) in [("#options button", 3), ("#verdict .mark span, #verdict button", 3)] {
+    boxes = tab.bounding_boxes(css(parts))
+    expect boxes.size == count and not tab.overflows_horizontally(css("html"))
+    expect not tab.overflows_horizontally(css("#verdict"))
+    expect boxes.all(box => box.x >= 0.0 and box.x + box.width <= F64(width) and box.height < 50.0)
+    if options(tab).size > 0 { tab.click("Choose M5 × 0.8") }
+  }
+}
