@@ -4,6 +4,7 @@ import ./copying { BrowserCopier, Copier }
 import ./job
 import ./views/bench_card { BenchCard }
 import ./views/bolt_card { BoltCard }
+import ./views/choice { SetAsideNotice }
 import ./views/head_card { HeadCard }
 import ./views/keep_card { KeepCard }
 import ./views/list_card { ListCard }
@@ -31,6 +32,7 @@ view Page() {
         if job.sized is not none { <RunningCard/> }
       </div>
       <div class="stack">
+        <SetAsideNotice/>
         <VerdictCard/>
         if job.sized is some(own) {
           <LookalikesCard key={own.name} own={own}/>

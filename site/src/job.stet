@@ -79,7 +79,12 @@ pub live running = @evidence.running(@threads)
 pub live verdict = @bolt.verdict(catalog.all)
 pub live order = @bolt.order(catalog.all)
 pub live standing_choice = @bolt.standing_choice(catalog.all)
-pub live question = if @standing_choice is none { @bench.next_question(@evidence, @threads) } else { none }
+
+pub live question = if @standing_choice is none {
+  @bench.next_question(@evidence, @threads)
+} else {
+  none
+}
 
 // The bolt's size, once that's chosen or known. UNC and Whitworth may still both be in the running.
 pub live sized = @standing_choice

@@ -48,8 +48,8 @@ pub fn Evidence.considered(
   with_rare: Bool,
   choice: Thread?,
 ) -> List<Thread> {
-  // A British or rare thread is left out only if it wasn't asked for or chosen, and no nut of it has
-  // gone on.
+  // A British or rare thread is left out only if it wasn't asked for or chosen, and no nut of it
+  // has gone on.
   claim every thread: Thread {
     has_gone_on = any reading in @readings {
       reading is :trial(nut, :snug | :loose) and nut == thread
@@ -57,7 +57,8 @@ pub fn Evidence.considered(
 
     is_unasked =
       (thread.family.is_british and not with_british) or (thread.family.is_rare and not with_rare)
-    result.has(thread) == (known.has(thread) and (not is_unasked or has_gone_on or choice == thread))
+    result.has(thread)
+      == (known.has(thread) and (not is_unasked or has_gone_on or choice == thread))
   }
 
   known.filter(thread => {

@@ -29,6 +29,25 @@ pub view ChoiceMark(over: [Thread]) {
   </p>
 }
 
+// It's apart from the result, which isn't shown while the key is asking.
+pub view SetAsideNotice() {
+  chosen = job.bolt.choice else return
+
+  if job.standing_choice is not none { return }
+
+  <div id="set-aside" class="alert warning row" role="status">
+    <p>
+      "Your choice of {chosen.name} is set aside "
+      if job.running.has(chosen) {
+        "until there’s a diameter and a pitch, or a snug nut."
+      } else {
+        "while your readings rule it out."
+      }
+    </p>
+    <TakeBackButton/>
+  </div>
+}
+
 pub view TakeBackButton() {
   <button class="small" on.click={take_back()}>"Take back my choice"</button>
 }

@@ -1,7 +1,8 @@
-import test_tabs { BrowserTab, css }
+import test_tabs { BrowserTab, css, open_tab }
 import ../steps {
-  british_box, mark, measure_quarter_inch, measure_thread, open_with, options, record_diameter,
-  record_length, running, take_back_button, verdict, warnings, whole_bolt,
+  add_nut, british_box, mark, measure_quarter_inch, measure_thread, open_form, open_with, options,
+  record_diameter, record_length, record_trial, running, take_back_button, verdict, warnings,
+  whole_bolt,
 }
 
 with test_tabs
@@ -112,6 +113,96 @@ test "a choice outlasts a reload, its tick box, and a change of wear or head" {
     expect verdict(tab) == ["The size to buy", "1/4-20 BSW"]
     expect mark(tab) == ["Your choice over 1/4-20 UNC"] and warnings(tab) == []
   }
+}
+
+fn set_aside(tab: BrowserTab) -> List<Text> { tab.texts(css("#set-aside p")) }
+
+test "a choice is set aside when its nut binds, and counts again without that reading" {
+  tab = open_with_quarter_inch()
+  tab.click("Choose 1/4-20 BSW")
+  tab.click("Change tools")
+  add_nut(tab, "1/4-20 BSW")
+  tab.press("escape")
+  tab.click("Start measuring")
+  open_form(tab, "Nut")
+  record_trial(tab, "Starts, then binds", turns: "3")
+  tab.reload()
+  expect verdict(tab)[0] == "No match" and whole_bolt(tab) == [] and mark(tab) == []
+  expect set_aside(tab)
+    == ["Your choice of 1/4-20 BSW is set aside while your readings rule it out."]
+  tab.click("Remove 1/4-20 BSW nut binds after 3 turns")
+  expect whole_bolt(tab) == ["1/4-20 BSW × 1 in, hex head"] and set_aside(tab) == []
+  expect mark(tab) == ["Your choice over 1/4-20 UNC"]
+}
+
+test "a choice is set aside without a pitch, and can be taken back while the key asks" {
+  tab = open_with_quarter_inch()
+  tab.click("Choose 1/4-20 BSW")
+  tab.click("Remove 20 ridges in 25.4 mm")
+  expect verdict(tab) == [] and tab.is_visible("Count the ridges")
+  expect set_aside(tab) == [
+    "Your choice of 1/4-20 BSW is set aside until there’s a diameter and a pitch, or a snug nut.",
+  ]
+  is_taken_back = each(true, false)
+  if is_taken_back { tab.click(take_back_button) }
+  tab.click("Undo")
+  expect verdict(tab)[0] == if is_taken_back { too_close } else { "The size to buy" }
+  expect set_aside(tab) == []
+}
+
+test "a size that the readings settle isn't marked, whichever was chosen" {
+  tab = open_with_three()
+  chosen = each("M5 × 0.8", "#8-32 UNC")
+  tab.click("Choose {chosen}")
+  add_calipers(tab)
+  open_form(tab, "Diameter")
+  record_diameter(tab, "4.1")
+  expect verdict(tab) == ["The size to buy", "#8-32 UNC"] and mark(tab) == []
+  expect set_aside(tab).is_empty() == (chosen == "#8-32 UNC")
+  tab.click(take_back_button)
+  expect verdict(tab) == ["The size to buy", "#8-32 UNC"] and not tab.is_visible(take_back_button)
+}
+
+test "a choice that's ruled out leaves the other two tied, and another can replace it" {
+  tab = open_with_three()
+  tab.click("Choose #8-32 UNC")
+  open_form(tab, "Diameter")
+  record_diameter(tab, "5")
+  expect verdict(tab) == [too_close, "#10-32 UNF or M5 × 0.8"] and set_aside(tab).size == 1
+  tab.click("Choose M5 × 0.8")
+  expect mark(tab) == ["Your choice over #10-32 UNF"] and set_aside(tab) == []
+  tab.click("Remove 5 mm across")
+  expect mark(tab) == ["Your choice over #8-32 UNC and #10-32 UNF"]
+}
+
+test "a bolt with nothing left but its choice can still be put down" {
+  tab = open_with_three()
+  for button in ["Choose M5 × 0.8", "Remove 4.5 mm across", "Remove 15 ridges in 12 mm"] {
+    tab.click(button)
+  }
+
+  expect set_aside(tab).size == 1
+  tab.click("New bolt")
+  expect set_aside(tab) == []
+}
+
+test "a tab that missed another's work chooses neither for the next bolt nor over a choice" {
+  tab = open_with_quarter_inch()
+
+  // This browser does what the other tab did, and its save is copied over unheard.
+  elsewhere = open_tab("/", browser: "elsewhere")
+  elsewhere.store(:local, "workshop", tab.stored(:local, "workshop"))
+  if each(true, false) {
+    elsewhere.click("Choose 1/4-20 UNC")
+  } else {
+    elsewhere.click("New bolt")
+    elsewhere.click("Clear the readings")
+    measure_quarter_inch(elsewhere)
+  }
+
+  tab.store(:local, "workshop", elsewhere.stored(:local, "workshop"), is_heard: false)
+  tab.click("Choose 1/4-20 BSW")
+  expect verdict(tab) == verdict(elsewhere) and mark(tab) == mark(elsewhere)
 }
 
 test "the buttons and the mark are whole on a phone" {
