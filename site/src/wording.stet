@@ -93,6 +93,8 @@ pub fn list_text(list: ShoppingList, known: [Thread]) -> Text {
     rows.push("{line.quantity()} of {thread} × {length}, {head}")
     for item in line.items {
       rows.push("  {kept_text(item.kept)}")
+      over = item.order.chosen_over.map(other => other.name)
+      if not over.is_empty() { rows.push("    {choice_lead} {series(over, "and")}") }
       if cut_text(item.order) is some(cut) { rows.push("    {cut}") }
       warned = conditions(item.kept.bolt.cautions(known))
       if not warned.is_empty() { rows.push("    {warning_lead}") }

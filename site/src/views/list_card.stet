@@ -4,9 +4,11 @@ import widgets/toasts
 import ../copying { Copier }
 import ../job
 import ../rules/catalog
+import ../rules/thread { Thread }
 import ../rules/tray { Kept }
 import ../wording { cut_text, kept_text, lacks_text, list_text, refusal_text }
 import ./bolt_card
+import ./choice { ChoiceMark }
 import ./order_name { OrderName }
 import ./warnings { Warnings }
 
@@ -30,7 +32,11 @@ pub view ListCard() {
             <ul>
               for item in line.items key item.kept.bolt.number {
                 <li class="kept">
-                  <Entry kept={item.kept} note={cut_text(item.order)}/>
+                  <Entry
+                    kept={item.kept}
+                    chosen_over={item.order.chosen_over}
+                    note={cut_text(item.order)}
+                  />
                   <Warnings cautions={item.kept.bolt.cautions(catalog.all)}/>
                 </li>
               }
@@ -50,10 +56,11 @@ pub view ListCard() {
   </section>
 }
 
-view Entry(kept: Kept, note: Text?) {
+view Entry(kept: Kept, note: Text?, chosen_over: [Thread] = []) {
   <div class="entry" aria-current={kept.bolt.number == job.bolt.number}>
     <div>
       <p>{kept_text(kept)}</p>
+      <ChoiceMark over={chosen_over}/>
       if note is some(text) { <p class="note">{text}</p> }
     </div>
     <button class="small" aria-label="Reopen {kept.name}" on.click={reopen(kept)}>"Reopen"</button>

@@ -1,8 +1,9 @@
 import test_tabs { BrowserTab, css, open_tab }
 import ../copying { Copier }
 import ../steps {
-  add_nut, british_box, keep, keep_m8, list_warnings, listed, measure_m8, measure_thread, open_with,
-  record_diameter, open_form, record_length, record_ridges, record_trial, whole_bolt,
+  add_nut, british_box, keep, keep_m8, list_warnings, listed, measure_m8, measure_quarter_inch,
+  measure_thread, open_with, record_diameter, open_form, record_length, record_ridges, record_trial,
+  take_back_button, whole_bolt,
 }
 
 with test_tabs
@@ -230,6 +231,139 @@ test "the copied list has both parts, with cuts and warnings" {
   tab.click("Undo")
   tab.click("Copy the list")
   expect tab.copied() == axle_and_hinge
+}
+
+fn open_with_three_quarter_inches() -> BrowserTab {
+  tab = open_with(["Ruler", "Calipers"])
+  for (name, quantity) in [("Guard", "2"), ("Cover", "3"), ("Sump", "6")] {
+    if name == "Cover" { tab.click(british_box) }
+    measure_quarter_inch(tab)
+    keep(tab, name, quantity)
+    tab.click("New bolt")
+  }
+
+  tab
+}
+
+const guard_and_cover: List<Text> = [
+  "To order",
+  "5 of 1/4-20 UNC × 1 in, hex head",
+  "Guard (2)",
+  "Cover (3)",
+  "Your choice over 1/4-20 BSW",
+]
+
+fn sump(length: Str) -> List<Text> {
+  ["6 of 1/4-20 BSW × {length}, hex head", "Sump (6)", "Your choice over 1/4-20 UNC"]
+}
+
+test "a choice puts only its own bolt on order, and is marked there and in the copied text" {
+  tab = open_with_three_quarter_inches()
+  lacks = "Needs more readings or a choice."
+  guard: List<Text> = ["To order", "2 of 1/4-20 UNC × 1 in, hex head", "Guard (2)"]
+  expect listed(tab) == guard + ["Not ready", "Cover (3)", lacks, "Sump (6)", lacks]
+  for button in ["Reopen Cover", "Choose 1/4-20 UNC"] { tab.click(button) }
+  expect listed(tab) == guard_and_cover + ["Not ready", "Sump (6)", lacks]
+  for button in ["Reopen Sump", "Choose 1/4-20 BSW", "Copy the list"] { tab.click(button) }
+  expect listed(tab) == guard_and_cover + sump("1 in")
+  expect tab.copied() == """
+    Shopping list
+
+    To order
+    5 of 1/4-20 UNC × 1 in, hex head
+      Guard (2)
+        The bolt could instead be one of these.
+        - If it’s British: 1/4-20 BSW
+      Cover (3)
+        Your choice over 1/4-20 BSW
+    6 of 1/4-20 BSW × 1 in, hex head
+      Sump (6)
+        Your choice over 1/4-20 UNC
+    """
+  tab.click(take_back_button)
+  expect listed(tab) == guard_and_cover + ["Not ready", "Sump (6)", lacks]
+}
+
+test "a choice outlasts a reload, a second tab, an Undo, a snug nut and a new length" {
+  tab = open_with_three_quarter_inches()
+  for button in ["Reopen Cover", "Choose 1/4-20 UNC", "Reopen Sump", "Choose 1/4-20 BSW"] {
+    tab.click(button)
+  }
+
+  if each(true, false) { tab.click("New bolt") }
+  both = guard_and_cover + sump("1 in")
+  tab.reload()
+  expect listed(tab) == both and listed(open_tab("/")) == both
+  tab.click("Remove Sump")
+  expect listed(tab) == guard_and_cover
+  tab.click("Undo")
+  expect listed(tab) == both
+
+  tab.click("Change tools")
+  add_nut(tab, "1/4-20 UNC")
+  tab.press("escape")
+  tab.click("Start measuring")
+  tab.click("Reopen Sump")
+  open_form(tab, "Nut")
+  record_trial(tab, "Spins on, snug")
+  record_length(tab, "3/4 in")
+  expect listed(tab) == guard_and_cover + sump("3/4 in")
+}
+
+test "a chosen bolt shares a line, with its own mark, cut and warnings" {
+  tab = open_with(["Ruler", "Calipers"])
+  for (name, quantity, length) in [("Lid", "1", "25"), ("Coil", "2", "22")] {
+    measure_thread(tab, "5.9", "20", "20")
+    tab.click("Pan")
+    record_length(tab, length)
+    if name == "Coil" { tab.click("Choose M6 × 1") }
+    keep(tab, name, quantity)
+    tab.click("New bolt")
+    tab.click(british_box)
+  }
+
+  expect listed(tab) == [
+    "To order",
+    "3 of M6 × 1 × 25 mm, pan head",
+    "Lid (1)",
+    "Coil (2)",
+    "Your choice over 0 BA",
+    "Cut it to 22 mm.",
+  ]
+  expect tab.texts(css("#list .kept:first-child .alert li"))
+    == ["If it’s British: 0 BA", "If it’s both British and rusty or worn: 1/4-26 BSF"]
+  expect tab.texts(css("#list .kept:last-child .alert li")) == ["If it’s rusty or worn: 1/4-26 BSF"]
+  tab.click("Copy the list")
+  expect tab.copied() == """
+    Shopping list
+
+    To order
+    3 of M6 × 1 × 25 mm, pan head
+      Lid (1)
+        The bolt could instead be one of these.
+        - If it’s British: 0 BA
+        - If it’s both British and rusty or worn: 1/4-26 BSF
+      Coil (2)
+        Your choice over 0 BA
+        Cut it to 22 mm.
+        The bolt could instead be one of these.
+        - If it’s rusty or worn: 1/4-26 BSF
+    """
+}
+
+test "a mark names every thread that it's over, on a phone and in the copied text" {
+  tab = open_with(["Ruler"])
+  measure_thread(tab, "4.5", "15", "12")
+  for button in ["Choose M5 × 0.8", british_box, "Pan"] { tab.click(button) }
+  record_length(tab, "20")
+  keep(tab, "Clip", "1")
+  tab.click("Copy the list")
+  marked = "Your choice over #8-32 UNC, 2 BA, 3/16-32 BSF and #10-32 UNF"
+  expect listed(tab) == ["To order", "1 of M5 × 0.8 × 20 mm, pan head", "Clip (1)", marked]
+  expect (tab.copied() else "").contains("  Clip (1)\n    {marked}")
+  tab.resize(320, 800)
+  expect not tab.overflows_horizontally(css("html"))
+  expect not tab.overflows_horizontally(css("#list .mark"))
 }
 
 data RefusingCopier {}
