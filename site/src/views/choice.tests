@@ -205,6 +205,19 @@ test "a tab that missed another's work chooses neither for the next bolt nor ove
   expect verdict(tab) == verdict(elsewhere) and mark(tab) == mark(elsewhere)
 }
 
+// At this width, each button's successor appears right under the pointer.
+test "a double click neither takes back the choice that it made, nor chooses again" {
+  tab = open_with_quarter_inch()
+  tab.resize(850, 800)
+  expect not tab.overflows_horizontally(css("html"))
+  for name in ["1/4-20 UNC", "1/4-20 BSW"] {
+    tab.double_click("Choose {name}")
+    expect verdict(tab) == ["The size to buy", name]
+    tab.double_click(take_back_button)
+    expect verdict(tab)[0] == too_close
+  }
+}
+
 test "the buttons and the mark are whole on a phone" {
   tab = open_with_three()
   width = each(390, 320)
