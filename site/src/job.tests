@@ -4,8 +4,8 @@ import test_tabs { BrowserTab, css, open_tab }
 import ./rules/nut { Outcome }
 import ./rules/samples { across, measure, names, size }
 import ./steps {
-  add_nut, open_form, open_with, rare_box, record_diameter, record_ridges, record_trial, running,
-  warnings,
+  add_nut, mark, open_form, open_with, options, take_back_button, verdict, rare_box,
+  record_diameter, record_ridges, record_trial, running, warnings,
 }
 import ./wording { reading_text }
 
@@ -32,6 +32,8 @@ type Step =
   | wear(Wear)
   | british
   | rare
+  | choose(position: u8)
+  | take_back
   | reload
   | new_bolt
 
@@ -42,6 +44,7 @@ data Model {
   wear: Wear = :used,
   with_british: Bool = false,
   with_rare: Bool = false,
+  choice: Thread? = none,
 }
 
 fn Model.add(edit self, reading: Reading) {
@@ -83,33 +86,53 @@ fn Model.follow(edit self, tab: BrowserTab, step: Step) {
       tab.click(rare_box)
       @with_rare = not @with_rare
     }
+    :choose(position) => if not options(tab).is_empty() {
+      left = @left()
+      chosen = left[position % left.size]
+      tab.click("Choose {chosen.name}")
+      @choice = chosen
+    }
+    :take_back => if @choice.take() is not none { tab.click(take_back_button) }
     :reload => tab.reload()
-    :new_bolt => if not @readings.is_empty() {
+    :new_bolt => if not @readings.is_empty() or @choice is not none {
       tab.click("New bolt")
-      tab.click("Clear the readings")
+      if not @readings.is_empty() { tab.click("Clear the readings") }
       self = Model { with_british: @with_british, with_rare: @with_rare }
     }
   }
 }
 
-fn Model.compare(self, tab: BrowserTab) {
-  listed = catalog.all.filter(thread => {
+fn Model.listed(self) -> List<Thread> {
+  catalog.all.filter(thread => {
     is_ticked = if thread.family.is_rare {
       @with_rare
     } else {
       @with_british or not thread.family.is_british
     }
 
-    is_ticked or @readings.has(:trial(thread, :snug))
+    is_ticked or @readings.has(:trial(thread, :snug)) or @choice == thread
   })
+}
 
-  left = listed.filter(thread => @readings.all(reading => reading.fits(thread, @wear)))
+fn Model.left(self) -> List<Thread> { @listed().filter(thread => @fits(thread, @wear)) }
+
+// Every count here is a long one.
+fn Model.would_confirm(self) -> Bool {
+  @readings.any(it => it is :trial(_, :snug))
+    or (@readings.any(it => it is :diameter(_, _)) and @readings.any(it => it is :ridges(_, _, _)))
+}
+
+fn Model.compare(self, tab: BrowserTab) {
+  (listed, left) = (@listed(), @left())
+  chosen = left.first_where(thread => @choice == thread and @would_confirm())
   expect tab.texts(css("#readings strong")) == @readings.map(reading_text)
   expect tab.attribute(@wear.label, "aria-pressed") == "true"
   expect tab.texts(css("#running h2")) == ["{left.size} of {listed.size} threads in the running"]
   if not @readings.is_empty() and left.size <= 10 { expect running(tab) == names(left) }
   if left is [only] { expect tab.texts(css("#verdict h2")) == [only.name] }
-  expect tab.count(css("#verdict .size")) == if left.size == 1 { 1 } else { 0 }
+  expect tab.count(css("#verdict .size"))
+    == if left.size == 1 or chosen is not none { 1 } else { 0 }
+  @compare_choice(tab, left, chosen)
 
   // Nothing in the result, its errand or any warning names the size of a nut that stopped.
   shown = tab.texts(css("#verdict, #readings .danger")).join(" ")
@@ -124,6 +147,25 @@ fn Model.compare(self, tab: BrowserTab) {
     lines = @warnings(listed)
     expect warnings(tab) == lines and tab.count(css("#verdict .alert")) == min(lines.size, 1)
   }
+}
+
+fn Model.compare_choice(self, tab: BrowserTab, left: [Thread], chosen: Thread?) {
+  expect tab.is_visible(take_back_button) == (@choice is not none)
+  expect tab.is_visible(css("#set-aside")) == (@choice != chosen)
+  if chosen is some(thread) {
+    expect verdict(tab) == ["The size to buy", thread.name] and options(tab) == []
+    over = listing(names(left.filter(it => it != thread)), "and")
+    expect mark(tab).first() == over.map(others => "Your choice over {others}")
+  } else {
+    is_offered = tab.count(css("#verdict")) == 1 and left.size is 2 | 3 and @would_confirm()
+    expect options(tab) == if is_offered { left.map(it => "Choose {it.name}") } else { [] }
+    expect mark(tab) == []
+  }
+}
+
+fn listing(take items: List<Text>, word: Str) -> Text? {
+  last = try items.pop()
+  if items.is_empty() { last } else { "{items.join(", ")} {word} {last}" }
 }
 
 fn Model.fits(self, thread: Thread, wear: Wear) -> Bool {
@@ -159,8 +201,7 @@ fn Model.warnings(self, listed: [Thread]) -> List<Text> {
   conditions.filter_map(((condition, threads)) => {
     var items = names(threads)
     if items.size > 6 { items = items[..6] + ["{items.size - 6} more"] }
-    last = try items.pop()
-    "If {condition}: {if items.is_empty() { last } else { "{items.join(", ")} or {last}" }}"
+    "If {condition}: {try listing(items, "or")}"
   })
 }
 
@@ -196,6 +237,14 @@ test "trials are removed one at a time, and a new bolt starts with the usual wea
 test "a size that its own nut brought in leaves the warnings, and stays out once that nut stops" {
   nut = each(Nut.whitworth, :cycle)
   play([:trial(nut, :snug), :diameter(false), :count(false), :remove(2), :trial(nut, :wont_start)])
+}
+
+test "a choice outlasts the nut that brought its size in, and waits out one that stops" {
+  play([
+    :trial(:whitworth, :snug), :choose(1), :remove(0), :diameter(false), :count(false),
+    :wear(:rough), :trial(:whitworth, :binds), :reload, :remove(2), :take_back, :british,
+    :choose(0), :new_bolt,
+  ])
 }
 
 test "Undo doesn't list a reading twice if it was taken again meanwhile" {

@@ -1,7 +1,10 @@
 // The page against a plain list of bolts, written from the ticket's words. The proofs stop at the
 // rules, and this checks that the page hands them every change, and shows what they answer.
 import test_tabs { BrowserTab, open_tab }
-import ./steps { keep, listed, measure_m8, open_form, open_with, record_diameter, record_length }
+import ./steps {
+  british_box, keep, listed, measure_m8, measure_thread, open_form, open_with, record_diameter,
+  record_length, take_back_button,
+}
 
 with test_tabs
 
@@ -11,20 +14,27 @@ table Shape   | label: Str {
   other       | "Other"
 }
 
-// What's ordered for each length was worked out by hand.
-table Reach | typed: Str | ordered: Str | is_cut: Bool {
-  exact     | "30"       | "30 mm"      | false
-  short     | "28"       | "30 mm"      | true
-  long      | "35"       | "35 mm"      | false
+// What's ordered for each length was worked out by hand. Each is cut from its length in inches.
+table Reach | typed: Str | ordered: Str | is_cut: Bool | in_inches: Str {
+  exact     | "30"       | "30 mm"      | false        | "1 1/4 in"
+  short     | "28"       | "30 mm"      | true         | "1 1/4 in"
+  long      | "35"       | "35 mm"      | false        | "1 1/2 in"
+}
+
+table Pick | thread: Str  | other: Str {
+  unc      | "1/4-20 UNC" | "1/4-20 BSW"
+  bsw      | "1/4-20 BSW" | "1/4-20 UNC"
 }
 
 type Step =
-  | new_bolt(Shape, Reach)
+  | new_bolt(Shape, Reach, is_tied: Bool)
   | keep(is_many: Bool)
   | head(Shape)
   | length(Reach)
   // This takes a diameter that no thread fits, or removes it.
   | conflict
+  | choose(Pick)
+  | take_back
   | reopen(position: u8)
   | remove(position: u8)
   | undo
@@ -33,13 +43,29 @@ type Step =
 
 type Steps = List<Step> where it.size <= 8
 
-// Every bolt measures as an M8. `quantity` is none while it isn't kept.
+// A bolt measures as an M8, or else is tied between the two picks. `quantity` is none while it
+// isn't kept.
 data PlainBolt {
   name: Text,
   head: Shape,
   length: Reach?,
+  is_tied: Bool,
+  choice: Pick? = none,
   has_conflict: Bool = false,
   quantity: Int? = none,
+}
+
+fn PlainBolt.lacks_choice(self) -> Bool { @is_tied and @choice is none and not @has_conflict }
+
+// The thread and the length to order, if the bolt has both.
+fn PlainBolt.purchase(self) -> Text? {
+  if @has_conflict { return none }
+  length = try @length
+  if @is_tied {
+    "{(try @choice).thread} × {length.in_inches}"
+  } else {
+    "M8 × 1.25 × {length.ordered}"
+  }
 }
 
 data Model {
@@ -61,21 +87,21 @@ fn Model.put_down(self, tab: BrowserTab) {
   if would_lose { tab.click("Clear the readings") }
 }
 
-fn Model.measure(edit self, tab: BrowserTab, head: Shape, length: Reach) {
-  measure_m8(tab)
+fn Model.measure(edit self, tab: BrowserTab, head: Shape, length: Reach, is_tied: Bool) {
+  if is_tied { measure_thread(tab, "6.25", "20", "25.4") } else { measure_m8(tab) }
   tab.click(head.label)
   record_length(tab, length.typed)
   @in_hand = @bolts.size
-  @bolts.push(PlainBolt { name: "Bolt {@in_hand}", head, length })
+  @bolts.push(PlainBolt { name: "Bolt {@in_hand}", head, length, is_tied })
 }
 
 fn Model.follow(edit self, tab: BrowserTab, step: Step) {
   (kept, bolt) = (@kept(), @bolts[@in_hand])
   match step {
-    :new_bolt(head, length) => {
+    :new_bolt(head, length, is_tied) => {
       tab.click("New bolt")
       @put_down(tab)
-      @measure(tab, head, length)
+      @measure(tab, head, length, is_tied)
     }
     :keep(is_many) => {
       quantity = if is_many { 99 } else { 2 }
@@ -114,6 +140,14 @@ fn Model.follow(edit self, tab: BrowserTab, step: Step) {
 
       @bolts[@in_hand].has_conflict = not bolt.has_conflict
     }
+    :choose(pick) => if bolt.lacks_choice() {
+      tab.click("Choose {pick.thread}")
+      @bolts[@in_hand].choice = pick
+    }
+    :take_back => if bolt.choice is not none {
+      tab.click(take_back_button)
+      @bolts[@in_hand].choice = none
+    }
     :reopen(position) => if not kept.is_empty() {
       at = kept[position % kept.size]
       tab.click("Reopen {@bolts[at].name}")
@@ -138,22 +172,23 @@ fn Model.follow(edit self, tab: BrowserTab, step: Step) {
 
 fn Model.rows(self) -> List<Text> {
   kept = @kept().map(at => @bolts[at])
-  ready = kept.filter(bolt => not bolt.has_conflict and bolt.length is not none)
+  ready = kept.filter(bolt => bolt.purchase() is not none)
   var rows: List<Text> = if ready.is_empty() { [] } else { ["To order"] }
   for first in ready {
     line = ready.filter(bolt => {
       bolt == first
-        or (bolt.head == first.head
-          and bolt.head != :other
-          and bolt.length?.ordered == first.length?.ordered)
+        or (bolt.head == first.head and bolt.head != :other and bolt.purchase() == first.purchase())
     })
 
     if line[0] != first { continue }
     total = line.sum(bolt => bolt.quantity else 0)
-    rows.push("{total} of M8 × 1.25 × {first.length?.ordered else ""}, {first.head.name} head")
+    rows.push("{total} of {first.purchase() else ""}, {first.head.name} head")
     for bolt in line {
       rows.push("{bolt.name} ({bolt.quantity else 0})")
-      if bolt.length is some(length) and length.is_cut { rows.push("Cut it to {length.typed} mm.") }
+      if bolt.choice is some(pick) { rows.push("Your choice over {pick.other}") }
+      if bolt.length is some(length) and (length.is_cut or bolt.is_tied) {
+        rows.push("Cut it to {length.typed} mm.")
+      }
     }
   }
 
@@ -162,7 +197,9 @@ fn Model.rows(self) -> List<Text> {
     lacks = match (bolt.has_conflict, bolt.length) {
       (true, none) => "a match and a length"
       (true, some(_)) => "a match"
-      (false, _) => "a length"
+      (false, none) if bolt.lacks_choice() => "more readings or a choice and a length"
+      (false, none) => "a length"
+      (false, some(_)) => "more readings or a choice"
     }
 
     rows += ["{bolt.name} ({bolt.quantity else 0})", "Needs {lacks}."]
@@ -172,10 +209,16 @@ fn Model.rows(self) -> List<Text> {
 }
 
 // It begins with two kept bolts, so that most steps have something to work on.
-fn play(steps: [Step]) {
+fn play(steps: [Step], are_tied: Bool = false) {
   var tab = open_with(["Ruler", "Calipers"]), model = Model {}
-  model.measure(tab, :hex, :short)
-  opening: List<Step> = [:keep(false), :new_bolt(:hex, :exact), :keep(true)]
+  tab.click(british_box)
+  model.measure(tab, :hex, :short, are_tied)
+  opening: List<Step> = [
+    :choose(:bsw),
+    :keep(false),
+    :new_bolt(:hex, :exact, are_tied),
+    :keep(true),
+  ]
   for step in opening + steps {
     if step == :reload { tab.reload() }
     if step == :other_tab { tab = open_tab("/") }
@@ -184,15 +227,27 @@ fn play(steps: [Step]) {
   }
 }
 
-test "the shopping list agrees with a plain list of bolts" (steps: Steps) {
+test "the shopping list agrees with a plain list of bolts" (steps: Steps, are_tied: Bool) {
   set_time_limit(120s)
-  play(steps)
+  play(steps, are_tied: are_tied)
 }
 
 test "a removed bolt comes back as it was removed, unless it has stayed in hand" {
   play([
     :remove(1), :head(:countersunk), :undo, :length(:long),
     :remove(1), :conflict, :reopen(0), :undo,
-    :other_tab, :conflict, :new_bolt(:hex, :exact), :keep(false), :reload, :reopen(0), :conflict,
+    :other_tab, :conflict, :new_bolt(:hex, :exact, false), :keep(false), :reload, :reopen(0),
+    :conflict,
   ])
+}
+
+test "a choice stays with its own bolt, through a conflict and a removal" {
+  play(
+    [
+      :choose(:bsw), :conflict, :reopen(0), :take_back, :head(:countersunk), :choose(:unc),
+      :length(:long), :remove(0), :reopen(0), :undo, :conflict, :new_bolt(:hex, :short, true),
+      :keep(false), :other_tab,
+    ],
+    are_tied: true,
+  )
 }
