@@ -70,6 +70,8 @@ pub fn Bolt.running(self, known: [Thread]) -> List<Thread> { @evidence.running(@
 // A choice settles a tie, but can't overrule a reading or stand in for one. So this is none while
 // the readings rule its thread out, or are too few to confirm any.
 pub fn Bolt.standing_choice(self, known: [Thread]) -> Thread? {
+  claim result == if @is_settled_by_choice(known) { @choice } else { none }
+
   chosen = try @choice
   if known.has(chosen) and @evidence.admits(chosen) and @evidence.is_thorough() {
     chosen
@@ -78,13 +80,39 @@ pub fn Bolt.standing_choice(self, known: [Thread]) -> Thread? {
   }
 }
 
+spec fn Bolt.is_settled_by_choice(self, known: [Thread]) -> Bool {
+  @choice is some(chosen) and @running(known).has(chosen) and @evidence.is_confirmed()
+}
+
+spec fn Bolt.awaits_choice(self, known: [Thread]) -> Bool {
+  @running(known).size is 2 | 3 and @evidence.is_confirmed() and not @is_settled_by_choice(known)
+}
+
 pub fn Bolt.verdict(self, known: [Thread]) -> Verdict {
+  claim if @is_settled_by_choice(known) {
+    result is :found(thread) and @choice == thread
+  } else {
+    result == @evidence.verdict(@evidence.considered(known, @with_british, @with_rare, @choice))
+  }
+
+  // The page never chooses: a size that its owner didn't pick is the only one in the running.
+  claim if result.thread() is some(named) and @choice != named { @running(known) == [named] }
+
+  // No choice overrules a reading or a nut that bound, or makes up for too few readings.
+  claim if result.thread() is some(named) {
+    @evidence.admits(named) and not @evidence.has_bound(named)
+  }
+
+  claim if result is :found(_) { @evidence.is_confirmed() }
+
   if @standing_choice(known) is some(chosen) { return :found(chosen) }
   @evidence.verdict(@threads(known))
 }
 
 // The threads that its owner may choose from.
 pub fn Bolt.options(self, known: [Thread]) -> List<Thread> {
+  claim result == if @awaits_choice(known) { @running(known) } else { [] }
+
   if not @evidence.is_thorough() or @standing_choice(known) is not none { return [] }
   running = @running(known)
   if 2 <= running.size <= 3 { running } else { [] }
@@ -92,11 +120,33 @@ pub fn Bolt.options(self, known: [Thread]) -> List<Thread> {
 
 // It does nothing unless the thread is on offer, since another tab may have changed the bolt.
 pub fn Bolt.choose(edit self, thread: Thread, known: [Thread]) {
+  spec before = old self
+  claim if before.options(known).has(thread) {
+    identical(self, Bolt { ..before, choice: thread }) and @verdict(known) == :found(thread)
+  } else {
+    identical(self, before)
+  }
+
+  // A first choice leaves the same threads in the running, and the same warnings.
+  claim if before.choice is none {
+    @running(known) == before.running(known) and @cautions(known) == before.cautions(known)
+  }
+
   if @options(known).has(thread) { @choice = thread }
 }
 
 // The other threads in the running, if the size to buy is its owner's choice.
 pub fn Bolt.chosen_over(self, known: [Thread]) -> List<Thread> {
+  // Whenever a size is to be bought while others are in the running, this has just those others.
+  claim if @verdict(known) is :found(bought) {
+    every other: Thread {
+      result.has(other) == (@running(known).has(other) and other != bought)
+    }
+  }
+
+  // Nothing is marked as a choice unless it was one.
+  claim result.is_empty() or (@choice is some(chosen) and @verdict(known) == :found(chosen))
+
   chosen = @standing_choice(known) else return []
   @running(known).filter(thread => thread != chosen)
 }
@@ -111,6 +161,7 @@ pub fn Bolt.order(self, known: [Thread]) -> Order? {
   claim (result is not none) == (verdict is :found(_) and @head is not none and @length is not none)
   claim if result is some(order) {
     verdict == :found(order.thread)
+      and order.chosen_over == @chosen_over(known)
       and @head == order.head
       and @length is some(length)
       and length.calls_for(order.supply, stock_unit(order.thread.family))
@@ -129,6 +180,7 @@ pub fn Bolt.order(self, known: [Thread]) -> Order? {
 
 pub fn Bolt.lacks(self, known: [Thread]) -> List<Lack> {
   claim result.is_empty() == (@order(known) is not none)
+  claim result.has(:a_choice) == @awaits_choice(known)
 
   var lacks: List<Lack> = match @verdict(known) {
     :found(_) => []
