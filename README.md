@@ -150,9 +150,9 @@ what the page passes to them, or what it does with their answers.
 
 **The result**
 - Every common thread is considered. A British or rare one is considered just when its box is
-  ticked, or its own nut has gone on.
-- Of those, the threads in the running are just the ones that fit every reading. A size is named
-  exactly when it's the only one, and there's no match exactly when none fits.
+  ticked, its own nut has gone on, or you chose it.
+- Of those, the threads in the running are just the ones that fit every reading. Unless you chose
+  it, a size is named exactly when it's the only one. There's no match exactly when none fits.
 - A size that's named is "the size to buy" exactly when there's a snug nut, or a diameter and either
   a leaf or a count of at least the distances above. Otherwise it's "likely".
 - Adding a short count to any readings never turns a likely size into the size to buy.
@@ -162,6 +162,20 @@ what the page passes to them, or what it does with their answers.
 - Each warning gets just the threads that it speaks of: those that fit the readings with rusty
   ridges, with the rare or the other threads that were left out, with both, with any count out by
   one, or without one reading.
+
+**A choice**
+- A choice counts just while its thread is in the running and the readings would confirm a lone one.
+  It's then the size to buy, and otherwise the readings alone decide.
+- A size that you didn't choose is named only if no other is in the running. Chosen or not, a size
+  that's named fits every reading, and is never that of a nut that bound.
+- The threads in the running are on offer just when there are two or three, the readings would
+  confirm one, and no choice counts. Just then, the bolt lacks "more readings or a choice".
+- Choosing one of those makes it the size to buy, and changes nothing else on the bolt. Choosing any
+  other does nothing. If the bolt had no choice, the running and the warnings stay as they were.
+- An order carries just the other threads that are in the running, and carries none unless its
+  thread is your choice. Showing them as its mark is only tested.
+- That only the buttons make or drop a choice, that a new bolt has none, and that the key stops
+  asking, are only tested. That it changes no other bolt is proved under "The list".
 
 **Measurements,** with the figures of rule 1 written out again in the claims
 - A diameter fits just when a bolt within the wear allowance could have given it, within the tool's
@@ -208,7 +222,7 @@ what the page passes to them, or what it does with their answers.
 - Every kept bolt is on the list exactly once. It's under "Not ready" just when it has no order.
   Otherwise its line has the thread, length and head of its own order.
 - No two lines could have been one, and an "other" head has a line to itself.
-- The order of the lines, their added quantities, and which things a bolt lacks are only tested.
+- The order of the lines, their added quantities, and what else a bolt lacks are only tested.
 
 ## What's only tested
 
@@ -219,10 +233,10 @@ what the page passes to them, or what it does with their answers.
   true thread. Of the nuts on a bench, it asks for one that tells the most threads apart.
 - That the usual spellings of each size find that nut first, and when a nut is worth trying again.
 - That each form records the tool, unit and number that it was given, and that the page agrees with
-  a plain list of readings through generated runs of adding, removing and reloading.
+  a plain list of readings through generated runs of adding, removing, choosing and reloading.
 - That the shopping list agrees with a plain list of bolts, through generated runs of keeping,
-  changing, reopening, removing, undoing, reloading and changing tabs. The copied text, and the
-  message when a stand-in for the clipboard refuses it.
+  changing, choosing, reopening, removing, undoing, reloading and changing tabs. The copied text,
+  and the message when a stand-in for the clipboard refuses it.
 - That what older versions of the page saved still loads.
 - All that the page shows, draws and saves, including two tabs at once and a phone's screen. The
   chart's labels are measured in Chromium, with one font, on screens from 320 to 1280 pixels wide.
@@ -242,7 +256,8 @@ it though no one nut would feel just so.
 The bench and the list are saved as one value. Each change is made to the newest copy, but a browser
 has no lock, so of two tabs that save within a few milliseconds, one may lose its change. What a
 version from before the list saved is taken over once. After that the two keep their data apart, so
-an old tab or a rollback doesn't show the list, and can't wipe it.
+an old tab or a rollback doesn't show the list, and can't wipe it. A version that has the list but
+no choices shares the list, and drops its choices when it saves. Those bolts are then tied again.
 
 ## The code
 
