@@ -145,8 +145,9 @@ The ticket for choosing has a choice outlast "whatever I change", and left these
 
 ## What's proved
 
-These are proved of the functions in site/src/rules, for every call that returns. No proof covers
-what the page passes to them, or what it does with their answers.
+The proofs are about the calculations in site/src/rules, whenever those give an answer. Reading what
+you type and click, passing it to them, and showing and saving the answers are only tested. No proof
+says that the listed sizes are right, or that yours is among them.
 
 **The result**
 - Every common thread is considered. A British or rare one is considered just when its box is
@@ -156,69 +157,83 @@ what the page passes to them, or what it does with their answers.
 - A size that's named is "the size to buy" exactly when there's a snug nut, or a diameter and either
   a leaf or a count of at least the distances above. Otherwise it's "likely".
 - Adding a short count to any readings never turns a likely size into the size to buy.
-- A listed thread that fits the readings at any wear is in the running or in a warning, whatever
-  was chosen for wear and whichever boxes are ticked.
+
+**Warnings.** How they're worked out is proved. That they're worked out from the whole catalog, and
+from your bolt's own boxes and choice, is only tested. The page shows them only with a result, and
+names at most six threads in each.
+- A listed thread that fits the readings at any wear is in the running or in a warning, whichever
+  wear you picked and whichever boxes are ticked.
 - A thread in the running is never also in a warning.
-- Each warning gets just the threads that it speaks of: those that fit the readings with rusty
-  ridges, with the rare or the other threads that were left out, with both, with any count out by
-  one, or without one reading.
+- Each warning has just the threads that would be in the running on its condition: that the bolt is
+  rusty, that it's British or rare, that it's both, or that a count is out by one. The last looks
+  only at the wear and the boxes that you picked.
+- When nothing matches, the hint under a reading has just the threads that fit all the others, apart
+  from the size of a nut that bound.
 
 **A choice**
 - A choice counts just while its thread is in the running and the readings would confirm a lone one.
   It's then the size to buy, and otherwise the readings alone decide.
 - A size that you didn't choose is named only if no other is in the running. Chosen or not, a size
-  that's named fits every reading, and is never that of a nut that bound.
-- The threads in the running are on offer just when there are two or three, the readings would
-  confirm one, and no choice counts. Just then, the bolt lacks "more readings or a choice".
-- Choosing one of those makes it the size to buy, and changes nothing else on the bolt. Choosing any
-  other does nothing. If the bolt had no choice, the running and the warnings stay as they were.
-- An order carries just the other threads that are in the running, and carries none unless its
-  thread is your choice. Showing them as its mark is only tested.
-- That only the buttons make or drop a choice, that a new bolt has none, and that the key stops
-  asking, are only tested. That it changes no other bolt is proved under "The list".
+  that's named fits every reading.
+- You may choose just when two or three threads are in the running, the readings would confirm one,
+  and no choice already counts. That's also when a bolt lacks "more readings or a choice". The page
+  holds the buttons back until the key has nothing more to ask.
+- Choosing one of those threads makes it the size to buy, and changes nothing else on the bolt.
+  Choosing any other does nothing. A first choice leaves the running and the warnings as they were.
+- The threads for "Your choice over" are just the others that are in the running. There are none
+  unless the size to buy is your choice.
+- Only tested: that nothing but the buttons makes or drops a choice, that a new bolt has none, and
+  that the key stops asking.
 
-**Measurements,** with the figures of rule 1 written out again in the claims
+**Measurements,** with the figures of rule 1
 - A diameter fits just when a bolt within the wear allowance could have given it, within the tool's
   error.
-- A count of ridges fits just when its distance is within the error of the true one, whole or not.
+- A count of ridges fits just when its distance is within the error of the true one.
 - A leaf fits just when the thread's pitch is within 2.5% of the leaf's.
 - A fraction of an inch converts at exactly 25.4 mm. It's refused only if it's out of range or
-  would need rounding. Reading the typed text is only tested.
+  would need rounding.
 
 **Nuts**
 - No thread of the same diameter and pitch as a nut that bound, or wouldn't start, is ever in the
   running, named as the result, given to a warning, or picked as a nut to go and get.
 - A nut that goes on, snug or loose, never rules out its own size, and that size is considered even
   if it's British or rare and its box is off.
-- An honest trial never rules out the true thread, whichever nut is tried. That's for every
-  clearance that the tolerances and wear allow, every height from 65% to 100% of the diameter, turns
-  counted to within one and a half, and pitches of 0.1 mm or more, as all the listed ones are.
+
+The next two are proved of the page's model of a nut. Its sum for how far a nut goes is only tested,
+and a real nut may do otherwise, as when a UNC nut binds on a Whitworth bolt (see "Limits").
+- A trial never rules out the true thread, whichever nut is tried, if you count its turns to within
+  one and a half. The nut may be as tight or as slack as the tolerances and the wear that you picked
+  allow, and from 65% to 100% of its diameter in height.
 - A snug nut keeps a thread only if the slackest, thinnest nut would run onto it. So does a loose
   one, unless the bolt could pass through its hole. A nut that stops keeps a thread only if the
   tightest, tallest nut would have stopped by then, to within one and a half turns.
-- Those last two take the code's word for how far one particular nut goes, which is only tested.
 
 **Lookalikes and questions**
-- The lookalikes never include the bolt's own thread. Of the threads that they're picked from, they
-  include every one within 8% of its diameter, and every one whose nut or bolt the model says could
-  feel snug, or could go right on with a fifth of its grip. Their order is only tested.
+- The lookalikes never include the bolt's own thread. They include every other within 8% of its
+  diameter, and every one whose nut or bolt, in the model, could feel snug or go right on with a
+  fifth of its grip. But the page first leaves out the threads that are in the running, and the
+  British and rare ones that aren't considered. Their order, and what each is said to do, are only
+  tested.
 - The key never asks for a tool or a nut that isn't on the bench, or for a nut that's been tried.
 
 **The bolt to order**
-- The length to order is just the one that rule 4 gives, with its figures and both series written
-  out again in the claims. A stock length that's ordered uncut always matches, and a cut is always
-  to your reading, from a longer bolt. Which series a thread takes is only tested.
+- The length to order is just the one that rule 4 gives. A stock length that's ordered uncut always
+  matches, and a cut is always to your reading, from a longer bolt. Whether a thread is stocked in
+  millimeters or in inches is only tested.
 - There's an order exactly when there's a size to buy, a head and a length, and it's for that size
   and that head. The size fits every reading of that bolt, and is never that of a nut that bound.
 - Choosing a head clears the length just when it changes to or from countersunk, and changes
   nothing else.
 
 **The list**
-- No bolt is kept twice, at most 50 are kept, and the kept copy of the bolt in hand is never out of
-  date.
-- Changing, keeping, removing or restoring a bolt leaves every other kept bolt as it was, and
-  starting or reopening one leaves them all. Keeping is refused just when a bolt that isn't kept has
-  no reading, or the list is full, and a refusal changes nothing.
+- No bolt is kept twice, and at most 50 are kept. If the bolt in hand is kept, the list has every
+  change that's been recorded on it.
+- Choosing for a bolt, or changing, keeping, removing or restoring it, leaves every other kept bolt
+  as it was. Starting or reopening one leaves them all.
+- Undo puts a bolt back as it was when you removed it, or as it is now if it's still in hand. It
+  does nothing if the list is full, or the bolt has been kept again.
+- A bolt that isn't kept yet is refused just when it has no reading or the list is full. A refusal
+  changes nothing.
 - Every kept bolt is on the list exactly once. It's under "Not ready" just when it has no order.
   Otherwise its line has the thread, length and head of its own order.
 - No two lines could have been one, and an "other" head has a line to itself.
