@@ -94,3 +94,21 @@ pub fn keep_m8(tab: BrowserTab, name: Str, quantity: Str, head: Str, length: Str
 pub fn listed(tab: BrowserTab) -> List<Text> { tab.texts(css("#list :is(h3, h4, .entry p)")) }
 
 pub fn list_warnings(tab: BrowserTab) -> List<Text> { tab.texts(css("#list .alert li")) }
+
+pub fn try_nut(tab: BrowserTab, nut: Str, feel: Str, turns: Str = "") {
+  open_form(tab, "Nut")
+  tab.type("Nut to try", nut)
+  record_trial(tab, feel, turns: turns)
+}
+
+// The advice for a nut that stopped, as it's given with the result and on the list.
+pub fn advice_for(nut: Str) -> Text {
+  "If a burr or dirt stopped the {nut} nut, clean the ridges, remove that reading and try the nut again."
+}
+
+pub fn advice(tab: BrowserTab) -> List<Text> { tab.texts(css("#verdict .retry")) }
+
+// The readings that have that advice under them.
+pub fn advised_readings(tab: BrowserTab) -> List<Text> {
+  tab.texts(css("#readings li:has(.retry) strong"))
+}
