@@ -4,8 +4,9 @@ import test_tabs { BrowserTab, css, open_tab }
 import ./rules/nut { Outcome }
 import ./rules/samples { across, measure, names, size }
 import ./steps {
-  add_nut, mark, open_form, open_with, options, take_back_button, verdict, rare_box,
-  record_diameter, record_ridges, record_trial, running, warnings,
+  add_nut, advice, advice_for, advised_readings, mark, open_form, open_with, options,
+  take_back_button, verdict, rare_box, record_diameter, record_ridges, record_trial, running,
+  warnings,
 }
 import ./wording { reading_text }
 
@@ -133,9 +134,11 @@ fn Model.compare(self, tab: BrowserTab) {
   expect tab.count(css("#verdict .size"))
     == if left.size == 1 or chosen is not none { 1 } else { 0 }
   @compare_choice(tab, left, chosen)
+  @compare_advice(tab)
 
-  // Nothing in the result, its errand or any warning names the size of a nut that stopped.
-  shown = tab.texts(css("#verdict, #readings .danger")).join(" ")
+  // But for that advice, nothing in the result, its errand or any warning names the size of a nut
+  // that stopped.
+  shown = tab.texts(css("#verdict > :not(.retry), #readings .danger")).join(" ")
   for reading in @readings {
     :trial(nut, :binds(_) | :wont_start) = reading else continue
     expect not shown.contains(nut.name.replace(" BSW", ""))
@@ -161,6 +164,24 @@ fn Model.compare_choice(self, tab: BrowserTab, left: [Thread], chosen: Thread?) 
     expect options(tab) == if is_offered { left.map(it => "Choose {it.name}") } else { [] }
     expect mark(tab) == []
   }
+}
+
+// No two of the nuts here are of one size.
+fn Model.compare_advice(self, tab: BrowserTab) {
+  var trials = List<Text>(), lines = List<Text>()
+  for reading in @readings {
+    :trial(nut, :binds(_) | :wont_start) = reading else continue
+    others = @readings.filter(it => {
+      not (it is :trial(tried, :binds(_) | :wont_start) and tried == nut)
+    })
+
+    if tab.count(css("#verdict")) == 1 and others.all(it => it.fits(nut, @wear)) {
+      trials.push(reading_text(reading))
+      if not lines.has(advice_for(nut.name)) { lines.push(advice_for(nut.name)) }
+    }
+  }
+
+  expect advised_readings(tab) == trials and advice(tab) == lines
 }
 
 fn listing(take items: List<Text>, word: Str) -> Text? {

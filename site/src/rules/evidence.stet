@@ -259,7 +259,14 @@ pub fn Evidence.running_without(self, doubted: Reading, threads: [Thread]) -> Li
 // Whether this is a nut that stopped although its size fits every other reading, as a burr would
 // do.
 pub fn Evidence.is_worth_retrying(self, trial: Reading) -> Bool {
+  claim result == (trial is :trial(nut, :binds(_) | :wont_start) and @may_be_burred(nut))
+
   trial.stopped_nut() is some(nut) and @without(trial).admits(nut)
+}
+
+// Whether the bolt could be of this thread, with a burr that stops every nut of its own size.
+pub spec fn Evidence.may_be_burred(self, thread: Thread) -> Bool {
+  every reading in @readings { is_bound_nut(reading, thread) or reading.fits(thread, @wear) }
 }
 
 fn Evidence.without(self, doubted: Reading) -> Evidence {

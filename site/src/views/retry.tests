@@ -1,6 +1,16 @@
+import json
 import test_tabs { BrowserTab, css, open_tab }
+import ../rules/bolt { Bolt }
+import ../rules/catalog
+import ../rules/evidence { Evidence }
+import ../rules/length { Measure }
+import ../rules/nut { Outcome }
+import ../rules/reading { Reading }
+import ../rules/samples { by_ruler }
+import ../rules/thread { Thread }
+import ../rules/tray { Tray }
 import ../steps {
-  add_nut, advice, advice_for, advised_readings, keep, listed, measure_thread, open_with,
+  add_nut, advice, advice_for, advised_readings, keep, listed, measure_thread, open_with, options,
   record_length, running, try_nut, verdict, warnings,
 }
 
@@ -85,4 +95,33 @@ test "a burr that stops the same nut twice doesn't take the advice away" {
   try_nut(tab, "#10-32 UNF", binds, turns: "4")
   expect verdict(tab) == ["The size to buy", "M5 × 0.8"]
   expect advice(tab) == [advice_for("#10-32 UNF")] and advised_readings(tab).size == 2
+}
+
+// It's a kept bolt of this thread, measured truly by ruler, on which its own nut has stopped.
+fn open_with_burred(thread: Thread, outcome: Outcome) -> BrowserTab {
+  readings: List<Reading> = [
+    :diameter(:ruler, Measure { length: thread.diameter, unit: :millimeters }),
+    :ridges(:ruler, 15, Measure { length: 15 * thread.pitch.step(), unit: :millimeters }),
+    :trial(thread, outcome),
+  ]
+  var tray = Tray(Bolt { evidence: Evidence { readings }, head: :hex, length: by_ruler("20") })
+  tray.keep("Cover", 1)
+  tab = open_tab("/")
+  tab.store(:local, "workshop", `{"tray":` + json.encode(tray) + "}")
+  for button in ["Ruler", "Start measuring"] { tab.click(button) }
+  tab
+}
+
+test "whichever bolt has the burr, no other size is named or ordered without the advice" {
+  thread = each(catalog.all)
+  tab = open_with_burred(thread, each(Outcome.wont_start, :binds(3)))
+  if options(tab).first() is some(button) { tab.click(button) }
+  retry = advice_for(thread.name)
+  expect advice(tab) == [retry] and advised_readings(tab).size == 1
+
+  is_ordered = listed(tab).has("To order")
+  tab.click("Copy the list")
+  expect is_ordered == (verdict(tab)[0] == "The size to buy")
+  expect listed(tab).has(retry) == is_ordered
+  expect (tab.copied() else "").contains(retry) == is_ordered
 }
