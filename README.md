@@ -31,6 +31,8 @@ Each of these can lead to a wrong answer, or to a tie.
   about its size.
 - **A nut that binds rules out its diameter and pitch at any angle.** So an M6 nut that binds rules
   out 0 BA, though a real one might bind on those 47.5° ridges.
+- **Readings can't tell a burr from a wrong nut.** So the advice to clean the ridges and try a nut
+  again also shows when the nut really is the wrong one.
 - **Nuts under 65% of their diameter in height aren't allowed for.** One can go on where the model
   says it must bind, which loses the true thread. A full #3-48 on 7 BA or 8 BA probably does.
 - **"Snug" errs toward keeping a thread.** In a few pairs, such as M3.5 on a used #6-40, it keeps
@@ -57,8 +59,12 @@ Each of these can lead to a wrong answer, or to a tie.
    ten-millionths of a millimeter, and pitches are ratios of whole numbers.
 3. **A nut that binds is never taken as a match,** after any number of turns, whatever else was
    measured. So a right nut that's stopped by a burr rules out the right size, until that reading
-   is removed, and the page says to clean the ridges and try it again. A nut that won't start counts
-   as one that binds.
+   is removed. A nut that won't start counts as one that binds.
+
+   **You're never told what to buy without the advice to retry a stopped nut whose size fits every
+   other reading.** Whenever there's a result, even a tie or no match, the page says to clean the
+   ridges and try that nut again. It says so under the nut's reading and with the result. If the
+   bolt is under "To order", it's also under its name, on the list and in the copied text.
 4. **You're never told to fit, uncut, a stock length that doesn't match yours.** A stock length
    matches if it differs from your reading by at most the tool's error above, plus 0.5 mm, plus 2%
    of that stock length. The page orders the nearest match, or the shorter of two equally near. If
@@ -143,6 +149,10 @@ The ticket for choosing has a choice outlast "whatever I change", and left these
 - While the key has a question to ask, there's no "Too close to call", and so no buttons. What a
   kept bolt lacks doesn't depend on the bench.
 
+The ticket for the burr left these open:
+- A second stop of the same nut, or of another of its size, isn't an "other reading", since the same
+  burr would cause it. So the advice stays.
+
 ## What's proved
 
 The proofs are about the calculations in site/src/rules, whenever those give an answer. Reading what
@@ -198,6 +208,8 @@ names at most six threads in each.
   running, named as the result, given to a warning, or picked as a nut to go and get.
 - A nut that goes on, snug or loose, never rules out its own size, and that size is considered even
   if it's British or rare and its box is off.
+- The nuts to retry are just those that stopped, and whose size fits every reading but the stops of
+  that size. That the advice is shown for them, wherever rule 3 says, is only tested.
 
 The next two are proved of the page's model of a nut. Its sum for how far a nut goes is only tested,
 and a real nut may do otherwise, as when a UNC nut binds on a Whitworth bolt (see "Limits").
@@ -246,7 +258,7 @@ and a real nut may do otherwise, as when a UNC nut binds on a Whitworth bolt (se
   every listed nut on every listed bolt, at 65 clearances, three heights and each kind of wear.
 - The choice of question: for several benches, and every common bolt, the key ends, and keeps the
   true thread. Of the nuts on a bench, it asks for one that tells the most threads apart.
-- That the usual spellings of each size find that nut first, and when a nut is worth trying again.
+- That the usual spellings of each size find that nut first.
 - That each form records the tool, unit and number that it was given, and that the page agrees with
   a plain list of readings through generated runs of adding, removing, choosing and reloading.
 - That the shopping list agrees with a plain list of bolts, through generated runs of keeping,

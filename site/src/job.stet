@@ -86,6 +86,9 @@ pub live question = if @standing_choice is none {
   none
 }
 
+// There's none while several threads are left and the key may yet tell them apart.
+pub live has_result = @verdict != :several or (@question is none and @is_bench_ready)
+
 // The bolt's size, once that's chosen or known. UNC and Whitworth may still both be in the running.
 pub live sized = @standing_choice
   else @running.first_where(first => @running.all(other => other.is_same_size(first)))

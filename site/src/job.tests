@@ -268,6 +268,10 @@ test "a choice outlasts the nut that brought its size in, and waits out one that
   ])
 }
 
+test "the advice for a nut comes with the result, and outlasts a second stop" {
+  play([:trial(:metric, :binds), :count(true), :trial(:metric, :wont_start), :diameter(false)])
+}
+
 test "Undo doesn't list a reading twice if it was taken again meanwhile" {
   tab = open_with(["Calipers"])
   record_diameter(tab, "7.85")

@@ -78,6 +78,11 @@ pub fn cut_text(order: Order) -> Text? {
 
 pub const choice_lead = "Your choice over"
 
+pub fn retry_text(nut: Thread) -> Text {
+  "If a burr or dirt stopped the {nut.name} nut, "
+    + "clean the ridges, remove that reading and try the nut again."
+}
+
 pub fn kept_text(kept: Kept) -> Text { "{kept.name} ({kept.quantity})" }
 
 pub fn lacks_text(lacks: [Lack]) -> Text {
@@ -96,6 +101,7 @@ pub fn list_text(list: ShoppingList, known: [Thread]) -> Text {
       over = item.order.chosen_over.map(other => other.name)
       if not over.is_empty() { rows.push("    {choice_lead} {series(over, "and")}") }
       if cut_text(item.order) is some(cut) { rows.push("    {cut}") }
+      for nut in item.kept.bolt.evidence.nuts_to_retry() { rows.push("    {retry_text(nut)}") }
       warned = conditions(item.kept.bolt.cautions(known))
       if not warned.is_empty() { rows.push("    {warning_lead}") }
       for (condition, threads) in warned {

@@ -251,21 +251,36 @@ pub fn Evidence.running_without(self, doubted: Reading, threads: [Thread]) -> Li
   // The size of a nut that bound never comes back, even when that very trial is the one in doubt.
   claim every thread in result { not @has_bound(thread) }
 
-  @without(doubted).running(threads).filter(thread => {
-    not @readings.any(reading => reading.stopped_nut() is some(nut) and nut.is_same_size(thread))
-  })
+  @without(doubted)
+    .running(threads)
+    .filter(thread => { not @readings.any(reading => reading.stops_size_of(thread)) })
 }
 
 // Whether this is a nut that stopped although its size fits every other reading, as a burr would
-// do.
+// do. The same burr would stop it again, so that doesn't count against it.
 pub fn Evidence.is_worth_retrying(self, trial: Reading) -> Bool {
   claim result == (trial is :trial(nut, :binds(_) | :wont_start) and @may_be_burred(nut))
 
-  trial.stopped_nut() is some(nut) and @without(trial).admits(nut)
+  nut = trial.stopped_nut() else return false
+  @readings.all(reading => reading.stops_size_of(nut) or reading.fits(nut, @wear))
+}
+
+// Each is given once, in the order that they first stopped.
+pub fn Evidence.nuts_to_retry(self) -> List<Thread> {
+  claim every nut: Thread {
+    has_stopped = any reading in @readings {
+      reading is :trial(tried, :binds(_) | :wont_start) and tried == nut
+    }
+
+    result.has(nut) == (has_stopped and @may_be_burred(nut))
+  }
+
+  trials = @readings.filter(reading => @is_worth_retrying(reading))
+  Set.of(trials.filter_map(trial => trial.stopped_nut())).keys()
 }
 
 // Whether the bolt could be of this thread, with a burr that stops every nut of its own size.
-pub spec fn Evidence.may_be_burred(self, thread: Thread) -> Bool {
+spec fn Evidence.may_be_burred(self, thread: Thread) -> Bool {
   every reading in @readings { is_bound_nut(reading, thread) or reading.fits(thread, @wear) }
 }
 

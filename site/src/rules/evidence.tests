@@ -51,6 +51,18 @@ test "a nut that stopped isn't worth trying again if another reading rules its s
   expect not Evidence { readings: [across(:calipers, "7.9"), stopped] }.is_worth_retrying(stopped)
 }
 
+test "each nut to retry is given once, and a stop of its own size doesn't count against it" {
+  (unc, bsw) = (size("1/4-20 UNC"), size("1/4-20 BSW"))
+  readings: List<Reading> = [
+    :trial(bsw, :binds(2)),
+    across(:calipers, "6.25"),
+    :trial(size("M4 × 0.7"), :wont_start),
+    :trial(unc, :wont_start),
+    :trial(bsw, :binds(3)),
+  ]
+  expect Evidence { readings }.nuts_to_retry() == [bsw, unc]
+}
+
 test "a snug nut doesn't hide a thinner bolt that it would also run onto" {
   evidence = Evidence { readings: [:trial(size("M5 × 0.8"), :snug)] }
   expect names(evidence.running(usual)) == ["#10-32 UNF", "M5 × 0.8"]

@@ -61,6 +61,10 @@ pub fn Reading.stopped_nut(self) -> Thread? {
   if self is :trial(nut, :binds(_) | :wont_start) { nut } else { none }
 }
 
+pub fn Reading.stops_size_of(self, thread: Thread) -> Bool {
+  @stopped_nut() is some(nut) and nut.is_same_size(thread)
+}
+
 // The proofs below use README.md's figures, written out again so that a slip in the code's own
 // can't pass. A millimeter is 10,000,000 units, and an inch is 254,000,000.
 pub spec fn stated_error(tool: Tool, unit: Unit) -> Int {

@@ -66,8 +66,8 @@ view Entry(reading: Reading) {
       if not @blocked.is_empty() {
         <small class="danger">"Without this, {either(@blocked)} would be in the running."</small>
       }
-      if job.running.is_empty() and job.evidence.is_worth_retrying(reading) {
-        <small class="danger">
+      if job.has_result and job.evidence.is_worth_retrying(reading) {
+        <small class="retry danger">
           "If a burr or dirt stopped it, clean the ridges, remove this and try the nut again."
         </small>
       }

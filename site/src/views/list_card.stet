@@ -10,6 +10,7 @@ import ../wording { cut_text, kept_text, lacks_text, list_text, refusal_text }
 import ./bolt_card
 import ./choice { ChoiceMark }
 import ./order_name { OrderName }
+import ./retry { RetryAdvice }
 import ./warnings { Warnings }
 
 pub view ListCard() {
@@ -36,6 +37,7 @@ pub view ListCard() {
                     kept={item.kept}
                     chosen_over={item.order.chosen_over}
                     note={cut_text(item.order)}
+                    to_retry={item.kept.bolt.evidence.nuts_to_retry()}
                   />
                   <Warnings cautions={item.kept.bolt.cautions(catalog.all)}/>
                 </li>
@@ -56,12 +58,13 @@ pub view ListCard() {
   </section>
 }
 
-view Entry(kept: Kept, note: Text?, chosen_over: [Thread] = []) {
+view Entry(kept: Kept, note: Text?, chosen_over: [Thread] = [], to_retry: [Thread] = []) {
   <div class="entry" aria-current={kept.bolt.number == job.bolt.number}>
     <div>
       <p>{kept_text(kept)}</p>
       <ChoiceMark over={chosen_over}/>
       if note is some(text) { <p class="note">{text}</p> }
+      <RetryAdvice nuts={to_retry}/>
     </div>
     <button class="small" aria-label="Reopen {kept.name}" on.click={reopen(kept)}>"Reopen"</button>
     <button class="icon ghost" aria-label="Remove {kept.name}" on.click={remove(kept.bolt.number)}>

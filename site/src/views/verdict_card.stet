@@ -8,10 +8,11 @@ import ../rules/thread { Thread }
 import ../wording { cut_text, either, per_inch, rounded }
 import ./choice { ChoiceButtons, ChoiceMark, TakeBackButton }
 import ./order_name { OrderName }
+import ./retry { RetryAdvice }
 import ./warnings { Warnings }
 
 pub view VerdictCard() {
-  if job.verdict == :several and (job.question is not none or not job.is_bench_ready) { return }
+  if not job.has_result { return }
 
   <section
     id="verdict"
@@ -26,6 +27,7 @@ pub view VerdictCard() {
       :several => <Tie/>
       :nothing_fits => <NothingFits/>
     }
+    <RetryAdvice nuts={job.evidence.nuts_to_retry()}/>
     <Warnings cautions={job.bolt.cautions(catalog.all)}/>
   </section>
 }

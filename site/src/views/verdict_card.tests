@@ -1,7 +1,7 @@
 import test_tabs { BrowserTab, css }
 import ../steps {
-  add_nut, open_form, open_with, rare_box, record_diameter, record_ridges, record_trial, running,
-  verdict, warnings,
+  add_nut, advice, advice_for, open_form, open_with, rare_box, record_diameter, record_ridges,
+  record_trial, running, verdict, warnings,
 }
 
 with test_tabs
@@ -228,7 +228,8 @@ test "a size whose nut bound stays out until that very reading is removed" {
 
   for button in ["Rusty or worn", "It could be British (BSW, BSF or BA)", "Change tools"] {
     tab.click(button)
-    expect verdict(tab)[0] == "No match" and not tab.has_text(css("#verdict"), "M7")
+    expect verdict(tab)[0] == "No match" and advice(tab) == [advice_for("M7 × 1")]
+    expect not tab.has_text(css("#verdict > :not(.retry)"), "M7")
   }
 
   // Putting the nut away doesn't undo its trial, and nor does a reload.

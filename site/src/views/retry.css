@@ -1,0 +1,1 @@
+.retry { font-weight: 600 }
