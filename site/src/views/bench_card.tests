@@ -1,4 +1,5 @@
 import test_tabs { BrowserTab, css, open_tab, role }
+import ../rules/catalog
 import ../steps { add_nut }
 
 with test_tabs
@@ -50,4 +51,49 @@ test "a half-typed size can be picked by a click" {
   enter(tab, "M14x1")
   tab.click(role(:option, "M14 × 1.25"))
   expect nuts(tab) == ["M14 × 1.25"]
+}
+
+// Each listed diameter with each pitch of its own system, whether or not the two make a listed
+// size.
+fn pairs(sign: Str) -> List<Text> {
+  var diameters = Set<Text>(), pitches = Set<Text>()
+  for thread in catalog.all {
+    (diameter, some(rest)) = thread.name.cut_text(sign) else continue
+    diameters.add(diameter)
+    pitches.add(rest.cut(' ').0)
+  }
+
+  diameters.keys().flat_map(diameter => pitches.map(pitch => "{diameter}{sign}{pitch}"))
+}
+
+const sizes: List<Text> = pairs(" × ") + pairs("-")
+
+// Whether the name begins with this, and its number ends there. Its "M" or "#" may be left off.
+fn begins(name: Str, typed: Str) -> Bool {
+  rest = name.strip_prefix(typed) else name.trim_start_chars(ascii_set("M#")).strip_prefix(typed)
+  typed != "" and rest is some(it) and (it == "" or it[0] is ' ' | '-')
+}
+
+fn with_signs(text: Str) -> Text {
+  var signed = text.replace("1 1/8", "1⅛")
+  for (plain, sign) in [("1/8", "⅛"), ("1/4", "¼"), ("3/8", "⅜"), ("1/2", "½"), ("7/8", "⅞")] {
+    signed = signed.replace(plain, sign)
+  }
+
+  signed
+}
+
+test "Enter adds a nut just when what's typed begins its name, and then never a second" (
+  position: u16,
+  left_off: u8,
+  has_signs: Bool,
+) {
+  size = sizes[Int(position) * 101 % sizes.size]
+  typed = size.first_bytes(size.size - left_off % size.size).trim_end_chars(ascii_set(" -./"))
+  meant = catalog.all.map(nut => nut.name).filter(name => begins(name, typed))
+  tab = open_tab("/")
+  for _ in 0..2 {
+    enter(tab, if has_signs { with_signs(typed) } else { typed })
+    expect nuts(tab).size == min(meant.size, 1) and nuts(tab).all(name => meant.has(name))
+  }
 }
