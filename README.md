@@ -94,6 +94,11 @@ Each of these can lead to a wrong answer, or to a tie.
    "more readings or a choice".
 7. **Wherever your choice is ordered over another thread, it's marked as your choice.** The result,
    the list and its copied text name all the others that are in the running.
+8. **No nut goes on your bench unless you named it or picked it.** Enter straight after typing adds a
+   nut only if every number that you typed is complete in its name, so 1 is not 1.5. If that nut is
+   already on the bench, it adds no other. Half-typed sizes are still suggested, to pick by a click
+   or the arrow keys. ⅛, ¼, ⅜, ½, ⅝, ¾ and ⅞ are read as fractions, and any other fraction sign
+   finds no nut.
 
 The brief left these open:
 - A size is "the size to buy" only with a diameter and a pitch, or a snug nut. Before that it's
@@ -152,6 +157,9 @@ The ticket for choosing has a choice outlast "whatever I change", and left these
 The ticket for the burr left these open:
 - A second stop of the same nut, or of another of its size, isn't an "other reading", since the same
   burr would cause it. So the advice stays.
+- Naming a nut starts with its diameter, with or without the M or #. So Enter adds nothing for "UNC"
+  or "M1.5", or for "1/8 UNC", which isn't 1 1/8. A fraction slash, or a numeral other than 0 to 9,
+  counts as another fraction sign.
 
 ## What's proved
 
@@ -258,7 +266,8 @@ and a real nut may do otherwise, as when a UNC nut binds on a Whitworth bolt (se
   every listed nut on every listed bolt, at 65 clearances, three heights and each kind of wear.
 - The choice of question: for several benches, and every common bolt, the key ends, and keeps the
   true thread. Of the nuts on a bench, it asks for one that tells the most threads apart.
-- That the usual spellings of each size find that nut first.
+- That the usual spellings of each size name that nut, and that Enter adds no other, for any listed
+  diameter with any pitch, cut short anywhere.
 - That each form records the tool, unit and number that it was given, and that the page agrees with
   a plain list of readings through generated runs of adding, removing, choosing and reloading.
 - That the shopping list agrees with a plain list of bolts, through generated runs of keeping,

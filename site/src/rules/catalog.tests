@@ -213,15 +213,28 @@ fn spellings(thread: Thread) -> List<Text> {
   }
 }
 
-test "however a size is written, a search puts it first, which is the one that Enter picks" {
+test "however a size is written, a search puts it first, and it's the one that Enter adds" {
   var missed = List<Text>()
   for thread in all {
     for typed in spellings(thread).flat_map(it => [it, it.lower_ascii()]) {
-      if search(typed).first() != thread { missed.push(typed) }
+      if search(typed).first() != thread or named_by(typed) != thread { missed.push(typed) }
     }
   }
 
   expect missed == []
+}
+
+test "a metric size is named without its M too, and a pitch or a series alone names nothing" {
+  for thread in all {
+    if thread.name.strip_prefix("M") is some(bare) { expect named_by(bare) == thread }
+  }
+
+  expect named_by(each("", "M", "UNC", "1.25", "M1.25", "32 UNF", "1/8-7")) is none
+}
+
+test "any other fraction sign or numeral finds no nut" {
+  sign = each("⅓⅔⅕⅖⅗⅘⅙⅚⅐⅑⅒⅟↉\u{2044}\u{2215}⁵₈８Ⅷ".chars.list())
+  expect search(each("{sign}", "{sign}-20", "1{sign}8", "M8{sign}")) == []
 }
 
 test "a size is on offer after every keystroke of its name" {
@@ -234,4 +247,4 @@ test "a size is on offer after every keystroke of its name" {
   }
 }
 
-test "no text makes a search panic" (typed: Text) { _ = search(typed) }
+test "no text makes a search panic" (typed: Text) { _ = named_by(typed) }

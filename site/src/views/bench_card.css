@@ -22,3 +22,4 @@
 .tile :global(svg) { width: 5.5rem }
 
 .drawer { display: grid; gap: 0.35rem }
+.unpicked :global([role="option"]:not(:hover)) { background: none }

@@ -1,4 +1,5 @@
 // The first step, which asks what there is to measure with.
+import browser
 import icons { Icon }
 import widgets/combobox
 import ../job
@@ -91,8 +92,27 @@ view Tile(title: Str, is_chosen: Bool, on.choose: Bool, children: view()) {
 
 view NutDrawer() {
   var typed = ""
+  var has_used_arrows = false
+  live is_named = catalog.named_by(@typed) is some(nut) and not job.bench.nuts.has(nut)
+  live may_enter = @is_named or @has_used_arrows
 
-  <div class="drawer">
+  // MultiSelect always has its first suggestion ready for Enter, and hears a key before a handler
+  // of ours would. So this listens earlier, and unless that nut was named, it takes an arrow to
+  // reach it.
+  fn hold_back_first_suggestion(field: HTMLElement) {
+    field.on_keydown(event => {
+      is_open = field.get_attribute("aria-expanded") == "true"
+      if not @may_enter and (event.key == "Enter" or (event.key == "ArrowDown" and is_open)) {
+        event.stop_propagation()
+        event.prevent_default()
+      }
+
+      if event.key is "ArrowDown" | "ArrowUp" { @has_used_arrows = true }
+      if event.key == "Escape" { @has_used_arrows = false }
+    }, capture: true)
+  }
+
+  <div class="drawer" class.unpicked={not @may_enter}>
     <label for="nuts">"Nuts whose size you know"</label>
     <combobox.MultiSelect
       id="nuts"
@@ -100,7 +120,9 @@ view NutDrawer() {
       no_options="No such size is listed."
       chosen={job.bench.nuts.map(option_for)}
       options={catalog.search(@typed).map(option_for)}
-      on.search={@typed = value}
+      on.mount={hold_back_first_suggestion(element)}
+      on.blur={@has_used_arrows = false}
+      on.search={(@typed, @has_used_arrows) = (value, false)}
       on.change={job.set_nuts(value.filter_map(option => catalog.named(option.value)))}
     />
     <small class="muted">"Use plain, full-height nuts. A locknut binds on any bolt."</small>

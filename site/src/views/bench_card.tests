@@ -53,6 +53,35 @@ test "a half-typed size can be picked by a click" {
   expect nuts(tab) == ["M14 × 1.25"]
 }
 
+test "a suggestion can be picked by the arrow keys, until the list is left or the text changes" {
+  (typed, keys, picked) = each<(Text, Text, List<Text>)>(
+    ("M14x1", "down", ["M14 × 1.5"]),
+    ("M14x1", "down down", ["M14 × 1.25"]),
+    ("M14x1", "up", ["M14 × 1.25"]),
+    ("M14x1", "escape down", ["M14 × 1.5"]),
+    ("M8", "down", ["M8 × 1"]),
+    ("M14x1.2", "down backspace", []),
+    ("M8", "backspace backspace", []),
+  )
+  tab = open_tab("/")
+  tab.type(field, typed)
+  for key in keys.words() { tab.press(key) }
+  tab.press("enter")
+  expect nuts(tab) == picked
+}
+
+test "Enter adds nothing when the list has only been opened, even after an earlier arrow" {
+  tab = open_tab("/")
+  tab.type(field, "M14x1")
+  tab.press("down")
+  key = each("enter", "escape", "tab")
+  tab.press(key)
+  tab.click(field)
+  expect tab.count(role(:option)) > 0
+  tab.press("enter")
+  expect nuts(tab) == if key == "enter" { ["M14 × 1.5"] } else { [] }
+}
+
 // Each listed diameter with each pitch of its own system, whether or not the two make a listed
 // size.
 fn pairs(sign: Str) -> List<Text> {
@@ -68,6 +97,14 @@ fn pairs(sign: Str) -> List<Text> {
 
 const sizes: List<Text> = pairs(" × ") + pairs("-")
 
+fn cut_short(size: Str, left_off: Int) -> Text {
+  size.first_bytes(size.size - left_off).trim_end_chars(ascii_set(" -./"))
+}
+
+fn meant_by(typed: Str) -> List<Text> {
+  catalog.all.map(nut => nut.name).filter(name => begins(name, typed))
+}
+
 // Whether the name begins with this, and its number ends there. Its "M" or "#" may be left off.
 fn begins(name: Str, typed: Str) -> Bool {
   rest = name.strip_prefix(typed) else name.trim_start_chars(ascii_set("M#")).strip_prefix(typed)
@@ -76,9 +113,11 @@ fn begins(name: Str, typed: Str) -> Bool {
 
 fn with_signs(text: Str) -> Text {
   var signed = text.replace("1 1/8", "1⅛")
-  for (plain, sign) in [("1/8", "⅛"), ("1/4", "¼"), ("3/8", "⅜"), ("1/2", "½"), ("7/8", "⅞")] {
-    signed = signed.replace(plain, sign)
-  }
+  signs = [
+    ("1/8", "⅛"), ("1/4", "¼"), ("3/8", "⅜"), ("1/2", "½"), ("5/8", "⅝"), ("3/4", "¾"),
+    ("7/8", "⅞"),
+  ]
+  for (plain, sign) in signs { signed = signed.replace(plain, sign) }
 
   signed
 }
@@ -89,11 +128,23 @@ test "Enter adds a nut just when what's typed begins its name, and then never a 
   has_signs: Bool,
 ) {
   size = sizes[Int(position) * 101 % sizes.size]
-  typed = size.first_bytes(size.size - left_off % size.size).trim_end_chars(ascii_set(" -./"))
-  meant = catalog.all.map(nut => nut.name).filter(name => begins(name, typed))
+  typed = cut_short(size, left_off % size.size)
+  meant = meant_by(typed)
   tab = open_tab("/")
   for _ in 0..2 {
     enter(tab, if has_signs { with_signs(typed) } else { typed })
     expect nuts(tab).size == min(meant.size, 1) and nuts(tab).all(name => meant.has(name))
+  }
+}
+
+test "every size, cut short anywhere, names a nut just when it begins that nut's name" {
+  var beginnings = Set<Text>()
+  for size in sizes {
+    for left_off in 0..size.size { beginnings.add(cut_short(size, left_off)) }
+  }
+
+  for typed in beginnings {
+    (named, meant) = (catalog.named_by(with_signs(typed)), meant_by(typed))
+    expect if named is some(nut) { meant.has(nut.name) } else { meant.is_empty() }
   }
 }
