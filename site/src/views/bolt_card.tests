@@ -1,5 +1,8 @@
-import test_tabs { css, open_tab }
-import ../steps { open_with, record_diameter, record_ridges, record_trial, running }
+import test_tabs { BrowserTab, css, open_tab, wait }
+import ../steps {
+  measure_thread, open_form, open_with, record_diameter, record_ridges, record_trial, running,
+  try_nut, verdict,
+}
 
 with test_tabs
 
@@ -70,4 +73,51 @@ test "a nut that bound is to be tried again, and its size isn't offered" {
   record_trial(tab, "Starts, then binds", turns: "3")
   expect tab.texts(css("#readings li:last-child .danger"))
     == ["If a burr or dirt stopped it, clean the ridges, remove this and try the nut again."]
+}
+
+fn readings(tab: BrowserTab) -> List<Text> { tab.texts(css("#readings strong")) }
+
+const bound = "#10-32 UNF nut binds after 3 turns"
+
+fn open_with_a_spare_diameter() -> BrowserTab {
+  tab = open_with(["Ruler", "Calipers"], nuts: ["#10-32 UNF"])
+  measure_thread(tab, "4.75", "15", "12")
+  open_form(tab, "Diameter")
+  record_diameter(tab, "4.76")
+  try_nut(tab, "#10-32 UNF", "Starts, then binds", turns: "3")
+  tab
+}
+
+// The second tap lands on the same spot of the screen, whatever has moved there.
+fn double_tap(tab: BrowserTab, target: Str) {
+  tab.hover(target)
+  spot = tab.bounding_box(target)
+  for _ in 0..2 {
+    page = tab.bounding_box(css("html"))
+    (x, y) = (spot.x + spot.width / 2.0 - page.x, spot.y + spot.height / 2.0 - page.y)
+    tab.finger_down(css("html"), x, y)
+    tab.finger_up()
+  }
+}
+
+test "a double click or a double tap removes one reading, which one Undo brings back" {
+  tab = open_with_a_spare_diameter()
+  is_phone = each(false, true)
+  tab.resize(if is_phone { 390 } else { 1280 }, 800)
+  button = "Remove 4.76 mm across"
+  if is_phone { double_tap(tab, button) } else { tab.double_click(button) }
+  expect readings(tab) == ["4.75 mm across", "15 ridges in 12 mm", bound]
+  expect verdict(tab) == ["The size to buy", "M5 × 0.8"]
+  wait(1s)
+  tab.click("Undo")
+  expect readings(tab) == ["4.75 mm across", "15 ridges in 12 mm", bound, "4.76 mm across"]
+}
+
+test "two separate clicks remove two readings" {
+  tab = open_with_a_spare_diameter()
+  tab.resize(each(1280, 390), 800)
+  expect not tab.overflows_horizontally(css("html"))
+  tab.click("Remove 4.76 mm across")
+  tab.click("Remove {bound}")
+  expect readings(tab) == ["4.75 mm across", "15 ridges in 12 mm"]
 }
