@@ -1,6 +1,7 @@
 import test_tabs { BrowserTab, css, open_tab, role, wait }
 import ./steps {
-  add_nut, keep, listed, open_with, rare_box, record_diameter, record_ridges, record_trial, running,
+  add_nut, double_tap, keep, listed, open_form, open_with, rare_box, record_diameter, record_ridges,
+  record_trial, running,
 }
 
 with test_tabs
@@ -287,4 +288,45 @@ test "each answer about a nut is recorded as it was given" {
   tab = open_with([], nuts: ["M6 × 1"])
   record_trial(tab, feel, turns: turns)
   expect tab.texts(css("#readings strong")) == [recorded]
+}
+
+// It has three nuts, three kept bolts and three readings, each with its own button to remove it.
+fn open_with_rows() -> BrowserTab {
+  tab = open_with(["Ruler"], nuts: ["M4 × 0.7", "M5 × 0.8", "M6 × 1"])
+  for name in ["Cover", "Guard", "Lid"] {
+    record_diameter(tab, "8")
+    keep(tab, name, "1")
+    tab.click("New bolt")
+  }
+
+  for diameter in ["7.9", "8", "8.1"] {
+    open_form(tab, "Diameter")
+    record_diameter(tab, diameter)
+  }
+
+  tab.click("Change tools")
+  tab
+}
+
+test "a double click or tap on any row's × removes just that row" {
+  set_time_limit(120s)
+  (width, is_tap) = each((1280, false), (850, false), (390, true), (320, true))
+  tab = open_with_rows()
+  tab.resize(width, 800)
+  (saved, rows) =
+    (tab.stored(:local, "workshop"), css(".chip, #readings strong, .kept p:first-child"))
+  before = tab.texts(rows)
+  expect before.size == 9
+  for row in before {
+    button = match (row.strip_suffix(" ×"), row.strip_suffix(" (1)")) {
+      (some(nut), _) => "Remove: {nut}"
+      (_, some(name)) => "Remove {name}"
+      else => "Remove {row}"
+    }
+
+    if is_tap { double_tap(tab, button) } else { tab.double_click(button) }
+    expect tab.texts(rows) == before.filter(other => other != row)
+    tab.store(:local, "workshop", saved)
+    tab.reload()
+  }
 }

@@ -112,3 +112,15 @@ pub fn advice(tab: BrowserTab) -> List<Text> { tab.texts(css("#verdict .retry"))
 pub fn advised_readings(tab: BrowserTab) -> List<Text> {
   tab.texts(css("#readings li:has(.retry) strong"))
 }
+
+// The second tap lands on the same spot of the screen, whatever has moved there.
+pub fn double_tap(tab: BrowserTab, target: Str) {
+  tab.hover(target)
+  spot = tab.bounding_box(target)
+  for _ in 0..2 {
+    page = tab.bounding_box(css("html"))
+    (x, y) = (spot.x + spot.width / 2.0 - page.x, spot.y + spot.height / 2.0 - page.y)
+    tab.finger_down(css("html"), x, y)
+    tab.finger_up()
+  }
+}

@@ -1,7 +1,7 @@
 import test_tabs { BrowserTab, css, open_tab, wait }
 import ../steps {
-  measure_thread, open_form, open_with, record_diameter, record_ridges, record_trial, running,
-  try_nut, verdict,
+  double_tap, measure_thread, open_form, open_with, record_diameter, record_ridges, record_trial,
+  running, try_nut, verdict,
 }
 
 with test_tabs
@@ -86,18 +86,6 @@ fn open_with_a_spare_diameter() -> BrowserTab {
   record_diameter(tab, "4.76")
   try_nut(tab, "#10-32 UNF", "Starts, then binds", turns: "3")
   tab
-}
-
-// The second tap lands on the same spot of the screen, whatever has moved there.
-fn double_tap(tab: BrowserTab, target: Str) {
-  tab.hover(target)
-  spot = tab.bounding_box(target)
-  for _ in 0..2 {
-    page = tab.bounding_box(css("html"))
-    (x, y) = (spot.x + spot.width / 2.0 - page.x, spot.y + spot.height / 2.0 - page.y)
-    tab.finger_down(css("html"), x, y)
-    tab.finger_up()
-  }
 }
 
 test "a double click or a double tap removes one reading, which one Undo brings back" {
