@@ -99,6 +99,7 @@ Each of these can lead to a wrong answer, or to a tie.
    already on the bench, it adds no other. Half-typed sizes are still suggested, to pick by a click
    or the arrow keys. ⅛, ¼, ⅜, ½, ⅝, ¾ and ⅞ are read as fractions, and any other fraction sign
    finds no nut.
+9. **A double click or double tap never removes more than one reading,** the one that it began on.
 
 The brief left these open:
 - A size is "the size to buy" only with a diameter and a pitch, or a snug nut. Before that it's

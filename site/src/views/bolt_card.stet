@@ -21,7 +21,8 @@ pub view BoltCard() {
       <p class="muted">"Your readings will be listed here."</p>
     } else {
       <ul id="readings" class="list">
-        for position, reading in job.evidence.readings key position {
+        // With its own key, the next row's button is another control, which a double press skips.
+        for reading in job.evidence.readings key reading {
           <Entry reading={reading}/>
         }
       </ul>
