@@ -3,7 +3,7 @@ import test_tabs { BrowserTab, css, open_tab, wait }
 import ../rules/bolt { Bolt }
 import ../rules/samples { an_m8 }
 import ../rules/tray { Tray }
-import ../steps { keep, keep_m8, listed, measure_m8, open_with, record_diameter }
+import ../steps { keep, keep_m8, listed, measure_m8, open_with, record_diameter, record_length }
 
 with test_tabs
 
@@ -49,6 +49,38 @@ test "a kept bolt's name and quantity can be changed, even with no reading left"
   expect tab.is_visible("Your bolt: Lid")
   tab.click("New bolt")
   expect listed(tab) == ["Not ready", "Lid (5)", "Needs more readings, a head and a length."]
+}
+
+fn open_with_guard_in_hand() -> BrowserTab {
+  tab = open_with(["Ruler", "Calipers"])
+  measure_m8(tab)
+  tab.click("Hex")
+  record_length(tab, "25")
+  keep(tab, "Guard", "2")
+  tab
+}
+
+const quantity_rule = "The quantity must be a whole number from 1 to 99."
+
+test "putting a kept bolt down saves what's typed for it, or else leaves it in hand" {
+  tab = open_with_guard_in_hand()
+  tab.type("Quantity", "8")
+  expect names(tab) == ["Guard (2)"]
+  tab.click("Start the next bolt")
+  order: List<Text> = ["To order", "8 of M8 × 1.25 × 25 mm, hex head"]
+  expect listed(tab) == order + ["Guard (8)"] and tab.texts(css("#bolt h2")) == ["Your bolt"]
+
+  tab.click("Reopen Guard")
+  tab.type("Name", "Shield")
+  tab.click("New bolt")
+  expect listed(tab) == order + ["Shield (8)"]
+
+  tab.click("Reopen Shield")
+  tab.type("Quantity", "100")
+  tab.click("Start the next bolt")
+  expect listed(tab) == order + ["Shield (8)"] and tab.is_visible("Your bolt: Shield")
+  expect tab.is_visible("“Shield” is still in hand. {quantity_rule}")
+  expect tab.value("Quantity") == "100" and tab.is_focused("Quantity")
 }
 
 fn open_with_49_bolts() -> BrowserTab {
