@@ -1,6 +1,6 @@
 // The page against a plain list of bolts, written from the ticket's words. The proofs stop at the
 // rules, and this checks that the page hands them every change, and shows what they answer.
-import test_tabs { BrowserTab, open_tab }
+import test_tabs { BrowserTab, css, open_tab }
 import ./steps {
   british_box, keep, listed, measure_m8, measure_thread, open_form, open_with, record_diameter,
   record_length, take_back_button,
@@ -26,9 +26,19 @@ table Pick | thread: Str  | other: Str {
   bsw      | "1/4-20 BSW" | "1/4-20 UNC"
 }
 
+// What can be typed for the bolt in hand, and left unsaved. A name is its first one, with an
+// ending.
+table Draft     | ending: Str    | quantity: Int | is_valid: Bool {
+  more          | ""             | 8             | true
+  renamed       | "b"            | 2             | true
+  too_many      | "c"            | 100           | false
+  name_too_long | "d".repeat(40) | 5             | false
+}
+
 type Step =
   | new_bolt(Shape, Reach, is_tied: Bool)
   | keep(is_many: Bool)
+  | draft(Draft)
   | head(Shape)
   | length(Reach)
   // This takes a diameter that no thread fits, or removes it.
@@ -75,16 +85,32 @@ data Model {
   in_order_of_keeping: List<Int> = [],
   // The bolt that Undo would bring back, as it was when it was removed.
   removed: (Int, PlainBolt)? = none,
+  // It's none unless the bolt in hand is kept.
+  draft: Draft? = none,
 }
 
 fn Model.kept(self) -> List<Int> {
   @in_order_of_keeping.filter(at => @bolts[at].quantity is not none)
 }
 
-fn Model.put_down(self, tab: BrowserTab) {
+fn Model.typed_name(self, draft: Draft) -> Text { "Bolt {@in_hand}{draft.ending}" }
+
+// Returns false if the bolt stays in hand.
+fn Model.put_down(edit self, tab: BrowserTab) -> Bool {
   would_lose = @bolts[@in_hand].quantity is none
   expect tab.is_visible("Clear the readings") == would_lose
   if would_lose { tab.click("Clear the readings") }
+
+  draft = copy (@draft else return true)
+  if not draft.is_valid {
+    expect tab.has_text(css(".toast"), "“{@bolts[@in_hand].name}” is still in hand.")
+    return false
+  }
+
+  @bolts[@in_hand].name = @typed_name(draft)
+  @bolts[@in_hand].quantity = draft.quantity
+  @draft = none
+  true
 }
 
 fn Model.measure(edit self, tab: BrowserTab, head: Shape, length: Reach, is_tied: Bool) {
@@ -100,20 +126,25 @@ fn Model.follow(edit self, tab: BrowserTab, step: Step) {
   match step {
     :new_bolt(head, length, is_tied) => {
       tab.click("New bolt")
-      @put_down(tab)
-      @measure(tab, head, length, is_tied)
+      if @put_down(tab) { @measure(tab, head, length, is_tied) }
     }
     :keep(is_many) => {
       quantity = if is_many { 99 } else { 2 }
       if bolt.quantity is none {
         keep(tab, bolt.name, "{quantity}")
       } else {
+        if @draft.take() is not none { tab.type("Name", bolt.name) }
         tab.type("Quantity", "{quantity}")
         tab.click("Save name and quantity")
       }
 
       @bolts[@in_hand].quantity = quantity
       if not @in_order_of_keeping.has(@in_hand) { @in_order_of_keeping.push(@in_hand) }
+    }
+    :draft(draft) => {
+      tab.type("Name", @typed_name(draft))
+      tab.type("Quantity", "{draft.quantity}")
+      if bolt.quantity is not none { @draft = draft }
     }
     :head(head) => {
       tab.click(head.label)
@@ -132,7 +163,7 @@ fn Model.follow(edit self, tab: BrowserTab, step: Step) {
         // A reload drops this reading's Undo, which would look just like a bolt's.
         tab.click("Remove 80 mm across")
         tab.reload()
-        @removed = none
+        (@removed, @draft) = (none, none)
       } else {
         open_form(tab, "Diameter")
         record_diameter(tab, "80")
@@ -151,14 +182,14 @@ fn Model.follow(edit self, tab: BrowserTab, step: Step) {
     :reopen(position) => if not kept.is_empty() {
       at = kept[position % kept.size]
       tab.click("Reopen {@bolts[at].name}")
-      @put_down(tab)
-      @in_hand = at
+      if at != @in_hand and @put_down(tab) { @in_hand = at }
     }
     :remove(position) => if not kept.is_empty() and @removed is none {
       at = kept[position % kept.size]
       tab.click("Remove {@bolts[at].name}")
       @removed = (at, @bolts[at])
       @bolts[at].quantity = none
+      if at == @in_hand { @draft = none }
     }
     :undo => if @removed.take() is some((at, was)) {
       tab.click("Undo")
@@ -166,7 +197,7 @@ fn Model.follow(edit self, tab: BrowserTab, step: Step) {
         @bolts[at] = if at == @in_hand { PlainBolt { ..bolt, quantity: was.quantity } } else { was }
       }
     }
-    :reload | :other_tab => @removed = none
+    :reload | :other_tab => (@removed, @draft) = (none, none)
   }
 }
 
@@ -224,6 +255,9 @@ fn play(steps: [Step], are_tied: Bool = false) {
     if step == :other_tab { tab = open_tab("/") }
     model.follow(tab, step)
     expect listed(tab) == model.rows()
+    in_hand = model.bolts[model.in_hand]
+    expect tab.texts(css("#bolt h2"))
+      == [if in_hand.quantity is none { "Your bolt" } else { "Your bolt: {in_hand.name}" }]
   }
 }
 
@@ -250,4 +284,13 @@ test "a choice stays with its own bolt, through a conflict and a removal" {
     ],
     are_tied: true,
   )
+}
+
+test "what's typed is saved only for a kept bolt, and only as it's put down" {
+  play([
+    :draft(:more), :reopen(1), :head(:other), :reopen(0), :draft(:too_many), :reopen(0), :reopen(1),
+    :draft(:name_too_long), :new_bolt(:hex, :exact, false), :draft(:renamed),
+    :new_bolt(:hex, :exact, false), :draft(:more), :reopen(1), :draft(:renamed), :remove(1), :undo,
+    :reopen(0), :draft(:more), :reload, :reopen(1),
+  ])
 }
