@@ -87,6 +87,10 @@ Each of these can lead to a wrong answer, or to a tie.
    to order and head share a line, but "other" heads never do. "Not ready" has the rest. Both go in
    the order that the bolts were first kept. "New bolt" and reopening ask first only if readings
    that aren't kept would be lost.
+
+   "Start the next bolt", "New bolt" and reopening another bolt first save the name and quantity
+   that you've typed for the kept bolt in hand. If either isn't valid, that bolt stays in hand,
+   nothing changes, and the page says why. None of them keeps a bolt that isn't kept yet.
 6. **The page never chooses for you, and one bolt's choice never changes another bolt.** When "Too
    close to call" names two or three threads, and your readings would confirm a lone one, each has a
    button. The one that you choose is the size to buy, and the key stops asking. The choice stays
@@ -161,6 +165,8 @@ The ticket for the burr left these open:
 - Naming a nut starts with its diameter, with or without the M or #. So Enter adds nothing for "UNC"
   or "M1.5", or for "1/8 UNC", which isn't 1 1/8. A fraction slash, or a numeral other than 0 to 9,
   counts as another fraction sign.
+- "See an example" puts a kept bolt down too, so it saves or refuses in the same way. Reopening the
+  bolt that's already in hand does neither. What's typed in one tab is only saved from that tab.
 
 ## What's proved
 
@@ -251,6 +257,8 @@ and a real nut may do otherwise, as when a UNC nut binds on a Whitworth bolt (se
   change that's been recorded on it.
 - Choosing for a bolt, or changing, keeping, removing or restoring it, leaves every other kept bolt
   as it was. Starting or reopening one leaves them all.
+- Saving a name and quantity as a bolt is put down changes just those two, on just that bolt, and
+  never keeps one. That the buttons save what was typed, or refuse, is only tested.
 - Undo puts a bolt back as it was when you removed it, or as it is now if it's still in hand. It
   does nothing if the list is full, or the bolt has been kept again.
 - A bolt that isn't kept yet is refused just when it has no reading or the list is full. A refusal
@@ -272,7 +280,7 @@ and a real nut may do otherwise, as when a UNC nut binds on a Whitworth bolt (se
 - That each form records the tool, unit and number that it was given, and that the page agrees with
   a plain list of readings through generated runs of adding, removing, choosing and reloading.
 - That the shopping list agrees with a plain list of bolts, through generated runs of keeping,
-  changing, choosing, reopening, removing, undoing, reloading and changing tabs. The copied text,
+  changing, typing, choosing, reopening, removing, undoing, reloading and changing tabs. The copied text,
   and the message when a stand-in for the clipboard refuses it.
 - That what older versions of the page saved still loads.
 - All that the page shows, draws and saves, including two tabs at once and a phone's screen. The

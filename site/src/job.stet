@@ -157,6 +157,10 @@ pub fn keep(name: Name, quantity: Quantity) {
   if not @is_example { change_in_hand((edit tray) => tray.keep(name, quantity)) }
 }
 
+pub fn relabel(number: Int, name: Name, quantity: Quantity) {
+  @saved.change(shop => shop.tray.relabel(number, name, quantity))
+}
+
 // Returns false if that bolt is no longer kept.
 pub fn reopen(number: Int) -> Bool {
   @saved.change(shop => {

@@ -100,6 +100,18 @@ pub fn Tray.keep(edit self, name: Name, quantity: Quantity) {
   }
 }
 
+// Gives a kept bolt another name and quantity. It never keeps one that isn't kept.
+pub fn Tray.relabel(edit self, number: Int, name: Name, quantity: Quantity) {
+  claim @in_hand == old @in_hand and @kept.size == old @kept.size
+  claim every at, it in old @kept {
+    @kept[at] == if it.bolt.number == number { Kept { name, quantity, bolt: it.bolt } } else { it }
+  }
+
+  at = @position(number) else return
+  @kept[at].name = name
+  @kept[at].quantity = quantity
+}
+
 // Returns what was removed. If that bolt is in hand, it stays there.
 pub fn Tray.remove(edit self, number: Int) -> Kept? {
   claim every it in @kept { it.bolt.number != number }

@@ -6,6 +6,7 @@ import ../job
 import ../rules/catalog
 import ../rules/reading { Tool }
 import ../rules/thread { Thread }
+import ./keep_card
 import ./pictures { GaugeIcon, ToolIcon }
 
 table tool_title(tool: Tool) -> Str {
@@ -78,6 +79,7 @@ fn start_measuring() {
 }
 
 fn show_example() {
+  if not keep_card.save_typed() { return }
   job.show_example()
   Window.focus("verdict")
 }

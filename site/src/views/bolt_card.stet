@@ -6,6 +6,7 @@ import ../job
 import ../rules/reading { Reading }
 import ../rules/thread { Wear }
 import ../wording { allowance_text, either, reading_text }
+import ./keep_card
 
 pub view BoltCard() {
   <section id="bolt" class="card stack" tabindex="-1" aria-label="Your bolt">
@@ -96,8 +97,10 @@ action remove(reading: Reading) {
   }
 }
 
-// Whether the bolt in hand may be put down. It asks only if that would lose readings.
+// Whether the bolt in hand may be put down. It saves what's typed for a kept one, and asks only if
+// readings would be lost.
 pub fn may_put_down(question: Str) -> Bool {
+  if not keep_card.save_typed() { return false }
   if not job.has_unkept_readings { return true }
   await dialog.confirm(
     question,

@@ -5,10 +5,46 @@ import ../rules/tray { read_name, read_quantity }
 import ../wording { refusal_text }
 import ./bolt_card
 
-pub view KeepCard() {
-  live name = job.kept_as?.name else ""
-  live quantity = job.kept_as?.quantity else 1
+live saved_name = job.kept_as?.name else ""
+live saved_quantity = job.kept_as?.quantity else 1
 
+// These are outside the form, since other cards' buttons put the bolt down too.
+var typed_name = ""
+var typed_quantity = ""
+live name = read_name(@typed_name)
+live quantity = read_quantity(@typed_quantity)
+
+task show_what_is_saved {
+  restart on job.bolt.number, @saved_name, @saved_quantity
+
+  (@typed_name, @typed_quantity) = (@saved_name, "{@saved_quantity}")
+}
+
+// Saves what's typed for the bolt in hand, if that's kept. Returns false, and says why, if it isn't
+// valid.
+pub fn save_typed() -> Bool {
+  if job.kept_as is none { return true }
+  (some(given_name), some(given_quantity)) = (@name, @quantity) else {
+    var why = "“{@saved_name}” is still in hand."
+    if @name is none { why.add(" The name must be from 1 to 40 characters.") }
+    if @quantity is none {
+      why.add(" The quantity must be a whole number from 1 to 99.")
+    }
+
+    toasts.show(why, kind: :error)
+    Window.focus(if @name is none { "name" } else { "quantity" })
+    return false
+  }
+
+  // If nothing was typed, saving could only undo another tab's change.
+  if given_name != @saved_name or given_quantity != @saved_quantity {
+    job.relabel(job.bolt.number, given_name, given_quantity)
+  }
+
+  true
+}
+
+pub view KeepCard() {
   <section id="keep" class="card stack" tabindex="-1" aria-labelledby="keep-heading">
     <h2 id="keep-heading">
       if job.kept_as is none { "Keep it for the list" } else { "It’s on the list" }
@@ -18,21 +54,12 @@ pub view KeepCard() {
     } else if job.kept_as is none and job.evidence.readings.is_empty() {
       <p class="muted">"Once its thread has a reading, you can keep this bolt."</p>
     } else {
-      <KeepForm
-        key="{job.bolt.number} {@quantity} {@name}"
-        saved_name={@name}
-        saved_quantity={@quantity}
-      />
+      <KeepForm key="{job.bolt.number} {@saved_quantity} {@saved_name}"/>
     }
   </section>
 }
 
-view KeepForm(saved_name: Str, saved_quantity: Int) {
-  var typed_name = Text(saved_name)
-  var typed_quantity = "{saved_quantity}"
-  live name = read_name(@typed_name)
-  live quantity = read_quantity(@typed_quantity)
-
+view KeepForm() {
   fn keep() {
     (some(given_name), some(given_quantity)) = (@name, @quantity) else return
     job.keep(given_name, given_quantity) catch refusal { toasts.show(refusal_text(refusal)) }

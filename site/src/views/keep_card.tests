@@ -83,6 +83,52 @@ test "putting a kept bolt down saves what's typed for it, or else leaves it in h
   expect tab.value("Quantity") == "100" and tab.is_focused("Quantity")
 }
 
+test "every button that puts a kept bolt down saves both, or neither and says why" {
+  name_rule = "The name must be from 1 to 40 characters."
+  button = each("Start the next bolt", "New bolt", "Reopen Cover", "See an example")
+  tab = open_with(["Ruler", "Calipers"])
+  keep_m8(tab, "Cover", "1", "Hex", "30")
+  record_diameter(tab, "8")
+  keep(tab, "Guard", "2")
+  for step in ["Remove 8 mm across", "Change tools", "Ruler", "Calipers"] { tab.click(step) }
+
+  cases: List<(Text, Text, Text)> = [
+    (" ", "8", name_rule),
+    ("Shield", "0", quantity_rule),
+    ("", "", "{name_rule} {quantity_rule}"),
+  ]
+  saved = tab.stored(:local, "workshop")
+  for (name, quantity, why) in cases {
+    tab.type("Name", name)
+    tab.type("Quantity", quantity)
+    tab.click(button)
+    expect tab.is_visible("“Guard” is still in hand. {why}")
+    expect tab.stored(:local, "workshop") == saved
+  }
+
+  tab.type("Name", " Shield ")
+  tab.type("Quantity", "8")
+  tab.click(button)
+  expect names(tab) == ["Cover (1)", "Shield (8)"] and not tab.is_visible("Your bolt: Shield")
+}
+
+test "putting a bolt down in a tab that's behind doesn't undo another's change or removal" {
+  tab = open_with_guard_in_hand()
+  elsewhere = open_tab("/", browser: "elsewhere")
+  elsewhere.store(:local, "workshop", tab.stored(:local, "workshop"))
+  if each(true, false) {
+    elsewhere.type("Quantity", "5")
+    elsewhere.click("Save name and quantity")
+  } else {
+    elsewhere.click("Remove Guard")
+    tab.type("Quantity", "8")
+  }
+
+  tab.store(:local, "workshop", elsewhere.stored(:local, "workshop"), is_heard: false)
+  tab.click("Start the next bolt")
+  expect names(tab) == names(elsewhere) and names(tab) != ["Guard (2)"]
+}
+
 fn open_with_49_bolts() -> BrowserTab {
   var tray = Tray(Bolt {})
   for _ in 0..49 {

@@ -86,7 +86,8 @@ action copy_list() {
 action reopen(kept: Kept) {
   skip if running
 
-  if not await bolt_card.may_put_down("Reopen “{kept.name}”?") { return }
+  is_another = kept.bolt.number != job.bolt.number
+  if is_another and not await bolt_card.may_put_down("Reopen “{kept.name}”?") { return }
   if job.reopen(kept.bolt.number) {
     Window.focus("bolt")
   } else {
