@@ -109,3 +109,14 @@ test "two separate clicks remove two readings" {
   tab.click("Remove {bound}")
   expect readings(tab) == ["4.75 mm across", "15 ridges in 12 mm"]
 }
+
+test "every line of a reading shows whole, on a phone and on a desk" {
+  tab = open_with(["Ruler", "Calipers"], nuts: ["1/4-20 UNC"])
+  measure_thread(tab, "6.25", "20", "25.4")
+  try_nut(tab, "1/4-20 UNC", "Starts, then binds", turns: "2")
+  expect verdict(tab)[0] == "No match" and tab.count(css("#readings .danger")) == 3
+  for width in [320, 390, 1280] {
+    tab.resize(width, 800)
+    expect not tab.overflows_horizontally(css("html, #readings :is(li, div, strong, small)"))
+  }
+}
