@@ -1,7 +1,7 @@
 import test_tabs { BrowserTab, css, open_tab, role, wait }
 import ./steps {
-  add_nut, double_tap, keep, listed, open_form, open_with, rare_box, record_diameter, record_ridges,
-  record_trial, running,
+  add_nut, double_tap, keep, listed, measure_thread, record_length, try_nut, open_form, open_with,
+  rare_box, record_diameter, record_ridges, record_trial, running,
 }
 
 with test_tabs
@@ -329,4 +329,30 @@ test "a double click or tap on any row's × removes just that row" {
     tab.store(:local, "workshop", saved)
     tab.reload()
   }
+}
+
+fn expect_whole_text(tab: BrowserTab) {
+  lines = css("html, main :is(h2, h3, h4, p, li, dd, label, button, strong, small):not(.sr-only)")
+  for width in [320, 360, 390, 600, 900, 1280] {
+    tab.resize(width, 800)
+    expect not tab.overflows_horizontally(lines)
+  }
+}
+
+test "no line of text on the page is cut off on any screen, with a size to buy, no match or neither" {
+  set_time_limit(120s)
+  tab = open_with(["Ruler", "Calipers"], nuts: ["#10-32 UNF", "5/16-26 Cycle"])
+  measure_thread(tab, "4.75", "15", "12")
+  expect_whole_text(tab)
+
+  try_nut(tab, "#10-32 UNF", "Starts, then binds", turns: "3")
+  tab.click("Hex")
+  record_length(tab, "22")
+  keep(tab, "Cover", "2")
+  expect listed(tab).size == 5
+  expect_whole_text(tab)
+
+  try_nut(tab, "5/16-26 Cycle", "Starts, then binds", turns: "20")
+  expect tab.has_text(css("#readings"), "Without this")
+  expect_whole_text(tab)
 }
