@@ -127,6 +127,7 @@ The brief left these open:
   threads. They're in one box. Each gives a condition and the threads that the bolt could then be,
   naming up to six and counting the rest. The page never says that a thread "would fit", which reads
   as advice to buy it.
+- Every line of a reading shows whole, on screens from 320 to 1280 pixels wide.
 - No label on the chart is cut off, or under 11 pixels on a phone. A tap or a click names the
   nearest dot, and any that lie on top of it. The keyboard can't pick a dot.
 
@@ -284,7 +285,8 @@ and a real nut may do otherwise, as when a UNC nut binds on a Whitworth bolt (se
   and the message when a stand-in for the clipboard refuses it.
 - That what older versions of the page saved still loads.
 - All that the page shows, draws and saves, including two tabs at once and a phone's screen. The
-  chart's labels are measured in Chromium, with one font, on screens from 320 to 1280 pixels wide.
+  chart's labels and the lines of text are measured in Chromium, with one font, on screens from 320
+  to 1280 pixels wide. Double clicks and taps are tried there too.
 
 The limits on a length (a meter), a count (200), turns (20), a name (40) and a quantity (99) are
 types, which are checked at run time as they're typed or loaded.
