@@ -74,6 +74,8 @@ fn gauge_leaves() -> List<Pitch> {
 
 // The thread that was typed, unless its size is unlisted or half typed. A search has it first.
 pub fn named_by(typed: Str) -> Thread? {
+  // A search takes a lone point for the start of 0.5, which mustn't name #0.
+  if not typed.chars.any(char => char.is_digit() or fraction(char) is not none) { return none }
   first = try search(typed).first()
   if has_numbers(first, terms(typed)) { first } else { none }
 }

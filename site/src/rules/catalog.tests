@@ -229,7 +229,7 @@ test "a metric size is named without its M too, and a pitch or a series alone na
     if thread.name.strip_prefix("M") is some(bare) { expect named_by(bare) == thread }
   }
 
-  expect named_by(each("", "M", "UNC", "1.25", "M1.25", "32 UNF", "1/8-7")) is none
+  expect named_by(each("", "M", "UNC", "1.25", "M1.25", "32 UNF", "1/8-7", ".", "#,")) is none
 }
 
 test "any other fraction sign or numeral finds no nut" {
