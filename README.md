@@ -98,11 +98,11 @@ Each of these can lead to a wrong answer, or to a tie.
    "more readings or a choice".
 7. **Wherever your choice is ordered over another thread, it's marked as your choice.** The result,
    the list and its copied text name all the others that are in the running.
-8. **No nut goes on your bench unless you named it or picked it.** Enter straight after typing adds a
-   nut only if every number that you typed is complete in its name, so 1 is not 1.5. If that nut is
-   already on the bench, it adds no other. Half-typed sizes are still suggested, to pick by a click
-   or the arrow keys. ⅛, ¼, ⅜, ½, ⅝, ¾ and ⅞ are read as fractions, and any other fraction sign
-   finds no nut.
+8. **No nut goes on your bench unless you named it or picked it.** Enter straight after typing adds
+   a nut only if every number that you typed is complete in its name, so 1 is not 1.5. If that nut
+   is already on the bench, it adds no other. Half-typed sizes are still suggested, to pick by a
+   click or the arrow keys. ⅛, ¼, ⅜, ½, ⅝, ¾ and ⅞ are read as fractions, and any other fraction
+   sign finds no nut.
 9. **A double click or double tap never removes more than one reading,** the one that it began on.
 
 The brief left these open:
@@ -165,7 +165,8 @@ The ticket for the burr left these open:
   burr would cause it. So the advice stays.
 - Naming a nut starts with its diameter, with or without the M or #. So Enter adds nothing for "UNC"
   or "M1.5", or for "1/8 UNC", which isn't 1 1/8. A fraction slash, or a numeral other than 0 to 9,
-  counts as another fraction sign.
+  counts as another fraction sign. A suggestion that Enter wouldn't add isn't highlighted, though a
+  screen reader is still told that the first one is active.
 - "See an example" puts a kept bolt down too, so it saves or refuses in the same way. Reopening the
   bolt that's already in hand does neither. What's typed in one tab is only saved from that tab.
 
@@ -281,8 +282,8 @@ and a real nut may do otherwise, as when a UNC nut binds on a Whitworth bolt (se
 - That each form records the tool, unit and number that it was given, and that the page agrees with
   a plain list of readings through generated runs of adding, removing, choosing and reloading.
 - That the shopping list agrees with a plain list of bolts, through generated runs of keeping,
-  changing, typing, choosing, reopening, removing, undoing, reloading and changing tabs. The copied text,
-  and the message when a stand-in for the clipboard refuses it.
+  changing, typing, choosing, reopening, removing, undoing, reloading and changing tabs. The copied
+  text, and the message when a stand-in for the clipboard refuses it.
 - That what older versions of the page saved still loads.
 - All that the page shows, draws and saves, including two tabs at once and a phone's screen. The
   chart's labels and the lines of text are measured in Chromium, with one font, on screens from 320

@@ -1,5 +1,7 @@
 # Reviews
 
+The second review's three bugs, and questions 4 and 11, have since been fixed.
+
 ## 2027-01-09, of 3494237 (choosing between tied threads)
 
 **No bug found.**

@@ -253,7 +253,7 @@ pub fn Evidence.running_without(self, doubted: Reading, threads: [Thread]) -> Li
 
   @without(doubted)
     .running(threads)
-    .filter(thread => { not @readings.any(reading => reading.stops_size_of(thread)) })
+    .filter(thread => not @readings.any(reading => reading.stops_size_of(thread)))
 }
 
 // Whether this is a nut that stopped although its size fits every other reading, as a burr would
