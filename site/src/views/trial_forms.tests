@@ -22,7 +22,8 @@ test "only a nut that stops is said to rule out its size" {
   )
   tab = open_with([], nuts: ["M6 × 1"])
   record_trial(tab, feel, turns: turns)
-  expect tab.texts(css("#readings small")) == [meaning]
+  expect tab.texts(css("#readings small:not(.retry)")) == [meaning]
+  expect tab.count(css("#readings .retry")) == if meaning.starts_with("So") { 1 } else { 0 }
 }
 
 test "each leaf of the gauge is recorded as the one that was picked" {
