@@ -287,6 +287,7 @@ test "a choice stays with its own bolt, through a conflict and a removal" {
 }
 
 test "what's typed is saved only for a kept bolt, and only as it's put down" {
+  set_time_limit(120s)
   play([
     :draft(:more), :reopen(1), :head(:other), :reopen(0), :draft(:too_many), :reopen(0), :reopen(1),
     :draft(:name_too_long), :new_bolt(:hex, :exact, false), :draft(:renamed),

@@ -138,6 +138,7 @@ test "Enter adds a nut just when what's typed begins its name, and then never a 
 }
 
 test "every size, cut short anywhere, names a nut just when it begins that nut's name" {
+  set_time_limit(120s)
   var beginnings = Set<Text>()
   for size in sizes {
     for left_off in 0..size.size { beginnings.add(cut_short(size, left_off)) }

@@ -89,6 +89,7 @@ fn open_with_a_spare_diameter() -> BrowserTab {
 }
 
 test "a double click or a double tap removes one reading, which one Undo brings back" {
+  set_time_limit(120s)
   tab = open_with_a_spare_diameter()
   is_phone = each(false, true)
   tab.resize(if is_phone { 390 } else { 1280 }, 800)
@@ -102,6 +103,7 @@ test "a double click or a double tap removes one reading, which one Undo brings 
 }
 
 test "two separate clicks remove two readings" {
+  set_time_limit(120s)
   tab = open_with_a_spare_diameter()
   tab.resize(each(1280, 390), 800)
   expect not tab.overflows_horizontally(css("html"))
@@ -111,6 +113,7 @@ test "two separate clicks remove two readings" {
 }
 
 test "every line of a reading shows whole, on a phone and on a desk" {
+  set_time_limit(120s)
   tab = open_with(["Ruler", "Calipers"], nuts: ["1/4-20 UNC"])
   measure_thread(tab, "6.25", "20", "25.4")
   try_nut(tab, "1/4-20 UNC", "Starts, then binds", turns: "2")

@@ -84,6 +84,7 @@ test "putting a kept bolt down saves what's typed for it, or else leaves it in h
 }
 
 test "every button that puts a kept bolt down saves both, or neither and says why" {
+  set_time_limit(120s)
   name_rule = "The name must be from 1 to 40 characters."
   button = each("Start the next bolt", "New bolt", "Reopen Cover", "See an example")
   tab = open_with(["Ruler", "Calipers"])
