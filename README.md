@@ -41,6 +41,18 @@ Each of these can lead to a wrong answer, or to a tie.
 - **Shops don't stock every length in every size.** The page has one series of lengths for all
   metric threads, and one for all the others.
 
+These can leave you stuck, or lose some of your work.
+
+- **A tie on a short count has no buttons to choose.** A longer count brings them, but the page
+  doesn't say so.
+- **Passing through Countersunk with the arrow keys clears the length,** as on the way from Pan to
+  Other. There's no Undo for that.
+- **Saved work that's damaged opens as an empty page, with no notice.**
+- **A length counts only once it's recorded.** One that's only typed is dropped without a word when
+  you put the bolt down.
+- **"Clear the readings" acts on whichever bolt is in hand when it's pressed,** even if another tab
+  has moved on since the page asked.
+
 ## The rules
 
 1. **A thread stays in the running while it fits every reading, within that tool's error.**
