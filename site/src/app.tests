@@ -1,7 +1,7 @@
 import test_tabs { BrowserTab, css, open_tab, role, wait }
 import ./steps {
-  add_nut, double_tap, keep, listed, measure_thread, record_length, try_nut, open_form, open_with,
-  rare_box, record_diameter, record_ridges, record_trial, running,
+  change_bench, double_tap, keep, listed, measure_thread, open_form, open_with, rare_box, readings,
+  record_diameter, record_length, record_ridges, record_trial, running, try_nut,
 }
 
 with test_tabs
@@ -19,10 +19,7 @@ test "the bench is remembered, and can be changed" {
   tab = open_with(["Calipers", "Ruler"], nuts: ["M8 × 1.25", "5/16-18 UNC"])
   tab.reload()
   expect tab.texts(css("#at-hand")) == ["On your bench: ruler, calipers, 2 nuts"]
-  tab.click("Change tools")
-  tab.click("Calipers")
-  tab.click("Pitch gauge")
-  tab.click("Start measuring")
+  change_bench(tab, tools: ["Calipers", "Pitch gauge"])
   expect tab.texts(css("#at-hand")) == ["On your bench: ruler, pitch gauge, 2 nuts"]
 }
 
@@ -137,11 +134,7 @@ test "the example can be seen from an empty bench, and leaves nothing behind" {
 test "a bench that's set up during the example is kept" {
   tab = open_tab("/")
   tab.click("See an example")
-  tab.click("Change tools")
-  tab.click("Micrometer")
-  add_nut(tab, "M6 × 1")
-  tab.press("escape")
-  tab.click("Start measuring")
+  change_bench(tab, tools: ["Micrometer"], nuts: ["M6 × 1"])
   tab.click("Identify your own bolt")
   expect tab.texts(css("#at-hand")) == ["On your bench: ruler, calipers, micrometer, 2 nuts"]
   expect tab.count(css("#readings li")) == 0 and not tab.is_visible("Identify your own bolt")
@@ -180,7 +173,7 @@ test "readings that were saved before there were rare sizes still load, with tho
   tab = open_tab("/")
   tab.store(:local, "job", saved_before_rare_sizes)
   tab.reload()
-  expect tab.texts(css("#readings strong"))
+  expect readings(tab)
     == ["7.82 mm across", "M8 × 1.25 nut binds after 2 turns", "17 ridges in 24 mm"]
   expect tab.texts(css("#at-hand")) == ["On your bench: ruler, calipers, 1 nut"]
   expect running(tab) == ["5/16-18 UNC", "5/16-18 BSW"] and not tab.is_checked(rare_box)
@@ -200,7 +193,7 @@ test "all that was saved before there were heads and lengths still loads, and ca
   tab.click("Ridges")
   record_ridges(tab, "28", "1")
   tab.reload()
-  expect tab.texts(css("#readings strong")) == ["5 mm across", "28 ridges in 1 in"]
+  expect readings(tab) == ["5 mm across", "28 ridges in 1 in"]
   expect tab.texts(css("#at-hand")) == ["On your bench: ruler, pitch gauge"]
   expect tab.attribute("Rusty or worn", "aria-pressed") == "true" and tab.is_checked(rare_box)
 }
@@ -212,7 +205,7 @@ test "a tab that still runs the page from before the list can't wipe the list" {
   tab.store(:local, "job", saved_before_heads)
   tab.reload()
   expect listed(tab) == ["Not ready", "Cover (2)", "Needs more readings, a head and a length."]
-  expect tab.texts(css("#readings strong")) == ["8 mm across"]
+  expect readings(tab) == ["8 mm across"]
 }
 
 // The page wrote this for a kept quarter-inch bolt, before there were choices.
@@ -287,7 +280,7 @@ test "each answer about a nut is recorded as it was given" {
   )
   tab = open_with([], nuts: ["M6 × 1"])
   record_trial(tab, feel, turns: turns)
-  expect tab.texts(css("#readings strong")) == [recorded]
+  expect readings(tab) == [recorded]
 }
 
 // It has three nuts, three kept bolts and three readings, each with its own button to remove it.

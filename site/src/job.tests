@@ -4,9 +4,9 @@ import test_tabs { BrowserTab, css, open_tab }
 import ./rules/nut { Outcome }
 import ./rules/samples { across, measure, names, size }
 import ./steps {
-  add_nut, advice, advice_for, advised_readings, mark, open_form, open_with, options,
-  take_back_button, verdict, rare_box, record_diameter, record_ridges, record_trial, running,
-  warnings,
+  advice, advice_for, advised_readings, british_box, change_bench, mark, open_form, open_with,
+  options, rare_box, readings, record_diameter, record_ridges, running, take_back_button, try_nut,
+  verdict, warnings,
 }
 import ./wording { reading_text }
 
@@ -67,9 +67,7 @@ fn Model.follow(edit self, tab: BrowserTab, step: Step) {
       @add(:ridges(:calipers, count, measure("19.9")))
     }
     :trial(nut, feel) => {
-      open_form(tab, "Nut")
-      tab.type("Nut to try", nut.size_name)
-      record_trial(tab, feel.label, turns: feel.turns)
+      try_nut(tab, nut.size_name, feel.label, turns: feel.turns)
       @add(:trial(size(nut.size_name), feel.outcome))
     }
     :remove(position) => if not @readings.is_empty() {
@@ -80,7 +78,7 @@ fn Model.follow(edit self, tab: BrowserTab, step: Step) {
       @wear = wear
     }
     :british => {
-      tab.click("It could be British (BSW, BSF or BA)")
+      tab.click(british_box)
       @with_british = not @with_british
     }
     :rare => {
@@ -126,7 +124,7 @@ fn Model.would_confirm(self) -> Bool {
 fn Model.compare(self, tab: BrowserTab) {
   (listed, left) = (@listed(), @left())
   chosen = left.first_where(thread => @choice == thread and @would_confirm())
-  expect tab.texts(css("#readings strong")) == @readings.map(reading_text)
+  expect readings(tab) == @readings.map(reading_text)
   expect tab.attribute(@wear.label, "aria-pressed") == "true"
   expect tab.texts(css("#running h2")) == ["{left.size} of {listed.size} threads in the running"]
   if not @readings.is_empty() and left.size <= 10 { expect running(tab) == names(left) }
@@ -278,24 +276,16 @@ test "Undo doesn't list a reading twice if it was taken again meanwhile" {
   tab.click("Remove 7.85 mm across")
   record_diameter(tab, "7.85")
   tab.click("Undo")
-  expect tab.texts(css("#readings strong")) == ["7.85 mm across"]
+  expect readings(tab) == ["7.85 mm across"]
 }
 
 type Meddling = tool | gauge | nut | reading | removal | reload
 
 fn meddle(tab: BrowserTab, meddling: Meddling) {
   match meddling {
-    :tool | :gauge | :nut => {
-      tab.click("Change tools")
-      if meddling == :nut {
-        add_nut(tab, "M6 × 1")
-        tab.press("escape")
-      } else {
-        tab.click(if meddling == :tool { "Ruler" } else { "Pitch gauge" })
-      }
-
-      tab.click("Start measuring")
-    }
+    :tool => change_bench(tab, tools: ["Ruler"])
+    :gauge => change_bench(tab, tools: ["Pitch gauge"])
+    :nut => change_bench(tab, nuts: ["M6 × 1"])
     :reading => {
       open_form(tab, "Diameter")
       record_diameter(tab, "5.9")

@@ -1,5 +1,6 @@
-// The page against a plain list of bolts, written from the ticket's words. The proofs stop at the
-// rules, and this checks that the page hands them every change, and shows what they answer.
+// The page against a plain list of bolts, which repeats README.md's rules for the list on purpose.
+// The proofs stop at the rules, and this checks that the page hands them every change, and shows
+// what they answer.
 import test_tabs { BrowserTab, css, open_tab }
 import ./steps {
   british_box, keep, listed, measure_m8, measure_thread, open_form, open_with, record_diameter,

@@ -1,20 +1,32 @@
 // What a person does on the page, for the page tests to share.
 import test_tabs { BrowserTab, css, open_tab, role }
 
+pub const british_box = "It could be British (BSW, BSF or BA)"
 pub const rare_box = "It could be a rare size (odd metric, UNS, UNEF or Cycle)"
+pub const take_back_button = "Take back my choice"
 
 pub fn add_nut(tab: BrowserTab, name: Str) {
   tab.type("Nuts whose size you know", name)
   tab.click(role(:option, name))
 }
 
-pub fn open_with(tools: [Str], nuts: [Str] = []) -> BrowserTab {
-  tab = open_tab("/")
+fn start_measuring(tab: BrowserTab, tools: [Str], nuts: [Str]) {
   for tool in tools { tab.click(tool) }
   for nut in nuts { add_nut(tab, nut) }
   tab.press("escape")
   tab.click("Start measuring")
+}
+
+pub fn open_with(tools: [Str], nuts: [Str] = []) -> BrowserTab {
+  tab = open_tab("/")
+  start_measuring(tab, tools, nuts)
   tab
+}
+
+// Adds these to a bench that's ready. A tool that's already there is taken off.
+pub fn change_bench(tab: BrowserTab, tools: [Str] = [], nuts: [Str] = []) {
+  tab.click("Change tools")
+  start_measuring(tab, tools, nuts)
 }
 
 pub fn open_form(tab: BrowserTab, method: Str) {
@@ -33,6 +45,8 @@ pub fn record_ridges(tab: BrowserTab, count: Str, span: Str) {
   tab.click("Record")
 }
 
+pub fn readings(tab: BrowserTab) -> List<Text> { tab.texts(css("#readings strong")) }
+
 pub fn verdict(tab: BrowserTab) -> List<Text> { tab.texts(css("#verdict hgroup > *")) }
 
 pub fn running(tab: BrowserTab) -> List<Text> { tab.texts(css("#running tbody strong")) }
@@ -44,8 +58,6 @@ pub fn record_trial(tab: BrowserTab, feel: Str, turns: Str = "") {
   if turns != "" { tab.type("Whole turns before it binds (1 to 20)", turns) }
   tab.click("Record")
 }
-
-pub const british_box = "It could be British (BSW, BSF or BA)"
 
 // With a ruler and calipers on the bench, the key asks for a diameter by calipers and then a count
 // by ruler.
@@ -61,8 +73,6 @@ pub fn measure_quarter_inch(tab: BrowserTab) {
   tab.click("Hex")
   record_length(tab, "1 in")
 }
-
-pub const take_back_button = "Take back my choice"
 
 pub fn options(tab: BrowserTab) -> List<Text> { tab.texts(css("#options button")) }
 
@@ -123,4 +133,14 @@ pub fn double_tap(tab: BrowserTab, target: Str) {
     tab.finger_down(css("html"), x, y)
     tab.finger_up()
   }
+}
+
+// Leaves this tab behind, as if it had slept while another did the work, and returns that other.
+// It's in a second browser, whose save is copied over unheard.
+pub fn sleep_through(tab: BrowserTab, work: fn(BrowserTab)) -> BrowserTab {
+  elsewhere = open_tab("/", browser: "elsewhere")
+  elsewhere.store(:local, "workshop", tab.stored(:local, "workshop"))
+  work(elsewhere)
+  tab.store(:local, "workshop", elsewhere.stored(:local, "workshop"), is_heard: false)
+  elsewhere
 }

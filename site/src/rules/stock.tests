@@ -60,7 +60,7 @@ fn series(first: Int, runs: [(Int, Int)]) -> List<Int> {
   lengths
 }
 
-test "the stock lengths are the ticket's" {
+test "the stock lengths are those in README.md" {
   expect millimeter_stock.map(it => Int(it))
     == series(3, [(1, 6), (2, 20), (5, 80), (10, 200)]).map(it => it * 10_000_000)
   expect inch_stock.map(it => Int(it)) == series(inch / 8, [

@@ -1,7 +1,7 @@
 import test_tabs { BrowserTab, css, open_tab, wait }
 import ../steps {
-  double_tap, measure_thread, open_form, open_with, record_diameter, record_ridges, record_trial,
-  running, try_nut, verdict,
+  british_box, double_tap, measure_thread, open_form, open_with, readings, record_diameter,
+  record_ridges, record_trial, running, try_nut, verdict,
 }
 
 with test_tabs
@@ -10,7 +10,7 @@ test "a reading can be removed, and put back" {
   tab = open_with(["Ruler"])
   record_diameter(tab, "8")
   record_ridges(tab, "18", "1 in")
-  expect tab.texts(css("#readings strong")) == ["8 mm across", "18 ridges in 1 in"]
+  expect readings(tab) == ["8 mm across", "18 ridges in 1 in"]
   expect tab.texts(css("#readings small")) == ["By ruler, ± 0.5 mm", "By ruler, ± 0.0313 in"]
   tab.click("Remove 8 mm across")
   expect running(tab) == ["5/16-18 UNC", "9/16-18 UNF", "5/8-18 UNF"]
@@ -40,7 +40,7 @@ test "wear and British threads widen the field, without emptying a half-filled f
   tab.click("Rusty or worn")
   expect running(tab) == ["M6 × 1", "M6 × 0.75", "1/4-20 UNC", "1/4-28 UNF"]
   tab.click("Crisp")
-  tab.click("It could be British (BSW, BSF or BA)")
+  tab.click(british_box)
   expect running(tab) == ["M6 × 1", "0 BA", "M6 × 0.75"]
   expect tab.value("Ridges counted") == "20"
 }
@@ -63,7 +63,7 @@ test "two tabs add to the same readings, and none is listed twice" {
   tab.click("Take another reading")
   record_diameter(tab, "8.0")
   expect tab.is_visible("That’s already recorded.")
-  expect tab.texts(css("#readings strong")) == ["8 mm across", "16 ridges in 20 mm"]
+  expect readings(tab) == ["8 mm across", "16 ridges in 20 mm"]
 }
 
 test "a nut that bound is to be tried again, and its size isn't offered" {
@@ -74,8 +74,6 @@ test "a nut that bound is to be tried again, and its size isn't offered" {
   expect tab.texts(css("#readings li:last-child .danger"))
     == ["If a burr or dirt stopped it, clean the ridges, remove this and try the nut again."]
 }
-
-fn readings(tab: BrowserTab) -> List<Text> { tab.texts(css("#readings strong")) }
 
 const bound = "#10-32 UNF nut binds after 3 turns"
 

@@ -1,8 +1,8 @@
-import test_tabs { BrowserTab, css, open_tab }
+import test_tabs { BrowserTab, css }
 import ../steps {
-  add_nut, british_box, mark, measure_quarter_inch, measure_thread, open_form, open_with, options,
-  record_diameter, record_length, record_trial, running, take_back_button, verdict, warnings,
-  whole_bolt,
+  british_box, change_bench, mark, measure_quarter_inch, measure_thread, open_form, open_with,
+  options, record_diameter, record_length, record_trial, running, sleep_through, take_back_button,
+  verdict, warnings, whole_bolt,
 }
 
 with test_tabs
@@ -20,10 +20,6 @@ fn open_with_three() -> BrowserTab {
   tab = open_with(["Ruler"])
   measure_thread(tab, "4.5", "15", "12")
   tab
-}
-
-fn add_calipers(tab: BrowserTab) {
-  for button in ["Change tools", "Calipers", "Start measuring"] { tab.click(button) }
 }
 
 test "either thread of a tie can be chosen, and taking it back brings back the tie" {
@@ -72,7 +68,7 @@ test "one of three can be chosen, and then the key asks nothing, even of a bette
   expect tab.texts(css("#lookalikes tbody strong")) == ["#12-28 UNF", "#10-24 UNC", "M5 × 0.5"]
   expect tab.texts(css("#cutaway text")).any(label => label.starts_with("M5 × 0.8"))
 
-  add_calipers(tab)
+  change_bench(tab, tools: ["Calipers"])
   expect verdict(tab) == ["The size to buy", "M5 × 0.8"]
   expect tab.texts(css("#question :is(h2, p, button)"))
     == ["There’s nothing more to ask.", "Take another reading"]
@@ -120,10 +116,7 @@ fn set_aside(tab: BrowserTab) -> List<Text> { tab.texts(css("#set-aside p")) }
 test "a choice is set aside when its nut binds, and counts again without that reading" {
   tab = open_with_quarter_inch()
   tab.click("Choose 1/4-20 BSW")
-  tab.click("Change tools")
-  add_nut(tab, "1/4-20 BSW")
-  tab.press("escape")
-  tab.click("Start measuring")
+  change_bench(tab, nuts: ["1/4-20 BSW"])
   open_form(tab, "Nut")
   record_trial(tab, "Starts, then binds", turns: "3")
   tab.reload()
@@ -154,7 +147,7 @@ test "a size that the readings settle isn't marked, whichever was chosen" {
   tab = open_with_three()
   chosen = each("M5 × 0.8", "#8-32 UNC")
   tab.click("Choose {chosen}")
-  add_calipers(tab)
+  change_bench(tab, tools: ["Calipers"])
   open_form(tab, "Diameter")
   record_diameter(tab, "4.1")
   expect verdict(tab) == ["The size to buy", "#8-32 UNC"] and mark(tab) == []
@@ -188,19 +181,14 @@ test "a bolt with nothing left but its choice can still be put down" {
 
 test "a tab that missed another's work chooses neither for the next bolt nor over a choice" {
   tab = open_with_quarter_inch()
+  has_chosen = each(true, false)
+  elsewhere = sleep_through(tab, other => {
+    if has_chosen { return other.click("Choose 1/4-20 UNC") }
+    other.click("New bolt")
+    other.click("Clear the readings")
+    measure_quarter_inch(other)
+  })
 
-  // This browser does what the other tab did, and its save is copied over unheard.
-  elsewhere = open_tab("/", browser: "elsewhere")
-  elsewhere.store(:local, "workshop", tab.stored(:local, "workshop"))
-  if each(true, false) {
-    elsewhere.click("Choose 1/4-20 UNC")
-  } else {
-    elsewhere.click("New bolt")
-    elsewhere.click("Clear the readings")
-    measure_quarter_inch(elsewhere)
-  }
-
-  tab.store(:local, "workshop", elsewhere.stored(:local, "workshop"), is_heard: false)
   tab.click("Choose 1/4-20 BSW")
   expect verdict(tab) == verdict(elsewhere) and mark(tab) == mark(elsewhere)
 }

@@ -3,7 +3,9 @@ import test_tabs { BrowserTab, css, open_tab, wait }
 import ../rules/bolt { Bolt }
 import ../rules/samples { an_m8 }
 import ../rules/tray { Tray }
-import ../steps { keep, keep_m8, listed, measure_m8, open_with, record_diameter, record_length }
+import ../steps {
+  keep, keep_m8, listed, measure_m8, open_with, record_diameter, record_length, sleep_through,
+}
 
 with test_tabs
 
@@ -115,17 +117,14 @@ test "every button that puts a kept bolt down saves both, or neither and says wh
 
 test "putting a bolt down in a tab that's behind doesn't undo another's change or removal" {
   tab = open_with_guard_in_hand()
-  elsewhere = open_tab("/", browser: "elsewhere")
-  elsewhere.store(:local, "workshop", tab.stored(:local, "workshop"))
-  if each(true, false) {
-    elsewhere.type("Quantity", "5")
-    elsewhere.click("Save name and quantity")
-  } else {
-    elsewhere.click("Remove Guard")
-    tab.type("Quantity", "8")
-  }
+  is_removed = each(false, true)
+  if is_removed { tab.type("Quantity", "8") }
+  elsewhere = sleep_through(tab, other => {
+    if is_removed { return other.click("Remove Guard") }
+    other.type("Quantity", "5")
+    other.click("Save name and quantity")
+  })
 
-  tab.store(:local, "workshop", elsewhere.stored(:local, "workshop"), is_heard: false)
   tab.click("Start the next bolt")
   expect names(tab) == names(elsewhere) and names(tab) != ["Guard (2)"]
 }
@@ -184,15 +183,12 @@ test "two tabs keep each other's bolts, and the example leaves them alone" {
 test "a tab that missed another's work neither loses its bolt nor changes it" {
   tab = open_with(["Ruler", "Calipers"])
   measure_m8(tab)
-
-  // This browser does what the other tab did, and its save is copied over unheard.
-  elsewhere = open_tab("/", browser: "elsewhere")
-  elsewhere.store(:local, "workshop", tab.stored(:local, "workshop"))
-  keep(elsewhere, "Cover", "2")
-  elsewhere.click("New bolt")
-  measure_m8(elsewhere)
-  keep(elsewhere, "Guard", "1")
-  tab.store(:local, "workshop", elsewhere.stored(:local, "workshop"), is_heard: false)
+  elsewhere = sleep_through(tab, other => {
+    keep(other, "Cover", "2")
+    other.click("New bolt")
+    measure_m8(other)
+    keep(other, "Guard", "1")
+  })
 
   if each(true, false) { keep(tab, "Lid", "5") } else { tab.click("Hex") }
   expect tab.is_visible("Another tab had moved on from that bolt, so nothing was changed.")

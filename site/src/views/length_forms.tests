@@ -1,5 +1,5 @@
 import test_tabs { BrowserTab, css, open_tab }
-import ../steps { open_with, record_diameter, record_ridges }
+import ../steps { change_bench, open_with, record_diameter, record_ridges }
 
 with test_tabs
 
@@ -41,10 +41,7 @@ test "a count is echoed and recorded with the tool and the unit that were chosen
 test "a tool that another tab takes off the bench isn't credited with a reading" {
   tab = open_with(["Ruler", "Calipers"])
   tab.click("By calipers")
-  other = open_tab("/")
-  other.click("Change tools")
-  other.click("Calipers")
-  other.click("Start measuring")
+  change_bench(open_tab("/"), tools: ["Calipers"])
   record_diameter(tab, "8")
   expect recorded(tab) == ["8 mm across", "By ruler, ± 0.5 mm"]
 }

@@ -1,9 +1,9 @@
 import test_tabs { BrowserTab, css, open_tab }
 import ../copying { Copier }
 import ../steps {
-  add_nut, british_box, keep, keep_m8, list_warnings, listed, measure_m8, measure_quarter_inch,
-  measure_thread, open_with, record_diameter, open_form, record_length, record_ridges, record_trial,
-  take_back_button, whole_bolt,
+  british_box, change_bench, keep, keep_m8, list_warnings, listed, measure_m8, measure_quarter_inch,
+  measure_thread, open_form, open_with, readings, record_diameter, record_length, record_ridges,
+  record_trial, take_back_button, whole_bolt,
 }
 
 with test_tabs
@@ -86,10 +86,7 @@ test "a bolt that isn't ready says what it lacks, and the list follows the bolt 
 
 test "a reopened bolt leaves its line when its nut binds, and comes back without that reading" {
   tab = open_with_four_m8s()
-  tab.click("Change tools")
-  add_nut(tab, "M8 × 1.25")
-  tab.press("escape")
-  tab.click("Start measuring")
+  change_bench(tab, nuts: ["M8 × 1.25"])
   tab.click("Reopen Water pump")
   expect (tab.value("Name"), tab.value("Quantity")) == ("Water pump", "4")
   open_form(tab, "Nut")
@@ -132,7 +129,7 @@ test "reopening asks first only if readings that aren't kept would be lost" {
   record_diameter(tab, "9.8")
   tab.click("Reopen Cover")
   tab.click("Cancel")
-  expect tab.texts(css("#readings strong")) == ["9.8 mm across"]
+  expect readings(tab) == ["9.8 mm across"]
   tab.click("Reopen Cover")
   tab.click("Clear the readings")
   expect tab.is_visible("Your bolt: Cover")
@@ -148,7 +145,7 @@ test "a bolt that another tab removes while the page asks isn't reopened, and no
   open_tab("/").click("Remove Cover")
   tab.click("Clear the readings")
   expect tab.is_visible("That bolt is no longer on the list.")
-  expect tab.texts(css("#readings strong")) == ["9.8 mm across"]
+  expect readings(tab) == ["9.8 mm across"]
 }
 
 test "reopening a bolt leaves the example, whose bench goes with it" {
@@ -190,7 +187,7 @@ test "a removed reading isn't put back on another kept bolt" {
   tab.click("Remove 9.8 mm across")
   tab.click("Reopen Cover")
   tab.click("Undo")
-  expect tab.texts(css("#readings strong")) == ["7.85 mm across", "16 ridges in 20 mm"]
+  expect readings(tab) == ["7.85 mm across", "16 ridges in 20 mm"]
 }
 
 fn open_with_axle_and_hinge(axle: Str = "Axle", hinge: Str = "Hinge") -> BrowserTab {
@@ -299,10 +296,7 @@ test "a choice outlasts a reload, a second tab, an Undo, a snug nut and a new le
   tab.click("Undo")
   expect listed(tab) == both
 
-  tab.click("Change tools")
-  add_nut(tab, "1/4-20 UNC")
-  tab.press("escape")
-  tab.click("Start measuring")
+  change_bench(tab, nuts: ["1/4-20 UNC"])
   tab.click("Reopen Sump")
   open_form(tab, "Nut")
   record_trial(tab, "Spins on, snug")

@@ -1,7 +1,7 @@
 import test_tabs { BrowserTab, css, in_row, wait }
 import ../rules/catalog
 import ../rules/thread { Wear }
-import ../steps { open_with, record_diameter, record_ridges, running }
+import ../steps { british_box, open_with, record_diameter, record_ridges, running }
 
 with test_tabs
 
@@ -64,7 +64,7 @@ test "the slider, or another pairing, interrupts a nut that's turning" {
 
 test "a thread that's still in the running is never one to avoid" {
   tab = identify("7.8", "18", "25.4")
-  tab.click("It could be British (BSW, BSF or BA)")
+  tab.click(british_box)
   expect running(tab) == ["5/16-18 UNC", "5/16-18 BSW"]
   expect tab.texts(css("#lookalikes tbody strong"))
     == ["M8 × 1.25", "5/16-22 BSF", "5/16-24 UNF", "M8 × 1", "M8 × 0.75"]
@@ -79,7 +79,7 @@ test "there are no lookalikes to avoid while two sizes are left" {
 test "the longest list of lookalikes is shown whole" {
   tab = identify("12.6", "26", "50.8")
   tab.click("Rusty or worn")
-  tab.click("It could be British (BSW, BSF or BA)")
+  tab.click(british_box)
   expect running(tab) == ["1/2-13 UNC"] and cells(tab).size == 12 * 3
 }
 

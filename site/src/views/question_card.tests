@@ -1,5 +1,5 @@
 import test_tabs { BrowserTab, css, open_tab }
-import ../steps { open_with, record_diameter, record_ridges, running }
+import ../steps { british_box, open_with, record_diameter, record_ridges, running }
 
 with test_tabs
 
@@ -37,7 +37,7 @@ fn do_aside(tab: BrowserTab, aside: Aside) {
   match aside {
     :rusty => tab.click("Rusty or worn")
     :crisp => tab.click("Crisp")
-    :british => tab.click("It could be British (BSW, BSF or BA)")
+    :british => tab.click(british_box)
     :other_nut => tab.type("Nut to try", "#10-32 UNF")
     :other_tab => open_tab("/").click("Rusty or worn")
   }

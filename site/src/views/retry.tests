@@ -10,8 +10,8 @@ import ../rules/samples { by_ruler }
 import ../rules/thread { Thread }
 import ../rules/tray { Tray }
 import ../steps {
-  add_nut, advice, advice_for, advised_readings, keep, listed, measure_thread, open_with, options,
-  record_length, running, try_nut, verdict, warnings,
+  advice, advice_for, advised_readings, change_bench, keep, listed, measure_thread, open_with,
+  options, record_length, running, try_nut, verdict, warnings,
 }
 
 with test_tabs
@@ -79,10 +79,7 @@ test "a tie has the advice too, until another reading rules that nut's size out"
   expect advice(tab) == [advice_for("#8-32 UNC")]
   expect advised_readings(tab) == ["#8-32 UNC nut won’t start"]
 
-  tab.click("Change tools")
-  add_nut(tab, "#10-32 UNF")
-  tab.press("escape")
-  tab.click("Start measuring")
+  change_bench(tab, nuts: ["#10-32 UNF"])
   expect verdict(tab) == [] and advised_readings(tab) == []
   try_nut(tab, "#10-32 UNF", binds, turns: "3")
   expect verdict(tab) == ["The size to buy", "M5 × 0.8"]

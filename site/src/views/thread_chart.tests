@@ -2,7 +2,7 @@ import test_tabs { BoundingBox, BrowserTab, css, wait }
 import ../rules/catalog
 import ../rules/samples { size, usual }
 import ../rules/thread { Thread }
-import ../steps { open_with, rare_box, record_diameter }
+import ../steps { british_box, open_with, rare_box, record_diameter }
 
 with test_tabs
 
@@ -45,7 +45,7 @@ test "a tap on a dot names it" {
 }
 
 fn tick_both_boxes(tab: BrowserTab) {
-  tab.click("It could be British (BSW, BSF or BA)")
+  tab.click(british_box)
   tab.click(rare_box)
   wait(1s)
 }

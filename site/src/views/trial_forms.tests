@@ -1,5 +1,5 @@
 import test_tabs { css, role }
-import ../steps { open_with, record_trial }
+import ../steps { open_with, readings, record_trial }
 
 with test_tabs
 
@@ -31,5 +31,5 @@ test "each leaf of the gauge is recorded as the one that was picked" {
   tab = open_with(["Pitch gauge"])
   tab.type("The leaf that seats", leaf)
   tab.click("Record")
-  expect tab.texts(css("#readings strong")) == ["The {leaf} leaf seats"]
+  expect readings(tab) == ["The {leaf} leaf seats"]
 }

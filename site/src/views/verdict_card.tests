@@ -1,7 +1,7 @@
 import test_tabs { BrowserTab, css }
 import ../steps {
-  add_nut, advice, advice_for, open_form, open_with, rare_box, record_diameter, record_ridges,
-  record_trial, running, verdict, warnings,
+  advice, advice_for, british_box, change_bench, open_form, open_with, rare_box, record_diameter,
+  record_ridges, record_trial, running, try_nut, verdict, warnings,
 }
 
 with test_tabs
@@ -16,7 +16,7 @@ test "the size to buy is given in both systems" {
     == ["7.938 mm", "0.3125 in", "1.411 mm", "18 per inch", "Inch coarse", "60° ridges"]
   expect warnings(tab) == ["If it’s British: 5/16-18 BSW"]
 
-  tab.click("It could be British (BSW, BSF or BA)")
+  tab.click(british_box)
   expect verdict(tab)[1] == "5/16-18 UNC or 5/16-18 BSW" and warnings(tab) == []
   expect tab.has_text(css("#errand"), "Go by where the machine was made.")
   expect not tab.has_text(css("#verdict"), "Don’t guess.")
@@ -40,10 +40,7 @@ test "a tie is settled by the nut that the page sends for" {
   expect verdict(tab)[1] == "#10-32 UNF or M5 × 0.8"
   expect tab.has_text(css("#verdict"), "Don’t guess.")
   expect tab.is_visible("Get a single #10-32 UNF nut, add it to your bench, and try it.")
-  tab.click("Change tools")
-  add_nut(tab, "#10-32 UNF")
-  tab.press("escape")
-  tab.click("Start measuring")
+  change_bench(tab, nuts: ["#10-32 UNF"])
   record_trial(tab, "Won’t start")
   expect verdict(tab) == ["The size to buy", "M5 × 0.8"]
 }
@@ -159,7 +156,7 @@ test "the warning about wear keeps British and rare threads apart until they're 
     "If it’s both British and rusty or worn: 5/32-32 BSW",
     "If it’s both rare and rusty or worn: M4 × 0.75",
   ]
-  tab.click("It could be British (BSW, BSF or BA)")
+  tab.click(british_box)
   expect warnings(tab) == [
     "If it’s rusty or worn: 5/32-32 BSW or M4 × 0.7",
     "If it’s both rare and rusty or worn: M4 × 0.75",
@@ -187,17 +184,12 @@ test "a bolt that's both British and rusty gets a hint while neither is chosen" 
   expect warnings(tab) == ["If it’s both British and rusty or worn: 7/16-18 BSF"]
 }
 
-fn try_nut_that_binds(tab: BrowserTab) {
-  open_form(tab, "Nut")
-  record_trial(tab, "Starts, then binds", turns: "3")
-}
-
 test "the warning about a miscount drops the size of a nut that bound" {
   tab = open_with(["Ruler"], nuts: ["1/2-13 UNC"])
   record_diameter(tab, "12.5")
   record_ridges(tab, "11", "19.5")
   expect warnings(tab) == ["If the count is out by one ridge: 1/2-13 UNC"]
-  try_nut_that_binds(tab)
+  try_nut(tab, "1/2-13 UNC", "Starts, then binds", turns: "3")
   expect verdict(tab) == ["The size to buy", "M12 × 1.75"] and warnings(tab) == []
 }
 
@@ -205,16 +197,17 @@ test "the warning about wear drops the size of a nut that bound" {
   tab = open_with(["Calipers"], nuts: ["M7 × 1"])
   record_diameter(tab, "6.55")
   expect warnings(tab) == ["If it’s rusty or worn: M7 × 1"]
-  try_nut_that_binds(tab)
+  try_nut(tab, "M7 × 1", "Starts, then binds", turns: "3")
   expect verdict(tab)[0] == "No match" and warnings(tab) == []
 }
 
 test "the warning about British threads drops the size of a nut that bound, under either name" {
-  tab = open_with(["Ruler"], nuts: [each("5/16-18 BSW", "5/16-18 UNC")])
+  nut = each("5/16-18 BSW", "5/16-18 UNC")
+  tab = open_with(["Ruler"], nuts: [nut])
   record_diameter(tab, "8")
   record_ridges(tab, "18", "25.5")
   expect warnings(tab) == ["If it’s British: 5/16-18 BSW"]
-  try_nut_that_binds(tab)
+  try_nut(tab, nut, "Starts, then binds", turns: "3")
   expect verdict(tab)[0] == "No match" and warnings(tab) == []
 }
 
@@ -222,11 +215,11 @@ test "a size whose nut bound stays out until that very reading is removed" {
   tab = open_with(["Ruler"], nuts: ["M7 × 1"])
   record_diameter(tab, "7")
   record_ridges(tab, "20", "20")
-  try_nut_that_binds(tab)
+  try_nut(tab, "M7 × 1", "Starts, then binds", turns: "3")
   expect tab.texts(css("#readings .danger")).filter(hint => hint.contains("M7")) == []
   expect tab.has_text(css("#readings li:last-child"), "try the nut again.")
 
-  for button in ["Rusty or worn", "It could be British (BSW, BSF or BA)", "Change tools"] {
+  for button in ["Rusty or worn", british_box, "Change tools"] {
     tab.click(button)
     expect verdict(tab)[0] == "No match" and advice(tab) == [advice_for("M7 × 1")]
     expect not tab.has_text(css("#verdict > :not(.retry)"), "M7")
@@ -315,13 +308,13 @@ test "a rare nut that spins on brings in its own size, though rare sizes are off
 
   // The key asks for a count by calipers, and without them it's a tie.
   expect tab.has_text(css("#question"), "A reading by calipers may tell them apart.")
-  for button in ["Change tools", "Calipers", "Start measuring"] { tab.click(button) }
+  change_bench(tab, tools: ["Calipers"])
   expect verdict(tab) == ["Too close to call with what’s on your bench", "5/16-26 Cycle or M8 × 1"]
 }
 
 test "the size of a rare nut that bound isn't offered, with its box on or off" {
   tab = open_at_a_cycle_nut()
-  try_nut_that_binds(tab)
+  try_nut(tab, "5/16-26 Cycle", "Starts, then binds", turns: "3")
   for _ in 0..2 {
     expect verdict(tab) == ["The size to buy", "M8 × 1"]
     expect warnings(tab) == ["If the count is out by one ridge: 5/16-24 UNF"]
