@@ -1,8 +1,25 @@
 import test_tabs { BrowserTab, css, open_tab, role }
 import ../rules/catalog
-import ../steps { add_nut }
+import ../steps { add_nut, change_bench, open_with }
 
 with test_tabs
+
+test "measuring can't start with an empty bench" {
+  tab = open_tab("/")
+  expect tab.is_disabled("Start measuring")
+  tab.click("Ruler")
+  expect not tab.is_disabled("Start measuring")
+  tab.click("Ruler")
+  expect tab.is_disabled("Start measuring")
+}
+
+test "the bench is remembered, and can be changed" {
+  tab = open_with(["Calipers", "Ruler"], nuts: ["M8 × 1.25", "5/16-18 UNC"])
+  tab.reload()
+  expect tab.texts(css("#at-hand")) == ["On your bench: ruler, calipers, 2 nuts"]
+  change_bench(tab, tools: ["Calipers", "Pitch gauge"])
+  expect tab.texts(css("#at-hand")) == ["On your bench: ruler, pitch gauge, 2 nuts"]
+}
 
 const field = "Nuts whose size you know"
 
@@ -13,6 +30,15 @@ fn nuts(tab: BrowserTab) -> List<Text> {
 fn enter(tab: BrowserTab, typed: Str) {
   tab.type(field, typed)
   tab.press("enter")
+}
+
+test "typing a nut's size and pressing Enter adds that nut" {
+  (typed, name) =
+    each(("M8x1", "M8 × 1"), ("M20", "M20 × 2.5"), ("M6x1.0", "M6 × 1"), ("1/4 BSW", "1/4-20 BSW"))
+  tab = open_tab("/")
+  tab.type("Nuts whose size you know", typed)
+  tab.press("enter")
+  expect tab.is_visible("Remove: {name}")
 }
 
 test "Enter adds the nut that was typed, even with a fraction sign" {

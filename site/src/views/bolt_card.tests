@@ -18,6 +18,15 @@ test "a reading can be removed, and put back" {
   expect running(tab) == ["5/16-18 UNC"]
 }
 
+test "Undo doesn't list a reading twice if it was taken again meanwhile" {
+  tab = open_with(["Calipers"])
+  record_diameter(tab, "7.85")
+  tab.click("Remove 7.85 mm across")
+  record_diameter(tab, "7.85")
+  tab.click("Undo")
+  expect readings(tab) == ["7.85 mm across"]
+}
+
 test "a new bolt asks first, and never inherits the last one's readings" {
   tab = open_with(["Ruler"])
   record_diameter(tab, "8")

@@ -38,6 +38,29 @@ test "a count is echoed and recorded with the tool and the unit that were chosen
   expect recorded(tab) == ["20 ridges in {typed} {unit}", "By {tool}, ± {error}"]
 }
 
+test "a length is echoed with its tool's error, and a bad one can't be recorded" {
+  tab = open_with(["Ruler", "Calipers"])
+  tab.type("Diameter across the ridges", "about 8")
+  tab.press("enter")
+  expect tab.is_disabled("Record") and tab.is_visible("Enter a number such as 8 or 12.5.")
+  tab.type("Diameter across the ridges", "1/4")
+  expect tab.is_disabled("Record") and tab.is_visible("That’s under 1 mm. Is the unit right?")
+  tab.click("in")
+  expect tab.is_visible("1/4 in ± 0.002 in, or 6.35 mm")
+  tab.click("By ruler")
+  tab.type("Diameter across the ridges", "8 mm")
+  expect tab.is_visible("8 mm ± 0.5 mm, or 0.315 in")
+}
+
+test "a count that's half filled in can't be recorded" {
+  tab = open_with(["Ruler"])
+  tab.click("Ridges")
+  tab.type("Distance to the last one", "20")
+  expect tab.is_disabled("Record")
+  tab.type("Ridges counted", "14.5")
+  expect tab.is_disabled("Record") and tab.is_visible("Enter a whole number, from 1 to 200.")
+}
+
 test "a tool that another tab takes off the bench isn't credited with a reading" {
   tab = open_with(["Ruler", "Calipers"])
   tab.click("By calipers")

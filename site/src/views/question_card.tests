@@ -1,7 +1,29 @@
 import test_tabs { BrowserTab, css, open_tab }
-import ../steps { british_box, open_with, record_diameter, record_ridges, running }
+import ../steps { british_box, open_with, record_diameter, record_ridges, record_trial, running }
 
 with test_tabs
+
+test "a nut that binds is out of the running, and the next nut is asked for" {
+  tab = open_with(["Micrometer"], nuts: ["M4 × 0.7", "M8 × 1.25", "5/16-18 UNC"])
+  record_diameter(tab, "7.8")
+  tab.type("Nut to try", "M8 × 1.25")
+  record_trial(tab, "Starts, then binds", turns: "2")
+  expect running(tab) == ["5/16-18 UNC", "5/16-24 UNF", "M8 × 1", "M8 × 0.75"]
+  expect tab.value("Nut to try") == "5/16-18 UNC"
+  record_trial(tab, "Spins on, snug")
+  expect running(tab) == ["5/16-18 UNC"]
+}
+
+test "a count that's too short is asked for again by calipers, with the reason" {
+  tab = open_with(["Ruler", "Calipers"])
+  record_diameter(tab, "7.85")
+  record_ridges(tab, "6", "6")
+  expect tab.is_visible(
+    "So far, your readings leave 5/16-24 UNF or M8 × 1. A reading by calipers may tell them apart."
+  )
+  record_ridges(tab, "6", "6")
+  expect running(tab) == ["M8 × 1"]
+}
 
 const nuts: List<Text> = ["#6-32 UNC", "#8-32 UNC", "#10-32 UNF"]
 

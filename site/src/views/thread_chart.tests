@@ -2,9 +2,37 @@ import test_tabs { BoundingBox, BrowserTab, css, wait }
 import ../rules/catalog
 import ../rules/samples { size, usual }
 import ../rules/thread { Thread }
-import ../steps { british_box, open_with, rare_box, record_diameter }
+import ../steps { british_box, open_with, rare_box, record_diameter, record_ridges }
 
 with test_tabs
+
+test "the chart lights up the threads that are left, and closes in on them" {
+  tab = open_with(["Ruler"])
+  expect tab.count(css(".dot:not(.out)")) == 85
+  record_diameter(tab, "8")
+  record_ridges(tab, "16", "20")
+  wait(1s)
+  expect tab.texts(css(".names text:not(.out)")) == ["M8 × 1.25"]
+  expect tab.attribute(css(".dot.metric:not(.out)"), "style")
+    == "transform: translate(190px, 120px);"
+  expect tab.count(css("polygon.band")) == 2
+}
+
+fn pixel(tab: BrowserTab, target: Str, name: Str) -> F64? {
+  (try (try tab.attribute(target, name)).to_float()).round()
+}
+
+// The chart is centered on 8 mm by 1.25 mm. There the ruler allows diameters from 7.5 to 8.8675 mm
+// on a used bolt, and pitches from 1.219 to 1.281 mm.
+test "the chart's ticks and bands are where the readings put them" {
+  tab = open_with(["Ruler"])
+  record_diameter(tab, "8")
+  record_ridges(tab, "16", "20")
+  expect pixel(tab, css(".axes text", text: "8"), "x") == 190.0
+  expect pixel(tab, css(".axes text", text: "1.25"), "y") == 120.0
+  expect tab.count(css(`.band[points^="143.3,0.0"][points*="264.6,120.0"]`)) == 1
+  expect tab.count(css(`.band[points="0.0,110.1 380.0,110.1 380.0,130.1 0.0,130.1"]`)) == 1
+}
 
 fn chart_after(diameter: Str, screen_width: Int) -> BrowserTab {
   tab = open_with(["Calipers"])

@@ -3,6 +3,29 @@ import ../steps { open_with, readings, record_trial }
 
 with test_tabs
 
+test "each answer about a nut is recorded as it was given" {
+  (feel, turns, recorded) = each(
+    ("Won’t start", "", "M6 × 1 nut won’t start"),
+    ("Starts, then binds", "3", "M6 × 1 nut binds after 3 turns"),
+    ("Spins on, snug", "", "M6 × 1 nut spins on, snug"),
+    ("Goes on, but loose", "", "M6 × 1 nut goes on, but loose"),
+  )
+  tab = open_with([], nuts: ["M6 × 1"])
+  record_trial(tab, feel, turns: turns)
+  expect readings(tab) == [recorded]
+}
+
+test "a trial needs its turns, and one nut's answer isn't carried over to another" {
+  tab = open_with([], nuts: ["M6 × 1", "M8 × 1.25"])
+  tab.type("Nut to try", "M6 × 1")
+  tab.click(role(:radio, "Starts, then binds"))
+  expect tab.is_disabled("Record")
+  tab.click(role(:radio, "Spins on, snug"))
+  expect not tab.is_disabled("Record")
+  tab.type("Nut to try", "M8 × 1.25")
+  expect tab.is_disabled("Record")
+}
+
 test "a nut that binds can't be recorded as anything without 1 to 20 whole turns" {
   tab = open_with([], nuts: ["M6 × 1"])
   tab.click(role(:radio, "Starts, then binds"))

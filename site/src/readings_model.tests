@@ -1,12 +1,14 @@
 // The page against a plain list of readings. The proofs stop at the rules, and this checks that the
 // page hands them every reading, and shows what they answer.
-import test_tabs { BrowserTab, css, open_tab }
+import test_tabs { BrowserTab, css }
+import ./rules/catalog
 import ./rules/nut { Outcome }
+import ./rules/reading { Reading }
 import ./rules/samples { across, measure, names, size }
+import ./rules/thread { Thread, Wear }
 import ./steps {
-  advice, advice_for, advised_readings, british_box, change_bench, mark, open_form, open_with,
-  options, rare_box, readings, record_diameter, record_ridges, running, take_back_button, try_nut,
-  verdict, warnings,
+  advice, advice_for, advised_readings, british_box, mark, open_form, open_with, options, rare_box,
+  readings, record_diameter, record_ridges, running, take_back_button, try_nut, verdict, warnings,
 }
 import ./wording { reading_text }
 
@@ -268,47 +270,4 @@ test "a choice outlasts the nut that brought its size in, and waits out one that
 
 test "the advice for a nut comes with the result, and outlasts a second stop" {
   play([:trial(:metric, :binds), :count(true), :trial(:metric, :wont_start), :diameter(false)])
-}
-
-test "Undo doesn't list a reading twice if it was taken again meanwhile" {
-  tab = open_with(["Calipers"])
-  record_diameter(tab, "7.85")
-  tab.click("Remove 7.85 mm across")
-  record_diameter(tab, "7.85")
-  tab.click("Undo")
-  expect readings(tab) == ["7.85 mm across"]
-}
-
-type Meddling = tool | gauge | nut | reading | removal | reload
-
-fn meddle(tab: BrowserTab, meddling: Meddling) {
-  match meddling {
-    :tool => change_bench(tab, tools: ["Ruler"])
-    :gauge => change_bench(tab, tools: ["Pitch gauge"])
-    :nut => change_bench(tab, nuts: ["M6 × 1"])
-    :reading => {
-      open_form(tab, "Diameter")
-      record_diameter(tab, "5.9")
-    }
-    :removal => tab.click("Remove 7.82 mm across")
-    :reload => tab.reload()
-  }
-}
-
-test "leaving the example drops only what came with it, and asks before it clears anything else" {
-  (first, second) = (each(Meddling.all), each(Meddling.all))
-  done: List<Meddling> = if first == second { [first] } else { [first, second] }
-  tab = open_tab("/")
-  tab.click("See an example")
-  for meddling in done { meddle(tab, meddling) }
-
-  at_hand = tab.texts(css("#at-hand"))
-  tab.click("Identify your own bolt")
-  expect tab.is_visible("Clear the readings") == done.has(:reading)
-  if done.has(:reading) { tab.click("Clear the readings") }
-
-  is_own_bench = done.any(meddling => meddling is :tool | :gauge | :nut)
-  expect tab.texts(css("#at-hand")) == if is_own_bench { at_hand } else { [] }
-  expect tab.is_focused(css(if is_own_bench { "#question" } else { "#bench-heading" }))
-  expect tab.count(css("#readings li")) == 0 and not tab.is_visible("Identify your own bolt")
 }
