@@ -48,6 +48,10 @@ test "Enter adds the nut that was typed, even with a fraction sign" {
     ("½ UNC", "1/2-13 UNC"),
     ("¾ BSW", "3/4-10 BSW"),
     ("1⅛-7", "1 1/8-7 UNC"),
+    ("1⅛ BSF", "1 1/8-9 BSF"),
+    ("⅞-14", "7/8-14 UNF"),
+    ("⅛", "1/8-40 BSW"),
+    ("⅝ x 11 bsw", "5/8-11 BSW"),
     ("M10x1", "M10 × 1"),
     ("5/16", "5/16-18 UNC"),
     ("M8", "M8 × 1.25"),

@@ -4,7 +4,8 @@ import ../rules/bolt { Bolt }
 import ../rules/samples { an_m8 }
 import ../rules/tray { Tray }
 import ../steps {
-  keep, keep_m8, listed, measure_m8, open_with, record_diameter, record_length, sleep_through,
+  keep, keep_m8, listed, measure_m8, open_with, readings, record_diameter, record_length,
+  sleep_through,
 }
 
 with test_tabs
@@ -113,6 +114,36 @@ test "every button that puts a kept bolt down saves both, or neither and says wh
   tab.type("Quantity", "8")
   tab.click(button)
   expect names(tab) == ["Cover (1)", "Shield (8)"] and not tab.is_visible("Your bolt: Shield")
+}
+
+test "a length that isn't recorded is dropped, and so is what's typed for a bolt that isn't kept" {
+  tab = open_with_guard_in_hand()
+  tab.type("Quantity", "8")
+  tab.type("Length under the head", "50")
+  tab.click("Start the next bolt")
+  guard: List<Text> = ["To order", "8 of M8 × 1.25 × 25 mm, hex head", "Guard (8)"]
+  expect listed(tab) == guard
+
+  record_diameter(tab, "9.8")
+  tab.type("Name", "Hinge")
+  tab.type("Quantity", "7")
+  for button in ["New bolt", "Clear the readings"] { tab.click(button) }
+  record_diameter(tab, "9.8")
+  expect (tab.value("Name"), tab.value("Quantity")) == ("", "1") and listed(tab) == guard
+}
+
+test "what's typed in one tab isn't saved when another puts the bolt down" {
+  tab = open_with_guard_in_hand()
+  other = open_tab("/")
+  tab.type("Quantity", "8")
+  other.click("Start the next bolt")
+  for either in [tab, other] {
+    expect either.texts(css("#bolt h2")) == ["Your bolt"] and readings(either) == []
+    expect names(either) == ["Guard (2)"]
+  }
+
+  tab.click("Reopen Guard")
+  expect tab.value("Quantity") == "2"
 }
 
 test "putting a bolt down in a tab that's behind doesn't undo another's change or removal" {

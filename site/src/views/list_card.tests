@@ -1,9 +1,9 @@
 import test_tabs { BrowserTab, css, open_tab }
 import ../copying { Copier }
 import ../steps {
-  british_box, change_bench, keep, keep_m8, list_warnings, listed, measure_m8, measure_quarter_inch,
-  measure_thread, open_form, open_with, readings, record_diameter, record_length, record_ridges,
-  record_trial, take_back_button, whole_bolt,
+  advice_for, british_box, change_bench, keep, keep_m8, list_warnings, listed, measure_m8,
+  measure_quarter_inch, measure_thread, open_form, open_with, readings, record_diameter,
+  record_length, record_ridges, record_trial, take_back_button, try_nut, whole_bolt,
 }
 
 with test_tabs
@@ -358,6 +358,36 @@ test "a mark names every thread that it's over, on a phone and in the copied tex
   tab.resize(320, 800)
   expect not tab.overflows_horizontally(css("html"))
   expect not tab.overflows_horizontally(css("#list .mark"))
+}
+
+test "a bolt has its mark, cut, advice and warning in that order, on the list and when it's copied" {
+  tab = open_with(["Ruler"], nuts: ["#8-32 UNC"])
+  measure_thread(tab, "4.5", "15", "12")
+  try_nut(tab, "#8-32 UNC", "Won’t start")
+  for button in ["Choose M5 × 0.8", "Pan"] { tab.click(button) }
+  record_length(tab, "22")
+  keep(tab, "Clip", "4")
+  expect tab.texts(css("#list .kept :is(p, li)")) == [
+    "Clip (4)",
+    "Your choice over #10-32 UNF",
+    "Cut it to 22 mm.",
+    advice_for("#8-32 UNC"),
+    "The bolt could instead be one of these.",
+    "If it’s British: 2 BA or 3/16-32 BSF",
+  ]
+  tab.click("Copy the list")
+  expect tab.copied() == """
+    Shopping list
+
+    To order
+    4 of M5 × 0.8 × 25 mm, pan head
+      Clip (4)
+        Your choice over #10-32 UNF
+        Cut it to 22 mm.
+        {advice_for("#8-32 UNC")}
+        The bolt could instead be one of these.
+        - If it’s British: 2 BA or 3/16-32 BSF
+    """
 }
 
 data RefusingCopier {}

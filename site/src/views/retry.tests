@@ -10,8 +10,8 @@ import ../rules/samples { by_ruler }
 import ../rules/thread { Thread }
 import ../rules/tray { Tray }
 import ../steps {
-  advice, advice_for, advised_readings, change_bench, keep, listed, measure_thread, open_with,
-  options, record_length, running, try_nut, verdict, warnings,
+  advice, advice_for, advised_readings, change_bench, keep, list_warnings, listed, measure_thread,
+  open_with, options, record_length, running, try_nut, verdict, warnings,
 }
 
 with test_tabs
@@ -92,6 +92,41 @@ test "a burr that stops the same nut twice doesn't take the advice away" {
   try_nut(tab, "#10-32 UNF", binds, turns: "4")
   expect verdict(tab) == ["The size to buy", "M5 × 0.8"]
   expect advice(tab) == [advice_for("#10-32 UNF")] and advised_readings(tab).size == 2
+}
+
+test "two nuts each have the advice, in the order that they stopped, wherever it's given" {
+  tab = open_with(["Ruler"], nuts: ["#12-24 UNC", "#12-28 UNF"])
+  measure_thread(tab, "5.5", "5", "5")
+  try_nut(tab, "#12-28 UNF", "Won’t start")
+  try_nut(tab, "#12-24 UNC", "Won’t start")
+  tab.click("Hex")
+  record_length(tab, "20")
+  keep(tab, "Stay", "1")
+  both: List<Text> = [advice_for("#12-28 UNF"), advice_for("#12-24 UNC")]
+  expect verdict(tab) == ["The size to buy", "M6 × 1"] and advice(tab) == both
+  expect listed(tab) == ["To order", "1 of M6 × 1 × 20 mm, hex head", "Stay (1)"] + both
+  tab.click("Copy the list")
+  expect (tab.copied() else "").lines()
+      .filter(line => line.contains("burr"))
+      .map(it => Text(it.trim()))
+    == both
+}
+
+test "a likely size has the advice and warnings with its result, but not under Not ready" {
+  tab = open_with(["Ruler", "Calipers"], nuts: ["#10-32 UNF"])
+  measure_thread(tab, "4.75", "5", "4")
+  try_nut(tab, "#10-32 UNF", binds, turns: "3")
+  expect verdict(tab) == ["Likely, but not confirmed", "M5 × 0.8"]
+  expect advice(tab) == [advice_for("#10-32 UNF")]
+  expect warnings(tab) == ["If it’s rare: M5 × 0.9", "If the count is out by one ridge: #10-24 UNC"]
+
+  tab.click("Hex")
+  record_length(tab, "20")
+  keep(tab, "Pin", "1")
+  expect listed(tab) == ["Not ready", "Pin (1)", "Needs more readings."]
+    and list_warnings(tab) == []
+  tab.click("Copy the list")
+  expect tab.copied() == "Shopping list\n\nNot ready\n  Pin (1)\n    Needs more readings."
 }
 
 // It's a kept bolt of this thread, measured truly by ruler, on which its own nut has stopped.

@@ -165,6 +165,23 @@ test "the warning about wear keeps British and rare threads apart until they're 
   expect warnings(tab) == ["If it’s rusty or worn: 5/32-32 BSW, M4 × 0.75 or M4 × 0.7"]
 }
 
+test "the warnings keep their order, and those about wear become one when both boxes are ticked" {
+  tab = open_with(["Micrometer"])
+  record_diameter(tab, "10.62")
+  expect verdict(tab) == ["Likely, but not confirmed", "7/16-14 UNC"]
+  expect warnings(tab) == [
+    "If it’s rusty or worn: 7/16-20 UNF",
+    "If it’s British: 7/16-14 BSW",
+    "If it’s both British and rusty or worn: 7/16-18 BSF",
+    "If it’s rare: M11 × 1.5",
+    "If it’s both rare and rusty or worn: M11 × 1.25",
+  ]
+  for box in [british_box, rare_box] { tab.click(box) }
+  expect verdict(tab)
+    == ["Too close to call with what’s on your bench", "M11 × 1.5, 7/16-14 UNC or 7/16-14 BSW"]
+  expect warnings(tab) == ["If it’s rusty or worn: M11 × 1.25, 7/16-18 BSF or 7/16-20 UNF"]
+}
+
 // A used M5 is at least 4.736 mm across, and a rusty one at least 4.616 mm.
 test "a size to buy comes with a warning if a rusty bolt of another size would measure the same" {
   tab = open_with(["Calipers"])
