@@ -1,6 +1,5 @@
 // How the rules' values are put into words.
 import ./rules/bolt { Lack, Order }
-import ./rules/evidence { Cautions }
 import ./rules/length { Unit, decimal, in_unit, inch }
 import ./rules/reading { Reading, leaf_error, span_error, tool_error }
 import ./rules/shopping { ShoppingList }
@@ -53,19 +52,6 @@ fn series(items: [Text], word: Str) -> Text {
 
 pub const warning_lead = "The bolt could instead be one of these."
 
-// Each condition that's warned of, and the threads that the bolt could then be.
-pub fn conditions(cautions: Cautions) -> List<(Text, List<Thread>)> {
-  all: List<(Text, List<Thread>)> = [
-    ("it’s rusty or worn", cautions.worn),
-    ("it’s British", cautions.british),
-    ("it’s both British and rusty or worn", cautions.british_and_worn),
-    ("it’s rare", cautions.rare),
-    ("it’s both rare and rusty or worn", cautions.rare_and_worn),
-    ("the count is out by one ridge", cautions.miscounted),
-  ]
-  all.filter(((_, threads)) => not threads.is_empty())
-}
-
 // The thread, the length and the head.
 pub fn order_parts(order: Order) -> (Text, Text, Text) {
   mark = if order.supply is :special(_) { ", special length" } else { "" }
@@ -102,10 +88,10 @@ pub fn list_text(list: ShoppingList, known: [Thread]) -> Text {
       if not over.is_empty() { rows.push("    {choice_lead} {series(over, "and")}") }
       if cut_text(item.order) is some(cut) { rows.push("    {cut}") }
       for nut in item.kept.bolt.evidence.nuts_to_retry() { rows.push("    {retry_text(nut)}") }
-      warned = conditions(item.kept.bolt.cautions(known))
-      if not warned.is_empty() { rows.push("    {warning_lead}") }
-      for (condition, threads) in warned {
-        rows.push("    - If {condition}: {series(first_six(threads), "or")}")
+      warnings = item.kept.bolt.warnings(known)
+      if not warnings.is_empty() { rows.push("    {warning_lead}") }
+      for warning in warnings {
+        rows.push("    - If {warning.condition.label}: {series(first_six(warning.threads), "or")}")
       }
     }
   }

@@ -1,8 +1,9 @@
 // One bolt: all that its owner has said of it, and what to order in its place.
 import json { Json }
-import ./evidence { Cautions, Evidence, Verdict }
+import ./evidence { Evidence, Verdict }
 import ./stock { BoltLength, Supply, stock_unit }
 import ./thread { Thread }
+import ./warning { Warning }
 
 pub table Head | label: Str {
   hex          | "Hex"
@@ -129,7 +130,7 @@ pub fn Bolt.choose(edit self, thread: Thread, known: [Thread]) {
 
   // A first choice leaves the same threads in the running, and the same warnings.
   claim if before.choice is none {
-    @running(known) == before.running(known) and @cautions(known) == before.cautions(known)
+    @running(known) == before.running(known) and @warnings(known) == before.warnings(known)
   }
 
   if @options(known).has(thread) { @choice = thread }
@@ -151,8 +152,8 @@ pub fn Bolt.chosen_over(self, known: [Thread]) -> List<Thread> {
   @running(known).filter(thread => thread != chosen)
 }
 
-pub fn Bolt.cautions(self, known: [Thread]) -> Cautions {
-  @evidence.cautions(@threads(known), known)
+pub fn Bolt.warnings(self, known: [Thread]) -> List<Warning> {
+  warning.warnings(@evidence, @threads(known), known)
 }
 
 // Returns none until there's a size to buy, a head and a length.

@@ -1,7 +1,7 @@
 // All that's known about one bolt, and what follows from it.
 import json { Json }
 import ./length { Measure }
-import ./reading { Reading, Tool, rust_keeps_what_fits, shortest_span }
+import ./reading { Reading, Tool, shortest_span }
 import ./thread { Ridges, Thread, Wear }
 
 pub data Evidence { readings: List<Reading> = [], wear: Wear = :used }
@@ -158,89 +158,9 @@ pub fn Evidence.is_thorough(self) -> Bool {
   (@has_diameter() and @has_sure_pitch()) or @readings.any(reading => reading is :trial(_, :snug))
 }
 
-// The threads that are out of the running, and that the result warns of.
-pub data Cautions {
-  worn: List<Thread>,
-  british: List<Thread>,
-  british_and_worn: List<Thread>,
-  rare: List<Thread>,
-  rare_and_worn: List<Thread>,
-  miscounted: List<Thread>,
-}
-
-spec fn Cautions.names(self, thread: Thread) -> Bool {
-  @worn.has(thread)
-    or @british.has(thread)
-    or @british_and_worn.has(thread)
-    or @rare.has(thread)
-    or @rare_and_worn.has(thread)
-    or @miscounted.has(thread)
-}
-
-pub fn Evidence.cautions(self, considered: [Thread], known: [Thread]) -> Cautions {
-  // Whatever the person said of its wear and its origin, a bolt that was read honestly is in the
-  // running or in a warning.
-  claim every thread in known {
-    every wear: Wear {
-      if every reading in @readings { reading.fits(thread, wear) } {
-        (considered.has(thread) and @admits(thread))
-          or result.worn.has(thread)
-          or result.british.has(thread)
-          or result.british_and_worn.has(thread)
-          or result.rare.has(thread)
-          or result.rare_and_worn.has(thread)
-      }
-    }
-  }
-
-  // Each warning has just the threads that it speaks of.
-  claim every thread: Thread {
-    is_left_out = known.has(thread) and not considered.has(thread)
-    is_rare = thread.family.is_rare
-    needs_wear = not @admits(thread) and @admits_if_worn(thread)
-    result.worn.has(thread) == (considered.has(thread) and needs_wear)
-      and result.british.has(thread) == (is_left_out and not is_rare and @admits(thread))
-      and result.british_and_worn.has(thread) == (is_left_out and not is_rare and needs_wear)
-      and result.rare.has(thread) == (is_left_out and is_rare and @admits(thread))
-      and result.rare_and_worn.has(thread) == (is_left_out and is_rare and needs_wear)
-  }
-
-  claim result.miscounted == @one_ridge_away(considered)
-
-  // A thread in the running is never also in a warning.
-  claim every thread in @running(considered) { not result.names(thread) }
-
-  // No warning names the size of a nut that bound.
-  claim every thread: Thread {
-    if result.names(thread) { not @has_bound(thread) }
-  }
-
-  prove every reading in @readings {
-    every thread in known {
-      every wear: Wear {
-        if reading.fits(thread, wear) { reading.fits(thread, :rough) }
-      }
-    }
-  } by {
-    rust_keeps_what_fits(reading, thread, wear)
-  }
-
-  // Only British and rare threads are ever left out.
-  left_out = known.filter(thread => not considered.has(thread))
-  british = left_out.filter(thread => not thread.family.is_rare)
-  rare = left_out.filter(thread => thread.family.is_rare)
-  Cautions {
-    worn: @lost_to_wear(considered),
-    british: @running(british),
-    british_and_worn: @lost_to_wear(british),
-    rare: @running(rare),
-    rare_and_worn: @lost_to_wear(rare),
-    miscounted: @one_ridge_away(considered),
-  }
-}
-
 // The threads that would be in the running if one reading hadn't been taken.
 pub fn Evidence.running_without(self, doubted: Reading, threads: [Thread]) -> List<Thread> {
+  // The size of a nut that bound never comes back, even when that very trial is the one in doubt.
   claim every thread: Thread {
     result.has(thread)
       == (threads.has(thread)
@@ -248,12 +168,13 @@ pub fn Evidence.running_without(self, doubted: Reading, threads: [Thread]) -> Li
         and every reading in @readings { reading == doubted or reading.fits(thread, @wear) })
   }
 
-  // The size of a nut that bound never comes back, even when that very trial is the one in doubt.
-  claim every thread in result { not @has_bound(thread) }
-
   @without(doubted)
     .running(threads)
     .filter(thread => not @readings.any(reading => reading.stops_size_of(thread)))
+}
+
+fn Evidence.without(self, doubted: Reading) -> Evidence {
+  Evidence { readings: @readings.filter(reading => reading != doubted), wear: @wear }
 }
 
 // Whether this is a nut that stopped although its size fits every other reading, as a burr would
@@ -282,53 +203,4 @@ pub fn Evidence.nuts_to_retry(self) -> List<Thread> {
 // Whether the bolt could be of this thread, with a burr that stops every nut of its own size.
 spec fn Evidence.may_be_burred(self, thread: Thread) -> Bool {
   every reading in @readings { is_bound_nut(reading, thread) or reading.fits(thread, @wear) }
-}
-
-fn Evidence.without(self, doubted: Reading) -> Evidence {
-  Evidence { readings: @readings.filter(reading => reading != doubted), wear: @wear }
-}
-
-// The threads that are out, but would be in if the ridges were rusty or worn.
-fn Evidence.lost_to_wear(self, threads: [Thread]) -> List<Thread> {
-  claim every thread: Thread {
-    result.has(thread) == (threads.has(thread) and not @admits(thread) and @admits_if_worn(thread))
-  }
-
-  claim every thread in result { not @has_bound(thread) }
-
-  Evidence { readings: @readings, wear: :rough }.running(threads)
-    .filter(thread => not @admits(thread))
-}
-
-spec fn Evidence.admits_if_worn(self, thread: Thread) -> Bool {
-  every reading in @readings { reading.fits(thread, :rough) }
-}
-
-// The threads that are out, but would be in if a count of ridges were one more or one fewer. It's
-// the easiest mistake to make, and no tool's error covers it.
-fn Evidence.one_ridge_away(self, threads: [Thread]) -> List<Thread> {
-  claim every thread: Thread {
-    result.has(thread)
-      == (threads.has(thread) and not @admits(thread) and every reading in @readings {
-        reading.fits(thread, @wear) or fits_if_miscounted(reading, thread, @wear)
-      })
-  }
-
-  claim every thread in result { not @has_bound(thread) }
-
-  threads.filter(thread => {
-    not @admits(thread) and @readings.all(reading => nearly_fits(reading, thread, @wear))
-  })
-}
-
-spec fn fits_if_miscounted(reading: Reading, thread: Thread, wear: Wear) -> Bool {
-  :ridges(tool, count, span) = reading else return false
-  (count > 1 and Reading.ridges(tool, count - 1, span).fits(thread, wear))
-    or (count < 200 and Reading.ridges(tool, count + 1, span).fits(thread, wear))
-}
-
-fn nearly_fits(reading: Reading, thread: Thread, wear: Wear) -> Bool {
-  :ridges(tool, count, span) = reading else return reading.fits(thread, wear)
-  counts = [count - 1, count, count + 1].filter_map(other => Ridges.of(other))
-  counts.any(other => Reading.ridges(tool, other, span).fits(thread, wear))
 }

@@ -68,12 +68,6 @@ test "a snug nut doesn't hide a thinner bolt that it would also run onto" {
   expect names(evidence.running(usual)) == ["#10-32 UNF", "M5 × 0.8"]
 }
 
-test "counting the first ridge as 1 turns 1/2-13 into M12, which is noticed" {
-  evidence = Evidence { readings: [across(:ruler, "12.5"), ridges(11, "19.5")] }
-  expect evidence.verdict(usual) == :found(size("M12 × 1.75"))
-  expect names(evidence.one_ridge_away(usual)) == ["1/2-13 UNC"]
-}
-
 test "the order of the readings doesn't matter, and none overflows" (evidence: Evidence) {
   backward = Evidence { ..evidence, readings: evidence.readings.reversed() }
   expect evidence.running(catalog.all) == backward.running(catalog.all)

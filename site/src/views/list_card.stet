@@ -39,7 +39,7 @@ pub view ListCard() {
                     note={cut_text(item.order)}
                     to_retry={item.kept.bolt.evidence.nuts_to_retry()}
                   />
-                  <Warnings cautions={item.kept.bolt.cautions(catalog.all)}/>
+                  <Warnings warnings={item.kept.bolt.warnings(catalog.all)}/>
                 </li>
               }
             </ul>

@@ -28,7 +28,7 @@ pub view VerdictCard() {
       :nothing_fits => <NothingFits/>
     }
     <RetryAdvice nuts={job.evidence.nuts_to_retry()}/>
-    <Warnings cautions={job.bolt.cautions(catalog.all)}/>
+    <Warnings warnings={job.bolt.warnings(catalog.all)}/>
   </section>
 }
 

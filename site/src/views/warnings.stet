@@ -1,19 +1,17 @@
 // The other threads that a bolt could be, for its result and for the shopping list.
-import ../rules/evidence { Cautions }
-import ../wording { conditions, first_six, separator, warning_lead }
+import ../rules/warning { Warning }
+import ../wording { first_six, separator, warning_lead }
 
-pub view Warnings(cautions: Cautions) {
-  live warned = conditions(cautions)
-
-  if @warned.is_empty() { return }
+pub view Warnings(warnings: [Warning]) {
+  if warnings.is_empty() { return }
 
   <div class="alert warning">
     <p><strong>{warning_lead}</strong></p>
     <ul>
-      for (condition, threads) in @warned key condition {
-        items = first_six(threads)
+      for warning in warnings {
+        items = first_six(warning.threads)
         <li>
-          "If {condition}: "
+          "If {warning.condition.label}: "
           for position, item in items key position {
             {separator(position, items.size, "or")}
             <span>{item}</span>
