@@ -1,6 +1,7 @@
 // How the rules' values are put into words.
-import ./rules/bolt { Lack, Order }
-import ./rules/length { Unit, decimal, in_unit, inch }
+import ./rules/bolt { Order }
+import ./rules/entry { Entry, Note }
+import ./rules/length { Measure, Unit, decimal, in_unit, inch }
 import ./rules/reading { Reading, leaf_error, span_error, tool_error }
 import ./rules/shopping { ShoppingList }
 import ./rules/thread { Pitch, Thread }
@@ -58,9 +59,7 @@ pub fn order_parts(order: Order) -> (Text, Text, Text) {
   (order.thread.name, order.supply.ordered().text(), "{order.head.label.lower_ascii()} head{mark}")
 }
 
-pub fn cut_text(order: Order) -> Text? {
-  if order.supply is :cut(_, to) { "Cut it to {to.text()}." } else { none }
-}
+pub fn cut_text(to: Measure) -> Text { "Cut it to {to.text()}." }
 
 pub const choice_lead = "Your choice over"
 
@@ -69,10 +68,19 @@ pub fn retry_text(nut: Thread) -> Text {
     + "clean the ridges, remove that reading and try the nut again."
 }
 
+// The same advice, under the nut's own reading.
+pub const retry_under_reading =
+  "If a burr or dirt stopped it, clean the ridges, remove this and try the nut again."
+
 pub fn kept_text(kept: Kept) -> Text { "{kept.name} ({kept.quantity})" }
 
-pub fn lacks_text(lacks: [Lack]) -> Text {
-  "Needs {series(lacks.map(lack => Text(lack.label)), "and")}."
+pub fn note_text(note: Note) -> Text {
+  match note {
+    :choice(over) => "{choice_lead} {series(over.map(thread => thread.name), "and")}"
+    :cut(to) => cut_text(to)
+    :retry(nut) => retry_text(nut)
+    :lacks(lacks) => "Needs {series(lacks.map(lack => Text(lack.label)), "and")}."
+  }
 }
 
 // The shopping list as plain text.
@@ -82,26 +90,23 @@ pub fn list_text(list: ShoppingList, known: [Thread]) -> Text {
   for line in list.to_order {
     (thread, length, head) = order_parts(line.order)
     rows.push("{line.quantity()} of {thread} × {length}, {head}")
-    for item in line.items {
-      rows.push("  {kept_text(item.kept)}")
-      over = item.order.chosen_over.map(other => other.name)
-      if not over.is_empty() { rows.push("    {choice_lead} {series(over, "and")}") }
-      if cut_text(item.order) is some(cut) { rows.push("    {cut}") }
-      for nut in item.kept.bolt.evidence.nuts_to_retry() { rows.push("    {retry_text(nut)}") }
-      warnings = item.kept.bolt.warnings(known)
-      if not warnings.is_empty() { rows.push("    {warning_lead}") }
-      for warning in warnings {
-        rows.push("    - If {warning.condition.label}: {series(first_six(warning.threads), "or")}")
-      }
-    }
+    for item in line.items { rows += entry_rows(Entry.to_order(item, known)) }
   }
 
   if not list.not_ready.is_empty() { rows += ["", "Not ready"] }
-  for kept in list.not_ready {
-    rows += ["  {kept_text(kept)}", "    {lacks_text(kept.bolt.lacks(known))}"]
+  for kept in list.not_ready { rows += entry_rows(Entry.not_ready(kept, known)) }
+  rows.join("\n")
+}
+
+fn entry_rows(entry: Entry) -> List<Text> {
+  var rows: List<Text> = ["  {kept_text(entry.kept)}"]
+  for note in entry.notes { rows.push("    {note_text(note)}") }
+  if not entry.warnings.is_empty() { rows.push("    {warning_lead}") }
+  for warning in entry.warnings {
+    rows.push("    - If {warning.condition.label}: {series(first_six(warning.threads), "or")}")
   }
 
-  rows.join("\n")
+  rows
 }
 
 pub fn refusal_text(refusal: Refusal) -> Text {

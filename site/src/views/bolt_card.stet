@@ -5,7 +5,7 @@ import widgets/toasts
 import ../job
 import ../rules/reading { Reading }
 import ../rules/thread { Wear }
-import ../wording { allowance_text, either, reading_text }
+import ../wording { allowance_text, either, reading_text, retry_under_reading }
 import ./keep_card
 
 pub view BoltCard() {
@@ -69,9 +69,7 @@ view Entry(reading: Reading) {
         <small class="danger">"Without this, {either(@blocked)} would be in the running."</small>
       }
       if job.has_result and job.evidence.is_worth_retrying(reading) {
-        <small class="retry danger">
-          "If a burr or dirt stopped it, clean the ridges, remove this and try the nut again."
-        </small>
+        <small class="retry danger">{retry_under_reading}</small>
       }
     </div>
     <button

@@ -1,2 +1,1 @@
 .mark { color: var(--warning); font-weight: 600 }
-.mark span { white-space: nowrap }

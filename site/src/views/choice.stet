@@ -2,7 +2,8 @@
 import ../job
 import ../rules/catalog
 import ../rules/thread { Thread }
-import ../wording { choice_lead, separator }
+import ../wording { choice_lead }
+import ./names { Names }
 
 pub view ChoiceButtons() {
   live options = job.bolt.options(catalog.all)
@@ -16,17 +17,10 @@ pub view ChoiceButtons() {
   </div>
 }
 
-// Each name stays on one line.
 pub view ChoiceMark(over: [Thread]) {
   if over.is_empty() { return }
 
-  <p class="mark">
-    "{choice_lead} "
-    for position, thread in over {
-      {separator(position, over.size, "and")}
-      <span>{thread.name}</span>
-    }
-  </p>
+  <p class="mark">"{choice_lead} " <Names names={over.map(thread => thread.name)} word="and"/></p>
 }
 
 // It's apart from the result, which isn't shown while the key is asking.

@@ -4,9 +4,9 @@ import widgets/toasts
 import ../copying { Copier }
 import ../job
 import ../rules/catalog
-import ../rules/thread { Thread }
+import ../rules/entry { Entry }
 import ../rules/tray { Kept }
-import ../wording { cut_text, kept_text, lacks_text, list_text, refusal_text }
+import ../wording { kept_text, list_text, note_text, refusal_text }
 import ./bolt_card
 import ./choice { ChoiceMark }
 import ./order_name { OrderName }
@@ -32,15 +32,7 @@ pub view ListCard() {
             <h4>"{line.quantity()} of " <OrderName order={line.order}/></h4>
             <ul>
               for item in line.items key item.kept.bolt.number {
-                <li class="kept">
-                  <Entry
-                    kept={item.kept}
-                    chosen_over={item.order.chosen_over}
-                    note={cut_text(item.order)}
-                    to_retry={item.kept.bolt.evidence.nuts_to_retry()}
-                  />
-                  <Warnings warnings={item.kept.bolt.warnings(catalog.all)}/>
-                </li>
+                <ListedBolt entry={Entry.to_order(item, catalog.all)}/>
               }
             </ul>
           </li>
@@ -51,26 +43,41 @@ pub view ListCard() {
       <h3>"Not ready"</h3>
       <ul id="not-ready">
         for kept in job.list.not_ready key kept.bolt.number {
-          <li class="kept"><Entry kept={kept} note={lacks_text(kept.bolt.lacks(catalog.all))}/></li>
+          <ListedBolt entry={Entry.not_ready(kept, catalog.all)}/>
         }
       </ul>
     }
   </section>
 }
 
-view Entry(kept: Kept, note: Text?, chosen_over: [Thread] = [], to_retry: [Thread] = []) {
-  <div class="entry" aria-current={kept.bolt.number == job.bolt.number}>
-    <div>
-      <p>{kept_text(kept)}</p>
-      <ChoiceMark over={chosen_over}/>
-      if note is some(text) { <p class="note">{text}</p> }
-      <RetryAdvice nuts={to_retry}/>
+view ListedBolt(entry: Entry) {
+  kept = entry.kept
+
+  <li class="kept">
+    <div class="entry" aria-current={kept.bolt.number == job.bolt.number}>
+      <div>
+        <p>{kept_text(kept)}</p>
+        for position, note in entry.notes key position {
+          match note {
+            :choice(over) => <ChoiceMark over={over}/>
+            :retry(nut) => <RetryAdvice nut={nut}/>
+            :cut(_) | :lacks(_) => <p class="note">{note_text(note)}</p>
+          }
+        }
+      </div>
+      <button class="small" aria-label="Reopen {kept.name}" on.click={reopen(kept)}>
+        "Reopen"
+      </button>
+      <button
+        class="icon ghost"
+        aria-label="Remove {kept.name}"
+        on.click={remove(kept.bolt.number)}
+      >
+        <Icon name={icons.x}/>
+      </button>
     </div>
-    <button class="small" aria-label="Reopen {kept.name}" on.click={reopen(kept)}>"Reopen"</button>
-    <button class="icon ghost" aria-label="Remove {kept.name}" on.click={remove(kept.bolt.number)}>
-      <Icon name={icons.x}/>
-    </button>
-  </div>
+    <Warnings warnings={entry.warnings}/>
+  </li>
 }
 
 action copy_list() {

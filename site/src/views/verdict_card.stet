@@ -27,7 +27,7 @@ pub view VerdictCard() {
       :several => <Tie/>
       :nothing_fits => <NothingFits/>
     }
-    <RetryAdvice nuts={job.evidence.nuts_to_retry()}/>
+    for nut in job.evidence.nuts_to_retry() { <RetryAdvice nut={nut}/> }
     <Warnings warnings={job.bolt.warnings(catalog.all)}/>
   </section>
 }
@@ -40,7 +40,7 @@ view Found(thread: Thread) {
   if job.order is some(order) {
     <div id="order">
       <p><strong><OrderName order={order}/></strong></p>
-      if cut_text(order) is some(cut) { <p>{cut}</p> }
+      if order.supply is :cut(_, to) { <p>{cut_text(to)}</p> }
     </div>
   }
   <dl>

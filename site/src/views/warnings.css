@@ -1,3 +1,2 @@
 .alert { display: block }
 .alert ul { margin: 0.35rem 0 0; padding-inline-start: 1.1rem }
-.alert span { white-space: nowrap }

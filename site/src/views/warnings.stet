@@ -1,6 +1,7 @@
 // The other threads that a bolt could be, for its result and for the shopping list.
 import ../rules/warning { Warning }
-import ../wording { first_six, separator, warning_lead }
+import ../wording { first_six, warning_lead }
+import ./names { Names }
 
 pub view Warnings(warnings: [Warning]) {
   if warnings.is_empty() { return }
@@ -9,13 +10,8 @@ pub view Warnings(warnings: [Warning]) {
     <p><strong>{warning_lead}</strong></p>
     <ul>
       for warning in warnings {
-        items = first_six(warning.threads)
         <li>
-          "If {warning.condition.label}: "
-          for position, item in items key position {
-            {separator(position, items.size, "or")}
-            <span>{item}</span>
-          }
+          "If {warning.condition.label}: " <Names names={first_six(warning.threads)} word="or"/>
         </li>
       }
     </ul>
