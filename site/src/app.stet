@@ -10,6 +10,7 @@ import ./views/keep_card { KeepCard }
 import ./views/list_card { ListCard }
 import ./views/lookalikes_card { LookalikesCard }
 import ./views/pictures { Bolt }
+import ./views/put_down
 import ./views/question_card { QuestionCard }
 import ./views/running_card { RunningCard }
 import ./views/verdict_card { VerdictCard }
@@ -74,7 +75,7 @@ view Banner() {
 view ExampleNotice() {
   <div class="example row">
     <span>"This is an example: a bolt that measures like an M8, and isn’t one."</span>
-    <button class="primary end" on.click={bolt_card.start_new_bolt()}>
+    <button class="primary end" on.click={put_down.start_new_bolt()}>
       "Identify your own bolt"
     </button>
   </div>

@@ -103,6 +103,9 @@ pub fn keep_m8(tab: BrowserTab, name: Str, quantity: Str, head: Str, length: Str
 // The list's headings, bolts and notes, from top to bottom, without its warnings.
 pub fn listed(tab: BrowserTab) -> List<Text> { tab.texts(css("#list :is(h3, h4, .entry p)")) }
 
+// Just the bolts on the list, each with its quantity.
+pub fn listed_bolts(tab: BrowserTab) -> List<Text> { tab.texts(css("#list .entry p:first-child")) }
+
 pub fn list_warnings(tab: BrowserTab) -> List<Text> { tab.texts(css("#list .alert li")) }
 
 pub fn try_nut(tab: BrowserTab, nut: Str, feel: Str, turns: Str = "") {

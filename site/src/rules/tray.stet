@@ -79,7 +79,7 @@ pub fn Tray.reopen(edit self, number: Int) -> Bool {
   true
 }
 
-// Keeps the bolt in hand, or gives it another name and quantity if it's kept already.
+// Keeps the bolt in hand. One that's kept already, perhaps by another tab, is just relabeled.
 pub fn Tray.keep(edit self, name: Name, quantity: Quantity) {
   spec was_kept = any it in old @kept { it.bolt.number == (old @in_hand).number }
   claim succeeds == (was_kept or (@in_hand.evidence.readings.size > 0 and old @kept.size < 50))
@@ -91,13 +91,9 @@ pub fn Tray.keep(edit self, name: Name, quantity: Quantity) {
 
   claim @in_hand == old @in_hand and @agrees_with(old self, @in_hand.number)
 
-  entry = Kept { name, quantity, bolt: @in_hand }
-  if @position(@in_hand.number) is some(at) {
-    @kept[at] = entry
-  } else {
-    if @in_hand.evidence.readings.is_empty() { fail Refusal.no_reading }
-    @insert(entry)
-  }
+  if @position(@in_hand.number) is not none { return @relabel(@in_hand.number, name, quantity) }
+  if @in_hand.evidence.readings.is_empty() { fail Refusal.no_reading }
+  @insert(Kept { name, quantity, bolt: @in_hand })
 }
 
 // Gives a kept bolt another name and quantity. It never keeps one that isn't kept.

@@ -6,8 +6,8 @@ import ../job
 import ../rules/catalog
 import ../rules/reading { Tool }
 import ../rules/thread { Thread }
-import ./keep_card
 import ./pictures { GaugeIcon, ToolIcon }
+import ./put_down
 
 table tool_title(tool: Tool) -> Str {
   :ruler      => "Ruler"
@@ -68,7 +68,7 @@ view Choices() {
       "Start measuring" <Icon name={icons.arrow_right}/>
     </button>
     if job.bench.is_empty() and job.evidence.readings.is_empty() {
-      <button class="end" on.click={show_example()}>"See an example"</button>
+      <button class="end" on.click={put_down.show_example()}>"See an example"</button>
     }
   </div>
 }
@@ -76,12 +76,6 @@ view Choices() {
 fn start_measuring() {
   job.set_bench_ready(true)
   Window.focus("question")
-}
-
-fn show_example() {
-  if not keep_card.save_typed() { return }
-  job.show_example()
-  Window.focus("verdict")
 }
 
 view Tile(title: Str, is_chosen: Bool, on.choose: Bool, children: view()) {

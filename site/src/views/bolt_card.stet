@@ -1,12 +1,11 @@
 // The readings so far, and what the person can tell by looking at the bolt.
 import icons { Icon }
-import widgets/dialog
 import widgets/toasts
 import ../job
 import ../rules/reading { Reading }
 import ../rules/thread { Wear }
 import ../wording { allowance_text, either, reading_text, retry_under_reading }
-import ./keep_card
+import ./put_down
 
 pub view BoltCard() {
   <section id="bolt" class="card stack" tabindex="-1" aria-label="Your bolt">
@@ -15,7 +14,7 @@ pub view BoltCard() {
         if job.kept_as is some(kept) { "Your bolt: {kept.name}" } else { "Your bolt" }
       </h2>
       if (job.bolt.is_begun() or job.kept_as is not none) and not job.is_example {
-        <button class="small end" on.click={start_new_bolt()}>"New bolt"</button>
+        <button class="small end" on.click={put_down.start_new_bolt()}>"New bolt"</button>
       }
     </div>
     if job.evidence.readings.is_empty() {
@@ -93,24 +92,4 @@ action remove(reading: Reading) {
   } else {
     toasts.show("That reading was of the last bolt, so it wasn’t put back.")
   }
-}
-
-// Whether the bolt in hand may be put down. It saves what's typed for a kept one, and asks only if
-// readings would be lost.
-pub fn may_put_down(question: Str) -> Bool {
-  if not keep_card.save_typed() { return false }
-  if not job.has_unkept_readings { return true }
-  await dialog.confirm(
-    question,
-    detail: "The readings in hand aren’t kept. Your own tools and nuts stay on the bench.",
-    accept: "Clear the readings",
-  )
-}
-
-pub action start_new_bolt() {
-  skip if running
-
-  if not await may_put_down("Start on a new bolt?") { return }
-  job.start_new_bolt()
-  Window.focus(if job.is_bench_ready { "question" } else { "bench-heading" })
 }

@@ -27,20 +27,6 @@ test "Undo doesn't list a reading twice if it was taken again meanwhile" {
   expect readings(tab) == ["7.85 mm across"]
 }
 
-test "a new bolt asks first, and never inherits the last one's readings" {
-  tab = open_with(["Ruler"])
-  record_diameter(tab, "8")
-  record_ridges(tab, "16", "20")
-  tab.click("Remove 8 mm across")
-  tab.click("New bolt")
-  tab.click("Cancel")
-  expect tab.count(css("#readings li")) == 1
-  tab.click("New bolt")
-  tab.click("Clear the readings")
-  tab.click("Undo")
-  expect tab.count(css("#readings li")) == 0 and tab.is_visible("How thick is the bolt?")
-}
-
 test "wear and British threads widen the field, without emptying a half-filled form" {
   tab = open_with(["Calipers"])
   record_diameter(tab, "5.9")

@@ -5,11 +5,10 @@ import ../copying { Copier }
 import ../job
 import ../rules/catalog
 import ../rules/entry { Entry }
-import ../rules/tray { Kept }
 import ../wording { kept_text, list_text, note_text, refusal_text }
-import ./bolt_card
 import ./choice { ChoiceMark }
 import ./order_name { OrderName }
+import ./put_down
 import ./retry { RetryAdvice }
 import ./warnings { Warnings }
 
@@ -65,7 +64,7 @@ view ListedBolt(entry: Entry) {
           }
         }
       </div>
-      <button class="small" aria-label="Reopen {kept.name}" on.click={reopen(kept)}>
+      <button class="small" aria-label="Reopen {kept.name}" on.click={put_down.reopen(kept)}>
         "Reopen"
       </button>
       <button
@@ -87,18 +86,6 @@ action copy_list() {
     toasts.show("The list is copied.", kind: :success)
   } else {
     toasts.show("This browser wouldn’t copy the list.", kind: :error)
-  }
-}
-
-action reopen(kept: Kept) {
-  skip if running
-
-  is_another = kept.bolt.number != job.bolt.number
-  if is_another and not await bolt_card.may_put_down("Reopen “{kept.name}”?") { return }
-  if job.reopen(kept.bolt.number) {
-    Window.focus("bolt")
-  } else {
-    toasts.show("That bolt is no longer on the list.")
   }
 }
 

@@ -121,33 +121,6 @@ test "a likely size isn't ordered until it's reopened and confirmed" {
   expect listed(tab) == ["To order", "2 of M7 × 1 × 20 mm, hex head", "Clamp (2)"]
 }
 
-test "reopening asks first only if readings that aren't kept would be lost" {
-  tab = open_with(["Ruler", "Calipers"])
-  keep_m8(tab, "Cover", "2", "Hex", "30")
-  keep_m8(tab, "Guard", "1", "Pan", "30")
-  before = listed(tab)
-  record_diameter(tab, "9.8")
-  tab.click("Reopen Cover")
-  tab.click("Cancel")
-  expect readings(tab) == ["9.8 mm across"]
-  tab.click("Reopen Cover")
-  tab.click("Clear the readings")
-  expect tab.is_visible("Your bolt: Cover")
-  tab.click("Reopen Guard")
-  expect tab.is_visible("Your bolt: Guard") and listed(tab) == before
-}
-
-test "a bolt that another tab removes while the page asks isn't reopened, and nothing is lost" {
-  tab = open_with(["Ruler", "Calipers"])
-  keep_m8(tab, "Cover", "2", "Hex", "30")
-  record_diameter(tab, "9.8")
-  tab.click("Reopen Cover")
-  open_tab("/").click("Remove Cover")
-  tab.click("Clear the readings")
-  expect tab.is_visible("That bolt is no longer on the list.")
-  expect readings(tab) == ["9.8 mm across"]
-}
-
 test "reopening a bolt leaves the example, whose bench goes with it" {
   tab = open_with(["Ruler", "Calipers"])
   keep_m8(tab, "Cover", "2", "Hex", "30")
