@@ -22,4 +22,7 @@
 .tile :global(svg) { width: 5.5rem }
 
 .drawer { display: grid; gap: 0.35rem }
+
+/* MultiSelect highlights its first suggestion as the one that Enter adds. While NutDrawer holds
+   Enter back, that would mislead, so only a suggestion under the pointer is lit. */
 .unpicked :global([role="option"]:not(:hover)) { background: none }

@@ -5,6 +5,7 @@ import widgets/combobox
 import ../job
 import ../rules/catalog
 import ../rules/reading { Tool }
+import ../rules/search { named_by, search }
 import ../rules/thread { Thread }
 import ./pictures { GaugeIcon, ToolIcon }
 import ./put_down
@@ -89,7 +90,7 @@ view Tile(title: Str, is_chosen: Bool, on.choose: Bool, children: view()) {
 view NutDrawer() {
   var typed = ""
   var has_used_arrows = false
-  live is_named = catalog.named_by(@typed) is some(nut) and not job.bench.nuts.has(nut)
+  live is_named = named_by(@typed) is some(nut) and not job.bench.nuts.has(nut)
   live may_enter = @is_named or @has_used_arrows
 
   // MultiSelect always has its first suggestion ready for Enter, and hears a key before a handler
@@ -115,7 +116,7 @@ view NutDrawer() {
       placeholder="Type a size, such as M8 or 5/16"
       no_options="No such size is listed."
       chosen={job.bench.nuts.map(option_for)}
-      options={catalog.search(@typed).map(option_for)}
+      options={search(@typed).map(option_for)}
       on.mount={hold_back_first_suggestion(element)}
       on.blur={@has_used_arrows = false}
       on.search={(@typed, @has_used_arrows) = (value, false)}

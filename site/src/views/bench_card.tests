@@ -1,5 +1,5 @@
 import test_tabs { BrowserTab, css, open_tab, role }
-import ../rules/catalog
+import ../rules/typed_sizes { cut_short, meant_by, sizes, with_signs }
 import ../steps { add_nut, change_bench, open_with }
 
 with test_tabs
@@ -112,46 +112,6 @@ test "Enter adds nothing when the list has only been opened, even after an earli
   expect nuts(tab) == if key == "enter" { ["M14 × 1.5"] } else { [] }
 }
 
-// Each listed diameter with each pitch of its own system, whether or not the two make a listed
-// size.
-fn pairs(sign: Str) -> List<Text> {
-  var diameters = Set<Text>(), pitches = Set<Text>()
-  for thread in catalog.all {
-    (diameter, some(rest)) = thread.name.cut_text(sign) else continue
-    diameters.add(diameter)
-    pitches.add(rest.cut(' ').0)
-  }
-
-  diameters.keys().flat_map(diameter => pitches.map(pitch => "{diameter}{sign}{pitch}"))
-}
-
-const sizes: List<Text> = pairs(" × ") + pairs("-")
-
-fn cut_short(size: Str, left_off: Int) -> Text {
-  size.first_bytes(size.size - left_off).trim_end_chars(ascii_set(" -./"))
-}
-
-fn meant_by(typed: Str) -> List<Text> {
-  catalog.all.map(nut => nut.name).filter(name => begins(name, typed))
-}
-
-// Whether the name begins with this, and its number ends there. Its "M" or "#" may be left off.
-fn begins(name: Str, typed: Str) -> Bool {
-  rest = name.strip_prefix(typed) else name.trim_start_chars(ascii_set("M#")).strip_prefix(typed)
-  typed != "" and rest is some(it) and (it == "" or it[0] is ' ' | '-')
-}
-
-fn with_signs(text: Str) -> Text {
-  var signed = text.replace("1 1/8", "1⅛")
-  signs = [
-    ("1/8", "⅛"), ("1/4", "¼"), ("3/8", "⅜"), ("1/2", "½"), ("5/8", "⅝"), ("3/4", "¾"),
-    ("7/8", "⅞"),
-  ]
-  for (plain, sign) in signs { signed = signed.replace(plain, sign) }
-
-  signed
-}
-
 test "Enter adds a nut just when what's typed begins its name, and then never a second" (
   position: u16,
   left_off: u8,
@@ -164,18 +124,5 @@ test "Enter adds a nut just when what's typed begins its name, and then never a 
   for _ in 0..2 {
     enter(tab, if has_signs { with_signs(typed) } else { typed })
     expect nuts(tab).size == min(meant.size, 1) and nuts(tab).all(name => meant.has(name))
-  }
-}
-
-test "every size, cut short anywhere, names a nut just when it begins that nut's name" {
-  set_time_limit(120s)
-  var beginnings = Set<Text>()
-  for size in sizes {
-    for left_off in 0..size.size { beginnings.add(cut_short(size, left_off)) }
-  }
-
-  for typed in beginnings {
-    (named, meant) = (catalog.named_by(with_signs(typed)), meant_by(typed))
-    expect if named is some(nut) { meant.has(nut.name) } else { meant.is_empty() }
   }
 }
