@@ -20,7 +20,7 @@ with Copier = BrowserCopier {}
 view Page() {
   <div>
     <Banner/>
-    <main class.answered={job.sized is not none}>
+    <main class.answered={job.own_thread is not none}>
       if job.is_example { <ExampleNotice/> }
       <div class="stack">
         <BenchCard/>
@@ -30,12 +30,12 @@ view Page() {
           <HeadCard/>
           <KeepCard/>
         }
-        if job.sized is not none { <RunningCard/> }
+        if job.own_thread is not none { <RunningCard/> }
       </div>
       <div class="stack">
         <SetAsideNotice/>
         <VerdictCard/>
-        if job.sized is some(own) {
+        if job.own_thread is some(own) {
           <LookalikesCard key={own.name} own={own}/>
         } else {
           <RunningCard/>

@@ -1,62 +1,20 @@
 // The page's state: the bench, the bolt that's on it and those that are kept. It outlasts a reload.
-import json { Json }
 import storage
 import widgets/toasts
-import ./rules/bench { Bench }
+import ./example { example_bolt }
+import ./old_save { OldSave }
 import ./rules/bolt { Bolt, Head }
 import ./rules/catalog
-import ./rules/evidence { Evidence }
-import ./rules/length { Measure, Unit, micron, millimeter }
+import ./rules/length { Unit }
 import ./rules/reading { Reading, Tool }
 import ./rules/shopping { shopping_list }
 import ./rules/stock { BoltLength }
 import ./rules/thread { Thread, Wear }
 import ./rules/tray { Kept, Name, Quantity, Tray }
 
-data Workshop {
-  bench: Bench = Bench {},
-  is_bench_ready: Bool = false,
-  tray: Tray = Tray(Bolt {}),
-  unit: Unit = :millimeters,
-  is_example: Bool = false,
-}
-
-Workshop is Json
-
-// What the page saved before there were heads, lengths and a list.
-data Job {
-  bench: Bench = Bench {},
-  is_bench_ready: Bool = false,
-  bolt_number: Int = 1,
-  evidence: Evidence = Evidence {},
-  with_british: Bool = false,
-  with_rare: Bool = false,
-  unit: Unit = :millimeters,
-  is_example: Bool = false,
-}
-
-Job is Json
-
-fn Job.upgraded(self) -> Workshop {
-  in_hand = Bolt {
-    number: @bolt_number,
-    evidence: @evidence,
-    with_british: @with_british,
-    with_rare: @with_rare,
-  }
-
-  Workshop {
-    bench: @bench,
-    is_bench_ready: @is_bench_ready,
-    tray: Tray(in_hand),
-    unit: @unit,
-    is_example: @is_example,
-  }
-}
-
 // The older key is only read, and counts until the first save. An older page that's still open in
 // some tab goes on writing there, and would drop a list that it knows nothing of.
-live saved_before = storage.slot("job", Job {})
+live saved_before = storage.slot("job", OldSave {})
 live saved = storage.slot("workshop", @saved_before.value.upgraded())
 
 pub live bench = @saved.value.bench
@@ -71,11 +29,11 @@ pub live kept_as = @saved.value.tray.find(@bolt.number)
 pub live list = shopping_list(@kept, catalog.all)
 
 pub live has_unkept_readings = @kept_as is none and @evidence.readings.any(reading => {
-  not (@is_example and example.tray.in_hand.evidence.readings.has(reading))
+  not (@is_example and example_bolt.evidence.readings.has(reading))
 })
 
 pub live threads = @bolt.threads(catalog.all)
-pub live running = @evidence.running(@threads)
+pub live running = @bolt.running(catalog.all)
 pub live verdict = @bolt.verdict(catalog.all)
 pub live order = @bolt.order(catalog.all)
 pub live standing_choice = @bolt.standing_choice(catalog.all)
@@ -89,8 +47,9 @@ pub live question = if @standing_choice is none {
 // There's none while several threads are left and the key may yet tell them apart.
 pub live has_result = @verdict != :several or (@question is none and @is_bench_ready)
 
-// The bolt's size, once that's chosen or known. UNC and Whitworth may still both be in the running.
-pub live sized = @standing_choice
+// The bolt's thread, once its size is chosen or known. UNC and Whitworth of that size may still
+// both be in the running, and then this is the first.
+pub live own_thread = @standing_choice
   else @running.first_where(first => @running.all(other => other.is_same_size(first)))
 
 pub fn set_tool(tool: Tool, is_at_hand: Bool) {
@@ -180,43 +139,8 @@ pub fn start_new_bolt() {
     shop.tray.start(Bolt {
       with_british: shop.tray.in_hand.with_british,
       with_rare: shop.tray.in_hand.with_rare,
-      choice: none,
     })
   })
 }
 
-pub fn show_example() {
-  @saved.change(shop => {
-    shop = Workshop { ..example, tray: shop.tray }
-    shop.tray.start(example.tray.in_hand)
-  })
-}
-
-// The example's bench and tick boxes go with its bolt, unless the person has made the bench their
-// own.
-fn Workshop.leave_example(edit self) {
-  if @is_example and @bench == example.bench {
-    self = Workshop { tray: @tray }
-    @tray.start(Bolt {})
-  }
-
-  @is_example = false
-}
-
-const example: Workshop = classic_mix_up()
-
-// A 5/16 in bolt that measures like an M8.
-fn classic_mix_up() -> Workshop {
-  m8 = catalog.named("M8 × 1.25") else panic("M8 is in the catalog")
-  readings: List<Reading> = [
-    :diameter(:calipers, Measure { length: 7820 * micron, unit: :millimeters }),
-    :trial(m8, :binds(2)),
-    :ridges(:ruler, 17, Measure { length: 24 * millimeter, unit: :millimeters }),
-  ]
-  Workshop {
-    bench: Bench { tools: [:ruler, :calipers], nuts: [m8] },
-    is_bench_ready: true,
-    tray: Tray(Bolt { evidence: Evidence { readings } }),
-    is_example: true,
-  }
-}
+pub fn show_example() { @saved.change(shop => shop.show_example()) }

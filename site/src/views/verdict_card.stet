@@ -95,7 +95,7 @@ view Tie() {
   <hgroup>
     <p>"Too close to call with what’s on your bench"</p><h2>{either(job.running)}</h2>
   </hgroup>
-  if job.sized is none {
+  if job.own_thread is none {
     <p>"Don’t guess. A near match can seem to go in, and then strip as it’s tightened."</p>
   }
   <Errand/>
