@@ -1,8 +1,38 @@
 // What holds across all the cards. Each card's own tests are beside it, in views/.
 import test_tabs { BrowserTab, css, open_tab }
-import ./steps { double_tap, keep, open_form, open_with, record_diameter }
+import ./steps {
+  double_tap, keep, listed_bolts, open_form, open_with, readings, record_diameter, record_ridges,
+  verdict, warnings,
+}
 
 with test_tabs
+
+test "README.md's bolt goes from its readings to the shopping list as shown" {
+  tab = open_with(["Ruler", "Calipers"])
+  record_diameter(tab, "7.82")
+  record_ridges(tab, "17", "24")
+  expect verdict(tab) == ["The size to buy", "5/16-18 UNC"]
+  expect warnings(tab) == ["If it’s British: 5/16-18 BSW"]
+  expect tab.texts(css("#lookalikes tbody strong"))[0] == "M8 × 1.25"
+
+  tab.click("Hex")
+  tab.type("Length under the head", "35")
+  tab.click("Record the length")
+  keep(tab, "Axle", "2")
+  tab.click("Copy the list")
+  expect tab.copied() == """
+    Shopping list
+
+    To order
+    2 of 5/16-18 UNC × 1 1/2 in, hex head
+      Axle (2)
+        Cut it to 35 mm.
+        The bolt could instead be one of these.
+        - If it’s British: 5/16-18 BSW
+    """
+  tab.click("Start the next bolt")
+  expect readings(tab) == [] and listed_bolts(tab) == ["Axle (2)"]
+}
 
 test "random use doesn't break the page" {
   set_time_limit(120s)

@@ -70,8 +70,8 @@ pub fn BoltLength.supply(self, unit: Unit) -> Supply {
   :cut(Measure { length, unit }, @measure)
 }
 
-// The claims use README.md's rule 4, written out again so that a slip in the code's figures can't
-// pass. A millimeter is 10,000,000 units, and a sixteenth of an inch is 15,875,000.
+// The claims use README.md's rule for stock lengths, written out again so that a slip in the code's
+// figures can't pass. A millimeter is 10,000,000 units, and a sixteenth of an inch is 15,875,000.
 pub spec fn BoltLength.calls_for(self, supply: Supply, unit: Unit) -> Bool {
   read = @measure.length
   has_match = any other: Length { is_stocked(other, unit) and @is_near(other) }
